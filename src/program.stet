@@ -1,0 +1,128 @@
+// Turns bytes into a list of instructions and back. In the list, a branch names a label in place of
+// an offset, so instructions can come and go without disturbing it.
+
+import bitset { BitSet }
+import ./instruction { Instruction, Invalid, Label, max_program_size, read, write }
+
+// The labels are numbered below label_count. Each one that a branch names is in the list just once.
+pub data Program { instructions: List<Instruction>, label_count: Size }
+
+// Puts a label wherever a branch lands, and numbers the labels in order.
+pub fn decode(bytes: [u8]) -> Program fails Invalid {
+  if bytes.size > max_program_size { fail :too_large }
+
+  var starts = BitSet(), targets = BitSet(), count = 0
+  for_each_instruction(bytes, (at, instruction) => {
+    starts.add(at)
+    if instruction.target() is some(target) { targets.add(target) }
+    count += 1
+  })
+
+  starts.add(bytes.size)  // A branch may land just past the last instruction.
+  landings = Landings(targets, bytes.size)
+  label_count = landings.positions.count()
+  var instructions = List<Instruction>()
+  instructions.reserve(count + label_count)
+  for_each_instruction(bytes, (at, instruction) => {
+    if landings.positions.has(at) { instructions.push(:label(landings.label_at(at))) }
+    if instruction.target() is some(target) {
+      if not starts.has(target) { fail Invalid.branch_into_middle(at) }
+      instructions.push(instruction.with_target(landings.label_at(target)))
+    } else {
+      instructions.push(instruction)
+    }
+  })
+
+  if landings.positions.has(bytes.size) { instructions.push(:label(landings.label_at(bytes.size))) }
+  Program { instructions, label_count }
+}
+
+inline fn for_each_instruction(bytes: [u8], visit: fn(Size, Instruction) fails Invalid) {
+  require bytes.size <= max_program_size
+
+  var at: Size = 0
+  while at < bytes.size {
+    (instruction, size) = read(bytes, at)
+    visit(at, instruction)
+    at += size
+  }
+}
+
+const block_size = 64
+
+// The positions that branches land on. A count for each block of positions numbers them in constant
+// time, in a small part of the memory that a table of all positions would take.
+type Landings { positions: BitSet, counts_before: List<Size> }
+
+fn Landings.new(take positions: BitSet, last: Size) -> Landings {
+  var counts_before = List<Size>(), count = 0
+  for start in 0..=last by block_size {
+    counts_before.push(count)
+    count += positions.count_in(start, start + block_size)
+  }
+
+  Landings { positions, counts_before }
+}
+
+fn Landings.label_at(self, at: Size) -> Label {
+  block = at / block_size
+  u32(@counts_before[block] + @positions.count_in(block * block_size, at))
+}
+
+// Works out where each label is, and gives each branch the offset that reaches it.
+pub fn Program.encode(self) -> List<u8> {
+  var positions = List<u32?>.filled(@label_count, none), size = 0
+  for instruction in @instructions {
+    if instruction is :label(label) { positions[label] = u32(size) }
+    size += instruction.byte_size()
+  }
+
+  var bytes = List<u8>()
+  bytes.reserve(size)
+  for instruction in @instructions {
+    if instruction.target() is some(label) {
+      position = positions[label] else panic("a branch's label is in the program")
+      write(instruction.with_target(position), edit bytes)
+    } else {
+      write(instruction, edit bytes)
+    }
+  }
+
+  bytes
+}
+
+// Why a list of instructions isn't a program.
+pub type Unassembled = missing_label(Label) | repeated_label(Label) | too_large
+
+pub Unassembled is Shown {
+  fn text(self) -> Text {
+    match self {
+      :missing_label(label) => "a branch goes to label {label}, which isn't in the program"
+      :repeated_label(label) => "label {label} is in the program more than once"
+      :too_large => "the program would have more than {max_program_size} bytes"
+    }
+  }
+}
+
+// Checks a caller's instructions, whose labels can be any numbers, and renumbers the labels.
+pub fn Program.of(instructions: [Instruction]) -> Program fails Unassembled {
+  if instructions.sum(each => each.byte_size()) > max_program_size { fail :too_large }
+
+  var numbers = Map<Label, Label>()
+  for instruction in instructions {
+    :label(label) = instruction else continue
+    if numbers.has(label) { fail :repeated_label(label) }
+    numbers[label] = u32(numbers.size)
+  }
+
+  var renumbered = copy instructions
+  for edit instruction in renumbered {
+    if instruction is :label(label) {
+      instruction = :label(numbers[label])
+    } else if instruction.target() is some(label) {
+      instruction = instruction.with_target(numbers.get(label) else fail :missing_label(label))
+    }
+  }
+
+  Program { instructions: renumbered, label_count: numbers.size }
+}

@@ -1,0 +1,57 @@
+import tidier { Instruction, assemble, disassemble }
+
+const countdown: List<Instruction> = [
+  :push(300),
+  :label(0),
+  :dup,
+  :jump_if_zero(1),
+  :push(1),
+  :subtract,
+  :jump(0),
+  :label(1),
+]
+
+const countdown_bytes: List<u8> = [
+  0x02, 0x2c, 0x01, 0x10, 0x41, 8, 0, 0, 0, 0x01, 1, 0x21, 0x40, 0xf2, 0xff, 0xff, 0xff,
+]
+
+test "a program with a branch each way, worked by hand" {
+  expect assemble(countdown) == countdown_bytes
+  expect disassemble(countdown_bytes) == countdown
+}
+
+test "the empty program is valid" { expect assemble([]) == [] and disassemble([]) == [] }
+
+test "a truncated instruction is refused" {
+  expect disassemble(countdown_bytes[..2]) fails :truncated(0)
+  expect disassemble([0x10, 0x40, 0, 0, 0]) fails :truncated(1)
+}
+
+test "a branch is accepted only if it lands on an instruction or at the end" {
+  for target in -2..countdown_bytes.size + 3 {
+    var bytes = copy countdown_bytes
+    bytes.store_le32(5, u32.wrap(target - 9))
+    if [0, 3, 4, 9, 11, 12, 17].has(target) {
+      expect assemble(disassemble(bytes)) == bytes
+    } else if 0 <= target <= bytes.size {
+      expect disassemble(bytes) fails :branch_into_middle(4)
+    } else {
+      expect disassemble(bytes) fails :branch_outside(4)
+    }
+  }
+}
+
+test "labels are numbered in order, all through a long program" {
+  var instructions = List<Instruction>()
+  for label in 0..200 {
+    instructions.extend([:label(u32(label)), :jump(u32(199 - label))])
+  }
+
+  expect disassemble(assemble(instructions)) == instructions
+}
+
+test "labels can be any numbers, but each has to be there once" {
+  expect disassemble(assemble([:label(0xffff_ffff), :label(7), :jump(7)])) == [:label(0), :jump(0)]
+  expect assemble([:label(1), :jump(2)]) fails :missing_label(2)
+  expect assemble([:label(1), :dup, :label(1)]) fails :repeated_label(1)
+}
