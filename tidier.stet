@@ -3,12 +3,22 @@
 pub module
 
 import ./src/instruction
+import ./src/interpreter
 import ./src/program { Program }
 
 pub type Instruction = instruction.Instruction
 pub type Label = instruction.Label
 pub type Invalid = instruction.Invalid
 pub type Unassembled = program.Unassembled
+pub type Drawing = interpreter.Drawing
+pub type Ending = interpreter.Ending
+pub type Line = interpreter.Line
+pub type Point = interpreter.Point
+
+// Runs a program in the reference interpreter, for at most max_steps instructions.
+pub fn run(bytes: [u8], max_steps: Size) -> Drawing fails Invalid {
+  interpreter.run(bytes, max_steps)
+}
 
 // Returns the bytes of a program. Its labels can be any numbers.
 pub fn assemble(instructions: [Instruction]) -> List<u8> fails Unassembled {
