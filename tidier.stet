@@ -5,6 +5,7 @@ pub module
 import ./src/instruction
 import ./src/interpreter
 import ./src/program { Program }
+import ./src/slider
 
 pub type Instruction = instruction.Instruction
 pub type Label = instruction.Label
@@ -14,6 +15,9 @@ pub type Drawing = interpreter.Drawing
 pub type Ending = interpreter.Ending
 pub type Line = interpreter.Line
 pub type Point = interpreter.Point
+
+// Returns a program that draws the same lines, and is no longer.
+pub fn tidy(bytes: [u8]) -> List<u8> fails Invalid { slider.tidy(program.decode(bytes)).encode() }
 
 // Runs a program in the reference interpreter, for at most max_steps instructions.
 pub fn run(bytes: [u8], max_steps: Size) -> Drawing fails Invalid {

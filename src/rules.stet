@@ -1,0 +1,63 @@
+// The rewrite rules. Each looks at three neighboring instructions, and nothing else.
+//
+// A label is an instruction too, and no rule takes one. So a spot that a branch lands on keeps
+// apart what's before and after it.
+
+must not panic
+
+import ./instruction { Instruction }
+
+pub const window_size = 3
+
+pub type Window = (Instruction, Instruction, Instruction)
+
+// Replaces the first `taken` instructions of a window with the first `made` of `slots`.
+pub type Rewrite { pub readonly taken: Size, made: Size, slots: [Instruction; 2] }
+  where made <= 2 and made <= taken <= window_size
+
+pub fn Rewrite.replacement(self) -> [Instruction] { @slots[..@made] }
+
+// Returns the rewrite for the start of a window, if any rule has one.
+pub inline fn rewrite_for(window: Window) -> Rewrite? { fold_constants(window) }
+
+inline fn fold_constants(window: Window) -> Rewrite? {
+  match window {
+    (:push(a), :push(b), operator) => to_one(3, :push(try fold(operator, a, b)))
+    (:push(a), :dup, operator) => to_one(3, :push(try fold(operator, a, a)))
+
+    // Negating -32768 would take a wider push, and make the program longer.
+    (:push(a), :negate, _) if a != -32768 => to_one(2, :push(i32(0) -% a))
+    (:push(a), :is_zero, _) => to_one(2, :push(truth(a == 0)))
+    (:push(0), :add | :subtract, _) | (:push(1), :multiply | :divide, _) => to_nothing(2)
+    (:push(0), :equal, _) => to_one(2, :is_zero)
+    (:negate, :negate, _) => to_nothing(2)
+    else => none
+  }
+}
+
+// Returns none for what isn't an operator on two numbers, and for a division by zero, which has to
+// stay in the program to stop the turtle.
+fn fold(operator: Instruction, a: i32, b: i32) -> i32? {
+  match operator {
+    :add => a +% b
+    :subtract => a -% b
+    :multiply => a *% b
+    :divide if b != 0 => i32.wrap(Int(a) / b)
+    :remainder if b != 0 => i32.wrap(Int(a) % b)
+    :less => truth(a < b)
+    :equal => truth(a == b)
+    else => none
+  }
+}
+
+fn truth(condition: Bool) -> i32 {
+  if condition { 1 } else { 0 }
+}
+
+type Taken = Int where 1 <= it <= window_size
+
+fn to_nothing(taken: Taken) -> Rewrite { Rewrite { taken, made: 0, slots: [:drop, :drop] } }
+
+fn to_one(taken: Taken, only: Instruction) -> Rewrite {
+  Rewrite { taken, made: 1, slots: [only, :drop] }
+}
