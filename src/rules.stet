@@ -18,7 +18,9 @@ pub type Rewrite { pub readonly taken: Size, made: Size, slots: [Instruction; 2]
 pub fn Rewrite.replacement(self) -> [Instruction] { @slots[..@made] }
 
 // Returns the rewrite for the start of a window, if any rule has one.
-pub inline fn rewrite_for(window: Window) -> Rewrite? { fold_constants(window) }
+pub inline fn rewrite_for(window: Window) -> Rewrite? {
+  fold_constants(window) else cancel_shuffles(window)
+}
 
 inline fn fold_constants(window: Window) -> Rewrite? {
   match window {
@@ -54,10 +56,30 @@ fn truth(condition: Bool) -> i32 {
   if condition { 1 } else { 0 }
 }
 
+inline fn cancel_shuffles(window: Window) -> Rewrite? {
+  match window {
+    (:swap, :swap, _) => to_nothing(2)
+    (:push(_) | :load(_) | :dup | :over, :drop, _) => to_nothing(2)
+    (:load(from), :store(to), _) if from == to => to_nothing(2)
+    (:negate | :is_zero, :drop, _) => to_one(2, :drop)
+    (:dup, :swap, _) => to_one(2, :dup)
+    (:swap, :add | :multiply | :equal, _) => to_one(2, window.1)
+    (:swap, :drop, :drop) => to_two(3, :drop, :drop)
+    (:push(_) | :load(_), :push(_) | :load(_), :swap) => to_two(3, window.1, window.0)
+    else => none
+  }
+}
+
 type Taken = Int where 1 <= it <= window_size
 
 fn to_nothing(taken: Taken) -> Rewrite { Rewrite { taken, made: 0, slots: [:drop, :drop] } }
 
 fn to_one(taken: Taken, only: Instruction) -> Rewrite {
   Rewrite { taken, made: 1, slots: [only, :drop] }
+}
+
+fn to_two(taken: Taken, first: Instruction, second: Instruction) -> Rewrite {
+  require taken >= 2
+
+  Rewrite { taken, made: 2, slots: [first, second] }
 }
