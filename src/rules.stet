@@ -19,7 +19,7 @@ pub fn Rewrite.replacement(self) -> [Instruction] { @slots[..@made] }
 
 // Returns the rewrite for the start of a window, if any rule has one.
 pub inline fn rewrite_for(window: Window) -> Rewrite? {
-  fold_constants(window) else cancel_shuffles(window)
+  fold_constants(window) else cancel_shuffles(window) else simplify_branches(window)
 }
 
 inline fn fold_constants(window: Window) -> Rewrite? {
@@ -66,6 +66,30 @@ inline fn cancel_shuffles(window: Window) -> Rewrite? {
     (:swap, :add | :multiply | :equal, _) => to_one(2, window.1)
     (:swap, :drop, :drop) => to_two(3, :drop, :drop)
     (:push(_) | :load(_), :push(_) | :load(_), :swap) => to_two(3, window.1, window.0)
+    else => none
+  }
+}
+
+inline fn simplify_branches(window: Window) -> Rewrite? {
+  match window {
+    (:push(0), :jump_if_zero(to), _) => to_one(2, :jump(to))
+    (:push(0), :jump_if_not_zero(_), _) | (:push(_), :jump_if_zero(_), _) => to_nothing(2)
+    (:push(_), :jump_if_not_zero(to), _) => to_one(2, :jump(to))
+    (:is_zero, :jump_if_zero(to), _) => to_one(2, :jump_if_not_zero(to))
+    (:is_zero, :jump_if_not_zero(to), _) => to_one(2, :jump_if_zero(to))
+
+    // A branch that goes nowhere.
+    (:jump(to), :label(next), _) => if to == next { to_nothing(1) } else { none }
+    (:jump_if_zero(to) | :jump_if_not_zero(to), :label(next), _) if to == next => to_one(1, :drop)
+
+    // A branch over a jump.
+    (:jump_if_zero(over), :jump(to), :label(next)) if over == next =>
+      to_one(2, :jump_if_not_zero(to))
+    (:jump_if_not_zero(over), :jump(to), :label(next)) if over == next =>
+      to_one(2, :jump_if_zero(to))
+
+    // Nothing can reach what follows a jump, up to the next label.
+    (:jump(to), _, _) => to_one(2, :jump(to))
     else => none
   }
 }

@@ -4,7 +4,7 @@
 // time. But it steps back only to the few windows that a rewrite has changed. Each rewrite shrinks
 // the program, so the number of windows that it looks at is linear in the program's length.
 
-import ./instruction { Instruction }
+import ./instruction { Instruction, Label }
 import ./program { Program }
 import ./rules { Rewrite, Window, rewrite_for, window_size }
 
@@ -22,11 +22,14 @@ const no_node: NodeId = 0xffff_ffff
 // A node that has been removed has no_node as its `next`.
 data Node { instruction: Instruction, previous: NodeId, next: NodeId }
 
+// Where a label is, and how many branches go to it.
+data Landing { node: NodeId, branch_count: u32 }
+
 type Slider {
   // A doubly linked list. It ends with an extra label that's its own `next`, so every window is
   // full.
   nodes: List<Node>,
-  label_count: Size,
+  landings: List<Landing>,  // This is indexed by label.
 
   // The window has yet to slide over this node and those after it.
   frontier: NodeId = 0,
@@ -43,7 +46,13 @@ fn Slider.new(program: Program) -> Slider {
     next: min(u32(at + 1), end),
   })
 
-  Slider { nodes, label_count: program.label_count }
+  var landings = List.filled(program.label_count, Landing { node: no_node, branch_count: 0 })
+  for at, instruction in program.instructions {
+    if instruction is :label(label) { landings[label].node = u32(at) }
+    if instruction.target() is some(label) { landings[label].branch_count += 1 }
+  }
+
+  Slider { nodes, landings }
 }
 
 fn Slider.into_program(self) -> Program {
@@ -52,13 +61,18 @@ fn Slider.into_program(self) -> Program {
     if node.next != no_node { instructions.push(node.instruction) }
   }
 
-  Program { instructions, label_count: @label_count }
+  Program { instructions, label_count: @landings.size }
 }
 
 fn Slider.slide(edit self) {
   while @next_start() is some(start) {
     if @nodes[start].next == no_node { continue }
-    if rewrite_for(@window_at(start)) is some(rewrite) { @apply(start, rewrite) }
+    window = @window_at(start)
+    if window.0 is :label(label) {
+      if @landings[label].branch_count == 0 { @remove_label(label) }
+    } else if rewrite_for(window) is some(rewrite) {
+      @apply(start, rewrite)
+    }
   }
 }
 
@@ -81,7 +95,9 @@ fn Slider.apply(edit self, start: NodeId, rewrite: Rewrite) {
   var id = start
   for slot in 0..rewrite.taken {
     next = @nodes[id].next
+    if @nodes[id].instruction.target() is some(label) { @forget_branch_to(label) }
     if rewrite.replacement().get(slot) is some(instruction) {
+      if instruction.target() is some(label) { @landings[label].branch_count += 1 }
       @nodes[id].instruction = instruction
       @revisit(id)
     } else {
@@ -90,6 +106,19 @@ fn Slider.apply(edit self, start: NodeId, rewrite: Rewrite) {
 
     id = next
   }
+}
+
+// A label that loses its last branch is revisited, however far back it is.
+fn Slider.forget_branch_to(edit self, label: Label) {
+  @landings[label].branch_count -= 1
+  if @landings[label].branch_count == 0 { @revisit(@landings[label].node) }
+}
+
+fn Slider.remove_label(edit self, label: Label) {
+  require @landings[label].branch_count == 0
+
+  @step_back_from(@landings[label].node)
+  @remove(@landings[label].node)
 }
 
 fn Slider.remove(edit self, id: NodeId) {
