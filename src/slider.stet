@@ -11,7 +11,7 @@ import ./rules { Rewrite, Window, rewrite_for, window_size }
 pub fn tidy(take program: Program) -> Program {
   var slider = Slider(program)
   slider.slide()
-  slider.into_program()
+  slider.finish()
 }
 
 // A node's position in `nodes`. Nodes never move, so their ids are in the program's order.
@@ -22,8 +22,9 @@ const no_node: NodeId = 0xffff_ffff
 // A node that has been removed has no_node as its `next`.
 data Node { instruction: Instruction, previous: NodeId, next: NodeId }
 
-// Where a label is, and how many branches go to it.
-data Landing { node: NodeId, branch_count: u32 }
+// Where a label is, and how many branches go to it. Once it's merged into another, the branches
+// that still name it count as that one's. The merged labels form a union-find forest.
+data Landing { node: NodeId, branch_count: u32, merged_into: Label }
 
 type Slider {
   // A doubly linked list. It ends with an extra label that's its own `next`, so every window is
@@ -46,19 +47,24 @@ fn Slider.new(program: Program) -> Slider {
     next: min(u32(at + 1), end),
   })
 
-  var landings = List.filled(program.label_count, Landing { node: no_node, branch_count: 0 })
-  for at, instruction in program.instructions {
-    if instruction is :label(label) { landings[label].node = u32(at) }
-    if instruction.target() is some(label) { landings[label].branch_count += 1 }
+  var landings = List.filled_by(program.label_count + 1, label => Landing {
+    node: no_node,
+    branch_count: 0,
+    merged_into: u32(label),
+  })
+
+  for id, node in nodes {
+    if node.instruction is :label(label) { landings[label].node = u32(id) }
+    if node.instruction.target() is some(label) { landings[label].branch_count += 1 }
   }
 
   Slider { nodes, landings }
 }
 
-fn Slider.into_program(self) -> Program {
+fn Slider.finish(edit self) -> Program {
   var instructions = List<Instruction>()
-  for node in @nodes[..@nodes.size - 1] {
-    if node.next != no_node { instructions.push(node.instruction) }
+  for id in 0..@nodes.size {
+    if @nodes[id].next != no_node { instructions.push(@instruction_at(u32(id))) }
   }
 
   Program { instructions, label_count: @landings.size }
@@ -69,7 +75,7 @@ fn Slider.slide(edit self) {
     if @nodes[start].next == no_node { continue }
     window = @window_at(start)
     if window.0 is :label(label) {
-      if @landings[label].branch_count == 0 { @remove_label(label) }
+      @tidy_label(label, window.1)
     } else if rewrite_for(window) is some(rewrite) {
       @apply(start, rewrite)
     }
@@ -84,10 +90,31 @@ fn Slider.next_start(edit self) -> NodeId? {
   @frontier - 1
 }
 
-fn Slider.window_at(self, start: NodeId) -> Window {
-  first = @nodes[start]
-  second = @nodes[first.next]
-  (first.instruction, second.instruction, @nodes[second.next].instruction)
+fn Slider.window_at(edit self, start: NodeId) -> Window {
+  second = @nodes[start].next
+  third = @nodes[second].next
+  (@instruction_at(start), @instruction_at(second), @instruction_at(third))
+}
+
+// Returns a node's instruction, after bringing its target up to date if it's a branch.
+fn Slider.instruction_at(edit self, id: NodeId) -> Instruction {
+  instruction = @nodes[id].instruction
+  label = instruction.target() else return instruction
+  @nodes[id].instruction = instruction.with_target(@resolve(label))
+  @nodes[id].instruction
+}
+
+// Returns the label that has taken this one's place, if any has. It halves the path as it goes, so
+// that a long chain of jumps isn't walked again for each branch into it.
+fn Slider.resolve(edit self, start: Label) -> Label {
+  var label = start
+  while @landings[label].merged_into != label {
+    grandparent = @landings[@landings[label].merged_into].merged_into
+    @landings[label].merged_into = grandparent
+    label = grandparent
+  }
+
+  label
 }
 
 fn Slider.apply(edit self, start: NodeId, rewrite: Rewrite) {
@@ -112,6 +139,20 @@ fn Slider.apply(edit self, start: NodeId, rewrite: Rewrite) {
 fn Slider.forget_branch_to(edit self, label: Label) {
   @landings[label].branch_count -= 1
   if @landings[label].branch_count == 0 { @revisit(@landings[label].node) }
+}
+
+// This is how jumps are threaded. A label that only leads on to another hands that one all of its
+// branches at once. No chain of jumps is ever followed, and an endless loop of them shrinks until
+// it's one jump to its own label, which stays.
+fn Slider.tidy_label(edit self, label: Label, following: Instruction) {
+  if @landings[label].branch_count == 0 {
+    @remove_label(label)
+  } else if following is :label(other) | :jump(other) and other != label {
+    @landings[label].merged_into = other
+    @landings[other].branch_count += replace(edit @landings[label].branch_count, 0)
+    @remove_label(label)
+    @step_back_from(@landings[other].node)  // A branch just before it may now go nowhere.
+  }
 }
 
 fn Slider.remove_label(edit self, label: Label) {
