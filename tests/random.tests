@@ -1,0 +1,187 @@
+// The rules of NOTES.md, tried on many programs that nobody chose.
+
+import random { Rng }
+import tidier { Instruction, assemble, disassemble, run, tidy }
+import ./plain { plain_tidy }
+
+const numbers: List<i32> = [
+  0, 0, 1, 1, -1, 2, 7, 90, 127, -128, 128, 32767, -32768, 0x7fff_ffff, -0x8000_0000,
+]
+
+const simple: List<Instruction> = [
+  :dup,
+  :drop,
+  :swap,
+  :over,
+  :add,
+  :subtract,
+  :multiply,
+  :divide,
+  :remainder,
+  :less,
+  :equal,
+  :negate,
+  :is_zero,
+  :forward,
+  :turn,
+  :pen_up,
+  :pen_down,
+  :load(0),
+  :load(1),
+  :store(0),
+  :store(1),
+]
+
+// Each program has its own mix of instructions, so that some are nearly all jumps or shuffles.
+fn random_program(edit rng: Rng, max_size: Size) -> List<Instruction> {
+  favorites = rng.sample(simple, rng.between(1, simple.size)) + [Instruction.forward]
+  label_count = rng.between(1, 1 + max_size / 4)
+  branch_share = rng.float() * 0.6
+  var code = List<Instruction>()
+  for _ in 0..rng.below(max_size) {
+    if rng.chance(branch_share) {
+      label = u32(rng.below(label_count))
+      branches: [Instruction; 3] = [:jump(label), :jump_if_zero(label), :jump_if_not_zero(label)]
+      code.push(branches[rng.below(3)])
+    } else if rng.chance(0.35) {
+      code.push(:push(numbers[rng.below(numbers.size)]))
+    } else {
+      code.push(favorites[rng.below(favorites.size)])
+    }
+  }
+
+  for label in 0..label_count { code.insert(rng.below(code.size + 1), :label(u32(label))) }
+  code
+}
+
+// Gives some code different numbers to work on, and then draws what it has left of them.
+fn observed(code: [Instruction]) -> List<Instruction> {
+  before: List<Instruction> = [
+    :push(11),
+    :store(0),
+    :push(-13),
+    :store(1),
+    :push(17),
+    :push(5),
+    :push(-3),
+    :pen_down,
+  ]
+
+  after: List<Instruction> = [
+    :pen_down,
+    :forward,
+    :forward,
+    :forward,
+    :forward,
+    :load(0),
+    :forward,
+    :load(1),
+    :forward,
+  ]
+
+  before + code + after
+}
+
+fn expect_same_drawing(before: [u8], after: [u8]) {
+  original = run(before, 300)
+  tidied = run(after, 300)
+  if original.ending != :out_of_steps {
+    expect tidied.lines == original.lines and tidied.ending == original.ending
+    expect tidied.steps <= original.steps
+    return
+  }
+
+  // The tidied program is at least as far along, and the original catches up if it's given time.
+  expect tidied.lines.first_items(original.lines.size) == original.lines
+  var budget = 300, later = original
+  while later.ending == :out_of_steps
+      and (later.lines.size < tidied.lines.size or tidied.ending != :out_of_steps) {
+    budget *= 2
+    expect budget <= 600 * before.size
+    later = run(before, budget)
+  }
+
+  if tidied.ending == :out_of_steps {
+    expect later.lines.first_items(tidied.lines.size) == tidied.lines
+  } else {
+    expect later.lines == tidied.lines and later.ending == tidied.ending
+  }
+}
+
+fn expect_tidied_well(before: [u8]) {
+  after = tidy(before)
+  expect_same_drawing(before, after)
+  expect after.size <= before.size
+  expect tidy(after) == after
+  expect after == assemble(plain_tidy(disassemble(before)))
+}
+
+test "random programs" {
+  set_time_limit(120s)
+  (max_size, count) = each((8, 3000), (25, 3000), (120, 300))
+  var rng = random.new(max_size)
+  for _ in 0..count {
+    code = random_program(edit rng, max_size)
+    expect_tidied_well(assemble(code))
+    expect_tidied_well(assemble(observed(code)))
+  }
+}
+
+test "a random program from any seed" (seed: u64) {
+  var rng = random.new(seed)
+  expect_tidied_well(assemble(observed(random_program(edit rng, 40))))
+}
+
+test "every window of straight code" {
+  set_time_limit(120s)
+  all = simple + [0, 1, -7, -32768].map(number => Instruction.push(i32(number)))
+  for a in all {
+    for b in all {
+      for c in all { expect_tidied_well(assemble(observed([a, b, c]))) }
+    }
+  }
+}
+
+// Says whether bytes are a program, from README.md's table and with none of the package's code.
+fn is_program(bytes: [u8]) -> Bool {
+  var starts = [bytes.size] + List<Int>(), targets = List<Int>(), at = 0
+  while at < bytes.size {
+    size = match bytes[at] {
+      0x01 | 0x04 | 0x05 => 2
+      0x02 => 3
+      0x03 | 0x40..=0x42 => 5
+      0x10..=0x13 | 0x20..=0x28 | 0x30..=0x33 => 1
+      else => return false
+    }
+
+    if at + size > bytes.size { return false }
+    if bytes[at] >= 0x40 { targets.push(at + size + i32.wrap(bytes.load_le32(at + 1))) }
+    starts.push(at)
+    at += size
+  }
+
+  targets.all(target => starts.has(target))
+}
+
+test "a damaged program is refused, unless it's still a program" {
+  set_time_limit(120s)
+  var rng = random.new(1), refused = 0
+  for _ in 0..5000 {
+    var bytes = assemble(observed(random_program(edit rng, 30)))
+    at = rng.below(bytes.size)
+    match rng.below(3) {
+      0 => bytes.truncate(at)
+      1 => _ = bytes.remove(at)
+      else => bytes[at] +%= u8.wrap(rng.between(-3, 3))
+    }
+
+    if is_program(bytes) {
+      expect_tidied_well(bytes)
+    } else {
+      expect tidy(bytes) fails _
+      refused += 1
+    }
+  }
+
+  expect 1000 < refused < 4000
+}
