@@ -7,8 +7,9 @@
 import ./instruction { Instruction, Label }
 import ./program { Program }
 import ./rules { Rewrite, Window, rewrite_for, window_size }
+import ./worklist { Worklist }
 
-pub fn tidy(take program: Program) -> Program {
+pub fn tidy(program: Program) -> Program {
   var slider = Slider(program)
   slider.slide()
   slider.finish()
@@ -32,11 +33,8 @@ type Slider {
   nodes: List<Node>,
   landings: List<Landing>,  // This is indexed by label.
 
-  // The window has yet to slide over this node and those after it.
-  frontier: NodeId = 0,
-
-  // The nodes before the frontier whose windows have changed.
-  revisits: Heap<NodeId> = Heap(),
+  // The nodes whose windows haven't been looked at since they last changed.
+  pending: Worklist,
 }
 
 fn Slider.new(program: Program) -> Slider {
@@ -58,7 +56,9 @@ fn Slider.new(program: Program) -> Slider {
     if node.instruction.target() is some(label) { landings[label].branch_count += 1 }
   }
 
-  Slider { nodes, landings }
+  // The extra label starts with a count of one, so that it's never revisited or removed.
+  landings[program.label_count].branch_count = 1
+  Slider { nodes, landings, pending: Worklist.full(end) }
 }
 
 fn Slider.finish(edit self) -> Program {
@@ -71,7 +71,8 @@ fn Slider.finish(edit self) -> Program {
 }
 
 fn Slider.slide(edit self) {
-  while @next_start() is some(start) {
+  while @pending.pop_first() is some(first) {
+    start = u32(first)
     if @nodes[start].next == no_node { continue }
     window = @window_at(start)
     if window.0 is :label(label) {
@@ -80,14 +81,6 @@ fn Slider.slide(edit self) {
       @apply(start, rewrite)
     }
   }
-}
-
-// Returns the first node whose window hasn't been looked at since it last changed.
-fn Slider.next_start(edit self) -> NodeId? {
-  if @revisits.pop(is_earlier) is some(id) { return id }
-  if @frontier == @nodes.size - 1 { return none }
-  @frontier += 1
-  @frontier - 1
 }
 
 fn Slider.window_at(edit self, start: NodeId) -> Window {
@@ -126,7 +119,7 @@ fn Slider.apply(edit self, start: NodeId, rewrite: Rewrite) {
     if rewrite.replacement().get(slot) is some(instruction) {
       if instruction.target() is some(label) { @landings[label].branch_count += 1 }
       @nodes[id].instruction = instruction
-      @revisit(id)
+      @pending.add(id)
     } else {
       @remove(id)
     }
@@ -138,7 +131,7 @@ fn Slider.apply(edit self, start: NodeId, rewrite: Rewrite) {
 // A label that loses its last branch is revisited, however far back it is.
 fn Slider.forget_branch_to(edit self, label: Label) {
   @landings[label].branch_count -= 1
-  if @landings[label].branch_count == 0 { @revisit(@landings[label].node) }
+  if @landings[label].branch_count == 0 { @pending.add(@landings[label].node) }
 }
 
 // This is how jumps are threaded. A label that only leads on to another hands that one all of its
@@ -175,12 +168,6 @@ fn Slider.step_back_from(edit self, changed: NodeId) {
   for _ in 1..window_size {
     id = @nodes[id].previous
     if id == no_node { return }
-    @revisit(id)
+    @pending.add(id)
   }
 }
-
-fn Slider.revisit(edit self, id: NodeId) {
-  if id < @frontier { @revisits.push(id, is_earlier) }
-}
-
-fn is_earlier(a: NodeId, b: NodeId) -> Bool { a < b }
