@@ -1,0 +1,57 @@
+// Laws that hold for every window, and every state of the reference interpreter. This file is only
+// here for its proofs.
+
+import ./src/instruction { Instruction, Label }
+import ./src/interpreter { Effect, Machine }
+import ./src/rules { Window, rewrite_for }
+
+// A rule never takes or makes a label, so it can't swallow a spot that a branch lands on.
+pub proof fn labels_are_kept(window: Window) {
+  claim if rewrite_for(window) is some(rewrite) {
+    not [window.0, window.1, window.2][..rewrite.taken].any(each => each is :label(_))
+      and not rewrite.replacement().any(each => each is :label(_))
+  }
+}
+
+// A rule saves bytes or instructions, and adds neither.
+pub proof fn rewrites_shrink(window: Window) {
+  claim if rewrite_for(window) is some(rewrite) {
+    before = [window.0, window.1, window.2][..rewrite.taken]
+    after = rewrite.replacement()
+    after.size <= before.size
+      and bytes_in(after) <= bytes_in(before)
+      and after.size + bytes_in(after) < before.size + bytes_in(before)
+  }
+}
+
+spec fn bytes_in(code: [Instruction]) -> Int { code.sum(each => each.byte_size()) }
+
+// A rule's replacement does just what the instructions that it takes would have done.
+pub fn rewrite_is_faithful(machine: Machine, window: Window) -> ProofOnly<Bool> {
+  claim result
+
+  rewrite = rewrite_for(window) else return proof_only(true)
+  code = [window.0, window.1, window.2]
+  following = code.get(rewrite.taken)
+  var original = machine, tidied = machine
+  original_effect = perform_all(edit original, code[..rewrite.taken], following)
+  tidied_effect = perform_all(edit tidied, rewrite.replacement(), following)
+  proof_only(
+    original_effect is :carry_on | :go_to(_)
+      and tidied_effect == original_effect
+      and tidied.variables == original.variables
+      and every depth: Size { tidied.peek(depth) == original.peek(depth) }
+  )
+}
+
+// Runs some code until it ends or has an effect. Going to the label that follows it is the same as
+// reaching its end.
+fn perform_all(edit machine: Machine, code: [Instruction], following: Instruction?) -> Effect {
+  require code.size <= 3
+
+  var effect = Effect.carry_on
+  if code.size > 0 { effect = machine.perform(code[0]) }
+  if code.size > 1 and effect == :carry_on { effect = machine.perform(code[1]) }
+  if code.size > 2 and effect == :carry_on { effect = machine.perform(code[2]) }
+  if effect is :go_to(label) and following == :label(label) { :carry_on } else { effect }
+}
