@@ -1,7 +1,7 @@
 // Laws that hold for every window, and every state of the reference interpreter. This file is only
 // here for its proofs.
 
-import ./src/instruction { Instruction, Label }
+import ./src/instruction { Instruction, max_program_size, read, write }
 import ./src/interpreter { Effect, Machine }
 import ./src/rules { Window, rewrite_for }
 
@@ -29,6 +29,7 @@ spec fn bytes_in(code: [Instruction]) -> Int { code.sum(each => each.byte_size()
 // A rule's replacement does just what the instructions that it takes would have done.
 pub fn rewrite_is_faithful(machine: Machine, window: Window) -> ProofOnly<Bool> {
   claim result
+  claim never panics
 
   rewrite = rewrite_for(window) else return proof_only(true)
   code = [window.0, window.1, window.2]
@@ -54,4 +55,19 @@ fn perform_all(edit machine: Machine, code: [Instruction], following: Instructio
   if code.size > 1 and effect == :carry_on { effect = machine.perform(code[1]) }
   if code.size > 2 and effect == :carry_on { effect = machine.perform(code[2]) }
   if effect is :go_to(label) and following == :label(label) { :carry_on } else { effect }
+}
+
+// An instruction takes the bytes that offsets are worked out from, and reads back as itself,
+// wherever it is in a program.
+pub fn instruction_reads_back(before: [u8], instruction: Instruction, after: [u8]) -> Bool {
+  require before.size + after.size <= max_program_size - 5, instruction is not :label(_)
+  require (instruction.target() else 0) <= before.size + 5 + after.size
+
+  claim succeeds and result
+
+  var bytes = copy before
+  write(instruction, edit bytes)
+  written = bytes.size - before.size
+  bytes.extend(after)
+  written == instruction.byte_size() and read(bytes, before.size) == (instruction, written)
 }

@@ -9,22 +9,24 @@ pub data Program { instructions: List<Instruction>, label_count: Size }
 
 // Puts a label wherever a branch lands, and numbers the labels in order.
 pub fn decode(bytes: [u8]) -> Program fails Invalid {
+  claim never panics
+  claim terminates
+
   if bytes.size > max_program_size { fail :too_large }
 
-  var starts = BitSet(), targets = BitSet(), count = 0
+  var starts = BitSet(), targets = List.filled(bytes.size / 64 + 1, u64(0)), count = 0
   for_each_instruction(bytes, (at, instruction) => {
     starts.add(at)
-    if instruction.target() is some(target) { targets.add(target) }
+    if instruction.target() is some(target) { targets[target / 64] |= bit_for(target) }
     count += 1
   })
 
   starts.add(bytes.size)  // A branch may land just past the last instruction.
-  landings = Landings(targets, bytes.size)
-  label_count = landings.positions.count()
+  landings = Landings(targets)
   var instructions = List<Instruction>()
-  instructions.reserve(count + label_count)
+  instructions.reserve(count + landings.count)
   for_each_instruction(bytes, (at, instruction) => {
-    if landings.positions.has(at) { instructions.push(:label(landings.label_at(at))) }
+    if landings.has(at) { instructions.push(:label(landings.label_at(at))) }
     if instruction.target() is some(target) {
       if not starts.has(target) { fail Invalid.branch_into_middle(at) }
       instructions.push(instruction.with_target(landings.label_at(target)))
@@ -33,8 +35,8 @@ pub fn decode(bytes: [u8]) -> Program fails Invalid {
     }
   })
 
-  if landings.positions.has(bytes.size) { instructions.push(:label(landings.label_at(bytes.size))) }
-  Program { instructions, label_count }
+  if landings.has(bytes.size) { instructions.push(:label(landings.label_at(bytes.size))) }
+  Program { instructions, label_count: landings.count }
 }
 
 inline fn for_each_instruction(bytes: [u8], visit: fn(Size, Instruction) fails Invalid) {
@@ -48,26 +50,29 @@ inline fn for_each_instruction(bytes: [u8], visit: fn(Size, Instruction) fails I
   }
 }
 
-const block_size = 64
+// The positions that branches land on, with a bit for each. A count for each word numbers them in
+// constant time, in a small part of the memory that a table of all positions would take.
+type Landings { words: List<u64>, counts_before: List<Size>, count: Size }
+  claim @counts_before.size == @words.size
+  claim every word, count in @counts_before { count <= 64 * word }
 
-// The positions that branches land on. A count for each block of positions numbers them in constant
-// time, in a small part of the memory that a table of all positions would take.
-type Landings { positions: BitSet, counts_before: List<Size> }
-
-fn Landings.new(take positions: BitSet, last: Size) -> Landings {
+fn Landings.new(take words: List<u64>) -> Landings {
   var counts_before = List<Size>(), count = 0
-  for start in 0..=last by block_size {
+  for word in words {
     counts_before.push(count)
-    count += positions.count_in(start, start + block_size)
+    count += word.count_ones()
   }
 
-  Landings { positions, counts_before }
+  Landings { words, counts_before, count }
 }
 
+fn Landings.has(self, at: Size) -> Bool { @words[at / 64] & bit_for(at) != 0 }
+
 fn Landings.label_at(self, at: Size) -> Label {
-  block = at / block_size
-  u32(@counts_before[block] + @positions.count_in(block * block_size, at))
+  u32(@counts_before[at / 64] + (@words[at / 64] & (bit_for(at) - 1)).count_ones())
 }
+
+fn bit_for(at: Size) -> u64 { u64(1) << (at % 64) }
 
 // Works out where each label is, and gives each branch the offset that reaches it.
 pub fn Program.encode(self) -> List<u8> {
