@@ -55,7 +55,7 @@ Opcodes are in hexadecimal. Numbers are signed, have 32 bits and wrap. Variables
 
 It's only a peephole optimiser, so it doesn't track variables, and it keeps an unreachable loop, whose own branch still lands on it.
 
-A million instructions take about 0.06 s, and 0.7 s in the worst shape that we've found, a ring of jumps in random order. test/scale.stet times eight shapes.
+A million instructions take about 0.06 s, and up to a second in the worst shape that we've found, a ring of jumps in random order. test/scale.stet times eight shapes.
 
 ## What's proved, and what's tested
 Proved, for every input:
