@@ -2,6 +2,7 @@
 
 import random { Rng }
 import tidier { Instruction, assemble, disassemble, run, tidy }
+import /bench/editor { naive_program }
 import ./plain { plain_tidy }
 
 const numbers: List<i32> = [
@@ -130,6 +131,11 @@ test "random programs" {
 test "a random program from any seed" (seed: u64) {
   var rng = random.new(seed)
   expect_tidied_well(assemble(observed(random_program(edit rng, 40))))
+}
+
+test "an editor's programs" {
+  set_time_limit(120s)
+  for seed in 0..100 { expect_tidied_well(assemble(naive_program(seed, 100))) }
 }
 
 test "every window of straight code" {
