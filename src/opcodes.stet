@@ -1,0 +1,26 @@
+// The opcodes of README.md's table, for the code that works on a program's bytes directly.
+
+pub const push8: u8 = 0x01
+pub const push16: u8 = 0x02
+pub const push32: u8 = 0x03
+pub const load: u8 = 0x04
+pub const store: u8 = 0x05
+pub const dup: u8 = 0x10
+pub const drop: u8 = 0x11
+pub const swap: u8 = 0x12
+pub const over: u8 = 0x13
+pub const add: u8 = 0x20
+pub const subtract: u8 = 0x21
+pub const multiply: u8 = 0x22
+pub const divide: u8 = 0x23
+pub const remainder: u8 = 0x24
+pub const equal: u8 = 0x26
+pub const negate: u8 = 0x27
+pub const is_zero: u8 = 0x28
+pub const forward: u8 = 0x30
+pub const pen_down: u8 = 0x33
+pub const jump: u8 = 0x40
+pub const jump_if_zero: u8 = 0x41
+pub const jump_if_not_zero: u8 = 0x42
+
+pub inline fn is_branch(opcode: u8) -> Bool { opcode -% jump <= jump_if_not_zero - jump }
