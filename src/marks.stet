@@ -35,6 +35,8 @@ pub inline fn size_of(mark: Mark) -> Size { mark & 7 }
 
 pub inline fn is_push(mark: Mark) -> Bool { mark <= push32 }
 
+pub inline fn is_branch(mark: Mark) -> Bool { (mark == jump) | (mark == jump_if) }
+
 pub const block_size = 64
 
 // `mark_all` reads this far before the code, and up to a block past its end.
