@@ -24,3 +24,15 @@ pub const jump_if_zero: u8 = 0x41
 pub const jump_if_not_zero: u8 = 0x42
 
 pub inline fn is_branch(opcode: u8) -> Bool { opcode -% jump <= jump_if_not_zero - jump }
+
+pub inline fn is_push(opcode: u8) -> Bool { opcode <= push32 }
+
+// The rest are only found on a tape. This bit is added to an opcode that a branch lands on.
+pub const labeled: u8 = 0x80
+
+// Holds the place of a removed instruction for the branches that land on it, and is never written.
+pub const nothing: u8 = 0x3f
+
+pub inline fn is_labeled(opcode: u8) -> Bool { opcode >= labeled }
+
+pub inline fn unlabeled(opcode: u8) -> u8 { opcode & ~labeled }

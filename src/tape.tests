@@ -3,12 +3,12 @@ const countdown: List<u8> = [
   0x02, 0x2c, 0x01, 0x10, 0x41, 8, 0, 0, 0, 0x01, 1, 0x21, 0x40, 0xf2, 0xff, 0xff, 0xff,
 ]
 
-test "branches name their labels, which are in the program's order" {
-  tape = Tape.of(countdown) else panic("it's a program")
-  expect tape.branch_ends == [margin + 9, margin + 17]
-  expect tape.branch_ends.map(end => tape.code.load_le32(end - 4)) == [2, 1]
-  expect tape.landings[1..3].map(each => each.position) == [margin + 3, margin + 17]
-  expect tape.landings.map(each => each.branch_count) == [0, 1, 1, 0]
+test "the instructions that branches land on are labeled" {
+  var tape = Tape.of(countdown) else panic("it's a program")
+  labeled = positions_in(tape.starts).filter(at => opcodes.is_labeled(tape.code[at]))
+  expect labeled == [origin + 3, origin + 17]
+  expect tape.labels.target_of(tape.code, origin + 4) == origin + 17
+  expect tape.labels.target_of(tape.code, origin + 12) == origin + 3
 }
 
 test "a branch has to land on an instruction or at the end" {
@@ -19,7 +19,6 @@ test "a branch has to land on an instruction or at the end" {
   }
 }
 
-test "every branch is found in a program that has nothing else" {
-  tape = Tape.of([u8(0x40), 0, 0, 0, 0].repeat(100)) else panic("it's a program")
-  expect tape.branch_ends == List.filled_by(100, i => u32(margin + 5 * i + 5))
+test "the padding doesn't complete a truncated instruction" {
+  for size in 1..5 { expect Tape.of([u8(0x03), 0, 0, 0, 0][..size]) is none }
 }

@@ -1,0 +1,54 @@
+// Helps to work on a program a block of 64 bytes at a time. A mask has a bit for each byte of a
+// block, and the first byte's is the lowest.
+
+import masks { clear_first_set_bit, first_set_bit }
+
+pub const block_size = 64
+
+// An index into a tape's code.
+pub type Position = u32
+
+pub inline fn has_lane(mask: u64, k: Int) -> Bool { (mask >> k) & 1 != 0 }
+
+// The bytes of a block that would take at least one, two and four bytes of operand, as opcodes.
+pub data Widths { one: u64, two: u64, four: u64 }
+
+// Returns the operands of the instructions at `starts`, as far as they're in the same block.
+pub inline fn Widths.operands(self, starts: u64) -> u64 {
+  four = starts & @four
+  ((starts & @one) <<% 1) | ((starts & @two) <<% 2) | (four <<% 3) | (four <<% 4)
+}
+
+// Returns the rest of those operands, as a mask of the next block.
+pub inline fn Widths.overhang(self, starts: u64) -> u64 {
+  four = starts & @four
+  ((starts & @one) >> 63) | ((starts & @two) >> 62) | (four >> 61) | (four >> 60)
+}
+
+// Returns the position of each bit that's set, given a mask for each block.
+pub simd fn positions_in(block_masks: [u64]) -> List<Position> {
+  var count: Size = 0
+  for mask in block_masks { count += mask.count_ones() }
+
+  var positions = List<Position>.filled(count + batch_size, 0), found: Size = 0
+  for block, mask in block_masks {
+    start = u32(block * block_size)
+    var rest = mask
+    loop {
+      edit batch = positions[found..found + batch_size]
+      found += min(rest.count_ones(), batch_size)
+      for k in 0..batch_size {
+        batch[k] = start + u32(first_set_bit(rest))
+        rest = clear_first_set_bit(rest)
+      }
+
+      if rest == 0 { break }
+    }
+  }
+
+  positions.truncate(count)
+  positions
+}
+
+// Writing a whole batch, and counting only the real ones, saves most blocks a mispredicted branch.
+const batch_size = 6

@@ -1,0 +1,116 @@
+// Turns a tape back into a program. It narrows the pushes, repairs the offsets and closes the
+// holes.
+
+import masks { bitmask_x64 }
+import ./blocks { Position, Widths, block_size, has_lane, positions_in }
+import ./opcodes
+import ./tape { Labels, Tape, origin }
+
+pub fn pack(take tape: Tape) -> List<u8> {
+  (layout, branches) = lay_out(edit tape.code, tape.starts)
+  repair_offsets(edit tape.code, edit tape.labels, layout, positions_in(branches))
+  close_holes(edit tape.code, layout)
+  copy tape.code[..packed_position(layout, tape.end)]
+}
+
+// Which of a block's bytes are kept, and where the first of them goes.
+data Kept { bytes: u64 = 0, packed_at: Position = 0 }
+
+inline fn packed_position(layout: [Kept], at: Size) -> Size {
+  kept = layout[at / block_size]
+  kept.packed_at + (kept.bytes & ((u64(1) << (at % block_size)) - 1)).count_ones()
+}
+
+// Gives each instruction its final opcode. Returns what's kept of each block, and its branches.
+simd fn lay_out(edit code: [u8], starts: [u64]) -> (List<Kept>, List<u64>) {
+  require code.size == starts.size * block_size
+
+  var layout = List.filled(starts.size, Kept {}), branches = List.filled(starts.size, u64(0))
+  var carried: u64 = 0, packed_at: Position = 0
+  for block in origin / block_size..starts.size - 1 {
+    at = block * block_size
+    live = starts[block]
+    var row = [u8(0); block_size]
+    for k in 0..block_size {
+      byte = code[at + k]
+      opcode = narrowed(
+        opcodes.unlabeled(byte),
+        code[at + k + 1],
+        code[at + k + 2],
+        code[at + k + 3],
+        code[at + k + 4],
+      )
+
+      row[k] = if has_lane(live, k) { opcode } else { byte }
+    }
+
+    for k in 0..block_size { code[at + k] = row[k] }
+
+    branch = bitmask_x64(k => row[k] >= opcodes.jump)
+    four = branch | bitmask_x64(k => row[k] == opcodes.push32)
+    widths = Widths {
+      one: four | bitmask_x64(k => row[k] <= opcodes.store),
+      two: four | bitmask_x64(k => row[k] == opcodes.push16),
+      four,
+    }
+
+    bytes = (live & bitmask_x64(k => row[k] != opcodes.nothing)) | widths.operands(live) | carried
+    carried = widths.overhang(live)
+    layout[block] = Kept { bytes, packed_at }
+    branches[block] = live & branch
+    packed_at += u32(bytes.count_ones())
+  }
+
+  (layout, branches)
+}
+
+// Returns the narrowest push that holds a push's value, given the four bytes after its opcode. Any
+// other opcode stays as it is.
+inline fn narrowed(opcode: u8, first: u8, second: u8, third: u8, fourth: u8) -> u8 {
+  fits16 = (third == sign_of(second)) & (fourth == third)
+  shorter = if (opcode == opcodes.push32) & fits16 { opcodes.push16 } else { opcode }
+  if (shorter == opcodes.push16) & (second == sign_of(first)) { opcodes.push8 } else { shorter }
+}
+
+inline fn sign_of(byte: u8) -> u8 {
+  if byte >= 0x80 { 0xff } else { 0 }
+}
+
+simd fn repair_offsets(edit code: [u8], edit labels: Labels, layout: [Kept], branches: [Position]) {
+  for branch in branches {
+    target = labels.target_of(code, branch)
+    offset = packed_position(layout, target) - packed_position(layout, branch) - 5
+    code.store_le32(branch + 1, u32.wrap(offset))  // A negative one is in two's complement.
+  }
+}
+
+// Moves the bytes that are kept to the front, with one shuffle for each group of eight. The padding
+// before the program keeps what's written away from what's still to be read.
+simd fn close_holes(edit code: [u8], layout: [Kept]) {
+  require code.size == layout.size * block_size
+
+  for block in origin / block_size..layout.size - 1 {
+    Kept { bytes, packed_at } = layout[block]
+    var to: Size = packed_at
+    for group in 0..8 {
+      kept = u8.wrap(bytes >> (8 * group))
+      var row = [u8(0); 16], packed = [u8(0); 16]
+      for k in 0..16 { row[k] = code[block * block_size + 8 * group + k] }
+      for k in 0..16 { packed[k] = row[Int(set_bits[kept][k] & 15)] }
+      code[to..to + 16].copy_from(packed)
+      to += kept.count_ones()
+    }
+  }
+}
+
+// For each byte, the positions of the bits that are set in it.
+const set_bits: [[u8; 16]; 256] = set_bit_table()
+
+fn set_bit_table() -> [[u8; 16]; 256] {
+  var rows = [[u8(0); 16]; 256]
+  for byte, edit row in rows {
+    for k, position in positions_in([u64(byte)]) { row[k] = u8(position) }
+  }
+
+  rows
+}
