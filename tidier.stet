@@ -5,7 +5,10 @@ pub module
 import ./src/instruction
 import ./src/interpreter
 import ./src/program { Program }
+import ./src/packer
+import ./src/rewriter
 import ./src/slider
+import ./src/tape { Tape }
 
 pub type Instruction = instruction.Instruction
 pub type Label = instruction.Label
@@ -17,7 +20,15 @@ pub type Line = interpreter.Line
 pub type Point = interpreter.Point
 
 // Returns a program that draws the same lines, and is no longer.
-pub fn tidy(bytes: [u8]) -> List<u8> fails Invalid { slider.tidy(program.decode(bytes)).encode() }
+pub fn tidy(bytes: [u8]) -> List<u8> fails Invalid {
+  tested claim same as plain_tidy
+
+  tape = Tape.of(bytes) else return plain_tidy(bytes)  // That fails, and says why.
+  packer.pack(rewriter.rewrite(tape, tape.starts))
+}
+
+// This says what `tidy` has to return.
+fn plain_tidy(bytes: [u8]) -> List<u8> fails Invalid { slider.tidy(program.decode(bytes)).encode() }
 
 // Runs a program in the reference interpreter, for at most max_steps instructions.
 pub fn run(bytes: [u8], max_steps: Size) -> Drawing fails Invalid {

@@ -25,6 +25,8 @@ pub const jump_if_not_zero: u8 = 0x42
 
 pub inline fn is_branch(opcode: u8) -> Bool { opcode -% jump <= jump_if_not_zero - jump }
 
+pub inline fn is_conditional(opcode: u8) -> Bool { opcode -% jump_if_zero <= 1 }
+
 pub inline fn is_push(opcode: u8) -> Bool { opcode <= push32 }
 
 // The rest are only found on a tape. This bit is added to an opcode that a branch lands on.
@@ -36,3 +38,6 @@ pub const nothing: u8 = 0x3f
 pub inline fn is_labeled(opcode: u8) -> Bool { opcode >= labeled }
 
 pub inline fn unlabeled(opcode: u8) -> u8 { opcode & ~labeled }
+
+// Returns the conditional branch that's taken just when this one isn't.
+pub inline fn opposite(branch: u8) -> u8 { branch ^ jump_if_zero ^ jump_if_not_zero }

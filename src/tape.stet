@@ -84,3 +84,15 @@ pub inline fn Labels.target_of(edit self, code: [u8], branch: Size) -> Size {
 
   label
 }
+
+// Hands all of a label's branches to another.
+pub inline fn Labels.merge(edit self, label: Size, other: Size) {
+  @cells[other] += @cells[label]
+  @cells[label] = merged + u32(other)
+}
+
+// Returns whether that was the label's last branch.
+pub inline fn Labels.forget_branch_to(edit self, label: Size) -> Bool {
+  @cells[label] -= 1
+  @cells[label] == 0
+}
