@@ -24,7 +24,7 @@ pub fn tidy(bytes: [u8]) -> List<u8> fails Invalid {
   tested claim same as plain_tidy
 
   tape = Tape.of(bytes) else return plain_tidy(bytes)  // That fails, and says why.
-  packer.pack(rewriter.rewrite(tape, tape.starts))
+  packer.pack(rewriter.rewrite(tape))
 }
 
 // This says what `tidy` has to return.

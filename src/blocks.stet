@@ -52,3 +52,14 @@ pub simd fn positions_in(block_masks: [u64]) -> List<Position> {
 
 // Writing a whole batch, and counting only the real ones, saves most blocks a mispredicted branch.
 const batch_size = 6
+
+// Follows one kind of instruction through the blocks, in order.
+pub data Follower { carried: u64 = 0 }
+
+// Returns the instructions of a block that come just after one of that kind, across any hole. An
+// addition's carry runs through a hole, and stops at the next start.
+pub inline fn Follower.after(edit self, kind: u64, starts: u64) -> u64 {
+  following = (((kind <<% 1) | @carried) +% ~starts) & starts
+  @carried = u64(Int((kind | @carried) > (starts ^ kind)))  // The last start is of the kind.
+  following
+}

@@ -6,11 +6,12 @@
 import ./bit_tree { BitTree }
 import ./constants { can_fold, fold, pushed_at }
 import ./opcodes { is_conditional, is_labeled, is_push, opposite, unlabeled }
+import ./stops { find_stops }
 import ./tape { Labels, Tape, origin }
 
-// `stops` has a mask for each block, and has to include every instruction where a rule ends.
-pub fn rewrite(take tape: Tape, take stops: List<u64>) -> Tape {
+pub fn rewrite(take tape: Tape) -> Tape {
   Tape { code, end, starts, labels } = take tape
+  stops = find_stops(code, starts)
   var rewriter = Rewriter { code, starts: BitTree(starts), labels, pending: BitTree(stops) }
   rewriter.slide()
   Tape { code: rewriter.code, end, starts: rewriter.starts.words, labels: rewriter.labels }
