@@ -8,6 +8,7 @@ import ./src/program { Program }
 import ./src/packer
 import ./src/rewriter
 import ./src/slider
+import ./src/sweeper
 import ./src/tape { Tape }
 
 pub type Instruction = instruction.Instruction
@@ -23,7 +24,8 @@ pub type Point = interpreter.Point
 pub fn tidy(bytes: [u8]) -> List<u8> fails Invalid {
   tested claim same as plain_tidy
 
-  tape = Tape.of(bytes) else return plain_tidy(bytes)  // That fails, and says why.
+  var tape = Tape.of(bytes) else return plain_tidy(bytes)  // That fails, and says why.
+  sweeper.sweep(edit tape)
   packer.pack(rewriter.rewrite(tape))
 }
 

@@ -1,5 +1,5 @@
 // Reads and folds the constants in a tape's code. Which push or operator comes next is hard to
-// predict, so none of this branches on it.
+// predict, so `pushed_at` and `fold` don't branch on it.
 
 import ./opcodes
 
@@ -27,4 +27,23 @@ pub inline fn fold(operator: u8, a: i32, b: i32) -> i32 {
   ]
 
   by_operator[operator - opcodes.add]
+}
+
+// Negating -32768 would take a wider push, and make the program longer.
+pub inline fn fold_unary(operator: u8, a: i32) -> i32? {
+  if operator == opcodes.is_zero { return i32(Int(a == 0)) }
+  if a == -32768 { none } else { i32(0) -% a }
+}
+
+// Gives a push another value, and keeps its label. It needs room for three bytes, or for five if
+// the value has more than 16 bits. The instructions that fold to a value always took that many.
+pub inline fn replace_push(edit code: [u8], push: Size, value: i32) {
+  label_bit = code[push] & opcodes.labeled
+  if i16.of(value) is not none {
+    code[push] = label_bit | opcodes.push16
+    code.store_le16(push + 1, u16.wrap(value))
+  } else {
+    code[push] = label_bit | opcodes.push32
+    code.store_le32(push + 1, u32.wrap(value))
+  }
 }

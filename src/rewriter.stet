@@ -4,7 +4,7 @@
 // equals no plain one, so only a window's first instruction is ever passed through `unlabeled`.
 
 import ./bit_tree { BitTree }
-import ./constants { can_fold, fold, pushed_at }
+import ./constants { can_fold, fold, fold_unary, pushed_at, replace_push }
 import ./opcodes { is_conditional, is_labeled, is_push, opposite, unlabeled }
 import ./stops { find_stops }
 import ./tape { Labels, Tape, origin }
@@ -35,8 +35,7 @@ simd fn Rewriter.slide(edit self) {
     match @code[last] {
       opcodes.labeled..=0xff => @at_label(before, last)
       opcodes.add..=opcodes.equal => @at_operator(before, last)
-      opcodes.negate => @at_negate(before, last)
-      opcodes.is_zero => @at_is_zero(before, last)
+      opcodes.negate | opcodes.is_zero => @at_unary(before, last)
       opcodes.store => @at_store(before, last)
       opcodes.swap => @at_swap(before, last)
       opcodes.drop => @at_drop(before, last)
@@ -72,18 +71,12 @@ inline fn Rewriter.at_operator(edit self, before: Size, last: Size) {
   }
 }
 
-inline fn Rewriter.at_negate(edit self, before: Size, last: Size) {
+inline fn Rewriter.at_unary(edit self, before: Size, last: Size) {
   if is_push(@opcode(before)) {
-    value = pushed_at(@code, before)
-    if value != -32768 { @fold_into(before, i32(0) -% value, last) }
-  } else if @opcode(before) == opcodes.negate {
+    result = fold_unary(@code[last], pushed_at(@code, before)) else return
+    @fold_into(before, result, last)
+  } else if @opcode(before) == opcodes.negate and @code[last] == opcodes.negate {
     @cancel(before, last)
-  }
-}
-
-inline fn Rewriter.at_is_zero(edit self, before: Size, last: Size) {
-  if is_push(@opcode(before)) {
-    @fold_into(before, i32(Int(pushed_at(@code, before) == 0)), last)
   }
 }
 
@@ -171,17 +164,9 @@ fn Rewriter.at_jump(edit self, before: Size, jump: Size) {
   @revisit(unreached)
 }
 
-// Replaces a push with its result, and removes the instruction that worked on it. The narrowest
-// push of a result always fits in the bytes that the window took.
+// Replaces a push with its result, and removes the instruction that worked on it.
 fn Rewriter.fold_into(edit self, push: Size, value: i32, last: Size) {
-  if i16.of(value) is not none {
-    @set_opcode(push, opcodes.push16)
-    @code.store_le16(push + 1, u16.wrap(value))
-  } else {
-    @set_opcode(push, opcodes.push32)
-    @code.store_le32(push + 1, u32.wrap(value))
-  }
-
+  replace_push(edit @code, push, value)
   @starts.remove(last)
   @revisit_after(last)
 }

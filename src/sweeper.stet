@@ -1,0 +1,123 @@
+// Makes the commonest rewrites a block at a time, before the window slides.
+//
+// The order of rewrites can change the result, as in `load, load, swap, add`. So a rewrite belongs
+// here only if the window would get the same result from it, whatever came before.
+
+import masks { Lane64, bitmask_x64, clear_first_set_bit, first_set_bit }
+import ./blocks { Follower, block_size, has_lane }
+import ./constants { can_fold, fold, fold_unary, pushed_at, replace_push }
+import ./opcodes { is_push, unlabeled }
+import ./tape { Tape, origin }
+
+pub fn sweep(edit tape: Tape) {
+  cancel_pairs(edit tape.code, edit tape.starts)
+  fold_arithmetic(edit tape.code, edit tape.starts)
+}
+
+// Removes neighbors that undo each other. A long pair's first instruction has an operand.
+simd fn cancel_pairs(edit code: [u8], edit starts: [u64]) {
+  require code.size == starts.size * block_size
+
+  var carried: u64 = 0
+  for block in origin / block_size..starts.size - 1 {
+    at = block * block_size
+    live = starts[block] & ~carried
+    var short = live & bitmask_x64(k => is_short_pair(unlabeled(code[at + k]), code[at + k + 1]))
+    short &= ~(short <<% 1)  // In a run of swaps, the pairs overlap.
+    long = live
+      & bitmask_x64(k => is_long_pair(unlabeled(code[at + k]), code[at + k + 1], code[at + k + 2]))
+    firsts = short | long
+    holding_labels = firsts & bitmask_x64(k => opcodes.is_labeled(code[at + k]))
+    starts[block] = (live & ~(firsts | (short <<% 1) | (long <<% 2))) | holding_labels
+    carried = (short >> 63) | (long >> 62)
+
+    var row = [u8(0); block_size]
+    for k in 0..block_size { row[k] = code[at + k] }
+    for k in 0..block_size {
+      code[at + k] = if has_lane(holding_labels, k) {
+        opcodes.labeled | opcodes.nothing
+      } else {
+        row[k]
+      }
+    }
+  }
+}
+
+inline fn is_short_pair(first: u8, second: u8) -> Bool {
+  is_copy = (first == opcodes.dup) | (first == opcodes.over)
+  ((first == opcodes.swap) & (second == opcodes.swap)) | (is_copy & (second == opcodes.drop))
+}
+
+inline fn is_long_pair(first: u8, operand: u8, second: u8) -> Bool {
+  adds_zero = (operand == 0) & (second -% opcodes.add <= 1)
+  multiplies_by_one = (operand == 1) & (second -% opcodes.multiply <= 1)
+  is_dropped = second == opcodes.drop
+  ((first == opcodes.push8) & (is_dropped | adds_zero | multiplies_by_one))
+    | ((first == opcodes.load) & is_dropped)
+}
+
+simd fn fold_arithmetic(edit code: [u8], edit starts: [u64]) {
+  require code.size == starts.size * block_size
+
+  var constants = Follower {}
+  for block in origin / block_size..starts.size - 1 {
+    at = block * block_size
+    var live = NearStarts { earlier: starts[block - 1], current: starts[block] }
+    push = live.current & bitmask_x64(k => is_push(unlabeled(code[at + k])))
+    unary = live.current & bitmask_x64(k => opcodes.is_unary(code[at + k]))
+    operator = live.current & bitmask_x64(k => opcodes.is_operator(code[at + k]))
+
+    // An operator can only fold if it's in a run of pushes and arithmetic, after two constants in a
+    // row. Adding a bit clears the rest of its run. The first run may have begun in the last block.
+    runs = push | unary | operator | ~live.current
+    second_constants = constants.after(push | unary, live.current) & push
+    var candidates = unary | (operator & ~(runs +% (second_constants | 1)))
+
+    edit near = code[at - block_size..at + 2 * block_size]
+    while candidates != 0 {
+      fold_at(edit near, edit live, first_set_bit(candidates))
+      candidates = clear_first_set_bit(candidates)
+    }
+
+    (starts[block - 1], starts[block]) = (live.earlier, live.current)
+  }
+}
+
+// The starts of a block, and of the one before it.
+data NearStarts { earlier: u64, current: u64 }
+
+// Folds the arithmetic in one lane of the current block, if its operands are pushes within the 64
+// bytes before it. `near` is the code from the start of the earlier block.
+inline fn fold_at(edit near: [u8], edit live: NearStarts, lane: Lane64) {
+  operator = near[block_size + lane]
+  operator_bit = u64(1) << lane
+  in_current = operator_bit - 1
+
+  // Bit k is set if an instruction starts at near[lane + k].
+  recent = ((live.current & in_current) | (live.earlier & ~in_current)).rotate_right(lane)
+  if recent == 0 { return }
+  second = lane + last_set_bit(recent)
+  if opcodes.is_unary(operator) {
+    if not is_push(unlabeled(near[second])) { return }
+    result = fold_unary(operator, pushed_at(near, second)) else return
+    replace_push(edit near, second, result)
+    live.current ^= operator_bit
+    return
+  }
+
+  older = recent ^ (u64(1) << last_set_bit(recent))
+  if older == 0 { return }
+  first = lane + last_set_bit(older)
+  if not is_push(unlabeled(near[first]) | near[second]) { return }  // That tests both at once.
+  b = pushed_at(near, second)
+  if not can_fold(operator, b) { return }
+
+  // The widest push always fits here, and packing narrows it.
+  near.store_le32(first + 1, u32.wrap(fold(operator, pushed_at(near, first), b)))
+  near[first] |= opcodes.push32
+  second_bit = u64(1) << (second % block_size)
+  live.current ^= operator_bit | (second_bit & in_current)
+  live.earlier ^= second_bit & ~in_current
+}
+
+inline fn last_set_bit(mask: u64) -> Lane64 { 63 - mask.leading_zeros() }
