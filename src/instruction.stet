@@ -34,7 +34,7 @@ pub type Instruction =
 // In a longer program, a branch's offset couldn't reach every spot.
 pub const max_program_size = 0x7fff_ffff
 
-const branch_size = 5
+pub const branch_size = 5
 
 // Why some bytes aren't a program. A number is the position of the instruction that's at fault.
 pub type Invalid =

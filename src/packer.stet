@@ -3,6 +3,7 @@
 
 import masks { bitmask_x64 }
 import ./blocks { Position, Widths, block_size, has_lane, positions_in }
+import ./instruction { branch_size }
 import ./opcodes
 import ./tape { Labels, Tape, origin }
 
@@ -79,7 +80,7 @@ inline fn sign_of(byte: u8) -> u8 {
 simd fn repair_offsets(edit code: [u8], edit labels: Labels, layout: [Kept], branches: [Position]) {
   for branch in branches {
     target = labels.target_of(code, branch)
-    offset = packed_position(layout, target) - packed_position(layout, branch) - 5
+    offset = packed_position(layout, target) - packed_position(layout, branch) - branch_size
     code.store_le32(branch + 1, u32.wrap(offset))  // A negative one is in two's complement.
   }
 }

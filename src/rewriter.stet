@@ -10,11 +10,17 @@ import ./stops { find_stops }
 import ./tape { Labels, Tape, origin }
 
 pub fn rewrite(take tape: Tape) -> Tape {
-  Tape { code, end, starts, labels } = take tape
+  Tape { code, end, starts, labels, short_branches } = take tape
   stops = find_stops(code, starts)
   var rewriter = Rewriter { code, starts: BitTree(starts), labels, pending: BitTree(stops) }
   rewriter.slide()
-  Tape { code: rewriter.code, end, starts: rewriter.starts.words, labels: rewriter.labels }
+  Tape {
+    code: rewriter.code,
+    end,
+    starts: rewriter.starts.words,
+    labels: rewriter.labels,
+    short_branches,
+  }
 }
 
 type Rewriter {

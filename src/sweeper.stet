@@ -4,14 +4,38 @@
 // here only if the window would get the same result from it, whatever came before.
 
 import masks { Lane64, bitmask_x64, clear_first_set_bit, first_set_bit }
-import ./blocks { Follower, block_size, has_lane }
+import ./blocks { Follower, Position, block_size, has_lane }
 import ./constants { can_fold, fold, fold_unary, pushed_at, replace_push }
-import ./opcodes { is_push, unlabeled }
-import ./tape { Tape, origin }
+import ./instruction { branch_size }
+import ./opcodes { is_push, opposite, unlabeled }
+import ./tape { Labels, Tape, origin, written_target }
 
 pub fn sweep(edit tape: Tape) {
+  remove_hops(edit tape.code, edit tape.starts, edit tape.labels, tape.short_branches)
   cancel_pairs(edit tape.code, edit tape.starts)
   fold_arithmetic(edit tape.code, edit tape.starts)
+}
+
+// Removes each jump to the next instruction, and makes one branch of each branch over a jump.
+simd fn remove_hops(
+  edit code: [u8],
+  edit starts: [u64],
+  edit labels: Labels,
+  branches: [Position],
+) {
+  for branch in branches {
+    next = branch + branch_size
+    target = written_target(code, branch)
+    is_jump = unlabeled(code[branch]) == opcodes.jump
+    skips_jump = (target != next) & (code[next] == opcodes.jump)
+    if not ((is_jump & (target == next)) | ((not is_jump) & skips_jump)) { continue }
+
+    code[next] = if is_jump { code[next] } else { opposite(unlabeled(code[branch])) }
+    if labels.forget_branch_to(target) { code[target] = unlabeled(code[target]) }
+    label_bit = code[branch] & opcodes.labeled
+    code[branch] = label_bit | opcodes.nothing
+    starts[branch / block_size] ^= u64(Int(label_bit == 0)) << (branch % block_size)
+  }
 }
 
 // Removes neighbors that undo each other. A long pair's first instruction has an operand.
@@ -26,13 +50,22 @@ simd fn cancel_pairs(edit code: [u8], edit starts: [u64]) {
     short &= ~(short <<% 1)  // In a run of swaps, the pairs overlap.
     long = live
       & bitmask_x64(k => is_long_pair(unlabeled(code[at + k]), code[at + k + 1], code[at + k + 2]))
-    firsts = short | long
+
+    // A test for zero goes too, if the branch after it is in this block and so can be reversed.
+    tests = live
+      & ~(u64(1) << 63)
+      & bitmask_x64(k => is_zero_test(unlabeled(code[at + k]), code[at + k + 1]))
+    firsts = short | long | tests
     holding_labels = firsts & bitmask_x64(k => opcodes.is_labeled(code[at + k]))
     starts[block] = (live & ~(firsts | (short <<% 1) | (long <<% 2))) | holding_labels
     carried = (short >> 63) | (long >> 62)
 
     var row = [u8(0); block_size]
     for k in 0..block_size { row[k] = code[at + k] }
+    for k in 0..block_size {
+      row[k] = if has_lane(tests << 1, k) { opposite(row[k]) } else { row[k] }
+    }
+
     for k in 0..block_size {
       code[at + k] = if has_lane(holding_labels, k) {
         opcodes.labeled | opcodes.nothing
@@ -54,6 +87,10 @@ inline fn is_long_pair(first: u8, operand: u8, second: u8) -> Bool {
   is_dropped = second == opcodes.drop
   ((first == opcodes.push8) & (is_dropped | adds_zero | multiplies_by_one))
     | ((first == opcodes.load) & is_dropped)
+}
+
+inline fn is_zero_test(first: u8, second: u8) -> Bool {
+  (first == opcodes.is_zero) & opcodes.is_conditional(second)
 }
 
 simd fn fold_arithmetic(edit code: [u8], edit starts: [u64]) {

@@ -2,7 +2,7 @@
 // removed leaves a hole, so every offset stays right until the tape is packed.
 
 import ./blocks { Position, block_size, has_lane, positions_in }
-import ./instruction { max_program_size }
+import ./instruction { branch_size, max_program_size }
 import ./opcodes
 import ./scanner { Scan, scan }
 
@@ -17,6 +17,7 @@ pub data Tape {
   end: Size,          // The padding here is always labeled, so unreachable code ends at it.
   starts: List<u64>,  // A mask for each block, of the instructions that haven't been removed.
   labels: Labels,
+  short_branches: List<Position>,  // Those that skipped at most a jump's length, when decoded.
 }
 
 // Returns none if the bytes aren't a program. `program.decode` can say why.
@@ -34,33 +35,45 @@ pub fn Tape.of(bytes: [u8]) -> Tape? {
   Scan { starts, branches } = try scan(code)
   if not is_start(starts, end) { return none }  // The last instruction is truncated.
 
-  labels = try label_targets(edit code, end, starts, positions_in(branches))
-  Tape { code, end, starts, labels }
+  (labels, short_branches) = try label_targets(edit code, end, starts, positions_in(branches))
+  Tape { code, end, starts, labels, short_branches }
 }
 
 inline fn is_start(starts: [u64], at: Size) -> Bool {
   has_lane(starts[at / block_size], at % block_size)
 }
 
-// Returns none if a branch lands outside the program, or in the middle of an instruction.
-simd fn label_targets(edit code: [u8], end: Size, starts: [u64], branches: [Position]) -> Labels? {
+// Also returns the short branches. Returns none if a branch lands outside the program, or in the
+// middle of an instruction.
+simd fn label_targets(
+  edit code: [u8],
+  end: Size,
+  starts: [u64],
+  take branches: List<Position>,
+) -> (Labels, List<Position>)? {
   require end < code.size
 
   var cells = List.filled(end + 1, u32(0))
   code[end] |= opcodes.labeled
   cells[end] = 1
-  for branch in branches {
+  var short_count: Size = 0
+  for i in 0..branches.size {
+    branch = branches[i]
     target = written_target(code, branch)
     if not origin <= target <= end or not is_start(starts, target) { return none }
     code[target] |= opcodes.labeled
     cells[target] += 1
+    branches[short_count] = branch
+    short_count += Int(code.load_le32(branch + 1) <= branch_size)
   }
 
-  Labels { cells }
+  branches.truncate(short_count)
+  (Labels { cells }, branches)
 }
 
-inline fn written_target(code: [u8], branch: Size) -> Int {
-  branch + 5 + i32.wrap(code.load_le32(branch + 1))
+// Returns where a branch's offset points, whether or not that label has been merged.
+pub inline fn written_target(code: [u8], branch: Size) -> Int {
+  branch + branch_size + i32.wrap(code.load_le32(branch + 1))
 }
 
 // A label is named by its position, and its cell holds the number of branches that go to it. Once
