@@ -2,14 +2,11 @@
 
 pub module
 
+import ./src/fast
 import ./src/instruction
 import ./src/interpreter
 import ./src/program { Program }
-import ./src/packer
-import ./src/rewriter
 import ./src/slider
-import ./src/sweeper
-import ./src/tape { Tape }
 
 pub type Instruction = instruction.Instruction
 pub type Label = instruction.Label
@@ -24,9 +21,7 @@ pub type Point = interpreter.Point
 pub fn tidy(bytes: [u8]) -> List<u8> fails Invalid {
   tested claim same as plain_tidy
 
-  var tape = Tape.of(bytes) else return plain_tidy(bytes)  // That fails, and says why.
-  sweeper.sweep(edit tape)
-  packer.pack(rewriter.rewrite(tape))
+  fast.tidy(bytes) else plain_tidy(bytes)  // For broken bytes, the plain one says what's wrong.
 }
 
 // This says what `tidy` has to return.

@@ -99,3 +99,17 @@ test "an editor's programs, at their real size" {
   bytes = assemble(naive_program(each(0..10), 2000))
   expect tidy(bytes) == plain_tidy(bytes)
 }
+
+test "crowded programs in a row, cut into small pieces" {
+  set_time_limit(120s)
+  var rng = random.new(1)
+  for _ in 0..500 {
+    bytes = List.filled_by(6, _ => crowded_program(edit rng, 12)).flatten()
+    expect fast.tidy(bytes, piece_size: 64) == plain_tidy(bytes)
+  }
+}
+
+test "an editor's program that's long enough to be cut" {
+  bytes = assemble(naive_program(1, 50_000))
+  expect tidy(bytes) == plain_tidy(bytes)
+}

@@ -10,6 +10,10 @@ pub type Position = u32
 
 pub inline fn has_lane(mask: u64, k: Int) -> Bool { (mask >> k) & 1 != 0 }
 
+pub inline fn has_position(block_masks: [u64], at: Size) -> Bool {
+  has_lane(block_masks[at / block_size], at % block_size)
+}
+
 // The bytes of a block that would take at least one, two and four bytes of operand, as opcodes.
 pub data Widths { one: u64, two: u64, four: u64 }
 

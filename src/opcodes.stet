@@ -31,6 +31,8 @@ pub inline fn is_push(opcode: u8) -> Bool { opcode <= push32 }
 
 pub inline fn is_operator(opcode: u8) -> Bool { opcode -% add <= equal - add }
 
+pub inline fn is_command(opcode: u8) -> Bool { forward <= opcode <= pen_down }
+
 pub inline fn is_unary(opcode: u8) -> Bool { opcode -% negate <= is_zero - negate }
 
 // The rest are only found on a tape. This bit is added to an opcode that a branch lands on.

@@ -4,11 +4,11 @@ import masks { bitmask_x64 }
 import ./blocks { Widths, block_size }
 import ./opcodes
 
-// Each has a mask for each block.
-pub data Scan { starts: List<u64>, branches: List<u64> }
+// Each list has a mask for each block.
+pub data Scan { starts: List<u64>, branches: List<u64>, has_unknown_opcode: Bool }
 
-// Returns none if an opcode is unknown. The last instruction may run past the end.
-pub simd fn scan(code: [u8]) -> Scan? {
+// Only whole blocks are scanned. The last instruction may run past them.
+pub simd fn scan(code: [u8]) -> Scan {
   block_count = code.size / block_size
   var starts = List.filled(block_count, u64(0)), branches = List.filled(block_count, u64(0))
   var carried: u64 = 0, unknown: u64 = 0
@@ -32,7 +32,7 @@ pub simd fn scan(code: [u8]) -> Scan? {
     branches[block] = found & branch
   }
 
-  if unknown == 0 { Scan { starts, branches } } else { none }
+  Scan { starts, branches, has_unknown_opcode: unknown != 0 }
 }
 
 // A byte starts an instruction unless an earlier start has it as an operand. Each pass applies that

@@ -4,7 +4,10 @@ import ./instruction { read }
 
 const code_size = 20 * block_size
 
-fn scanned_starts(code: [u8]) -> List<Position>? { positions_in((try scan(code)).starts) }
+fn scanned_starts(code: [u8]) -> List<Position>? {
+  found = scan(code)
+  if found.has_unknown_opcode { none } else { positions_in(found.starts) }
+}
 
 // Reads one instruction at a time. Scanning doesn't look at operands, so they're all zero here.
 fn read_starts(code: [u8]) -> List<Position>? {

@@ -1,7 +1,7 @@
 // A program that's decoded where it lies. Instructions are rewritten in place, and one that's
 // removed leaves a hole, so every offset stays right until the tape is packed.
 
-import ./blocks { Position, block_size, has_lane, positions_in }
+import ./blocks { Position, block_size, has_position, positions_in }
 import ./instruction { branch_size, max_program_size }
 import ./opcodes
 import ./scanner { Scan, scan }
@@ -22,7 +22,7 @@ pub data Tape {
 
 // Returns none if the bytes aren't a program. `program.decode` can say why.
 pub fn Tape.of(bytes: [u8]) -> Tape? {
-  if bytes.size > max_program_size { return none }
+  require bytes.size <= max_program_size
 
   end = origin + bytes.size
   size = (end + 1).round_up(block_size) + block_size
@@ -32,15 +32,20 @@ pub fn Tape.of(bytes: [u8]) -> Tape? {
   code.extend(bytes)
   code.grow_to(size, padding)
 
-  Scan { starts, branches } = try scan(code)
-  if not is_start(starts, end) { return none }  // The last instruction is truncated.
+  Scan { starts, branches, has_unknown_opcode } = scan(code)
+  if has_unknown_opcode { return none }
+  if not has_position(starts, end) { return none }  // The last instruction is truncated.
 
   (labels, short_branches) = try label_targets(edit code, end, starts, positions_in(branches))
   Tape { code, end, starts, labels, short_branches }
 }
 
-inline fn is_start(starts: [u64], at: Size) -> Bool {
-  has_lane(starts[at / block_size], at % block_size)
+// Returns whether the last thing on the tape is a move, a turn or a pen change, and not a label.
+pub fn Tape.ends_with_command(self) -> Bool {
+  last = @end - 1
+  has_position(@starts, last)
+    and opcodes.is_command(opcodes.unlabeled(@code[last]))
+    and @labels.cells[@end] == 1
 }
 
 // Also returns the short branches. Returns none if a branch lands outside the program, or in the
@@ -60,7 +65,7 @@ simd fn label_targets(
   for i in 0..branches.size {
     branch = branches[i]
     target = written_target(code, branch)
-    if not origin <= target <= end or not is_start(starts, target) { return none }
+    if not origin <= target <= end or not has_position(starts, target) { return none }
     code[target] |= opcodes.labeled
     cells[target] += 1
     branches[short_count] = branch
