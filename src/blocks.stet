@@ -31,18 +31,19 @@ pub inline fn Widths.overhang(self, starts: u64) -> u64 {
 
 // Returns the position of each bit that's set, given a mask for each block.
 pub simd fn positions_in(block_masks: [u64]) -> List<Position> {
+  require block_masks.size * block_size < 1 << 32
+
   var count: Size = 0
   for mask in block_masks { count += mask.count_ones() }
 
   var positions = List<Position>.filled(count + batch_size, 0), found: Size = 0
   for block, mask in block_masks {
-    start = u32(block * block_size)
     var rest = mask
     loop {
       edit batch = positions[found..found + batch_size]
       found += min(rest.count_ones(), batch_size)
       for k in 0..batch_size {
-        batch[k] = start + u32(first_set_bit(rest))
+        batch[k] = u32(block * block_size + first_set_bit(rest))
         rest = clear_first_set_bit(rest)
       }
 
@@ -61,9 +62,9 @@ const batch_size = 6
 pub data Follower { carried: u64 = 0 }
 
 // Returns the instructions of a block that come just after one of that kind, across any hole. An
-// addition's carry runs through a hole, and stops at the next start.
+// addition's carry runs through a hole, and stops at the next start. A block that has no starts has
+// to be skipped.
 pub inline fn Follower.after(edit self, kind: u64, starts: u64) -> u64 {
-  following = (((kind <<% 1) | @carried) +% ~starts) & starts
-  @carried = u64(Int((kind | @carried) > (starts ^ kind)))  // The last start is of the kind.
-  following
+  sum = (kind | ~starts) +% kind
+  (sum +% replace(edit @carried, u64(Int(sum < kind)))) & starts
 }

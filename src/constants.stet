@@ -4,10 +4,14 @@
 import ./opcodes
 
 pub inline fn pushed_at(code: [u8], push: Size) -> i32 {
-  // Of the 32 bits that are read, push8, push16 and push32 have 24, 16 and none to spare.
-  spare = (32 - (4 << (code[push] & 3))) & 31
+  spare = spare_bits[code[push] & 3]
   i32.wrap(code.load_le32(push + 1) <<% spare) >> spare
 }
+
+type Shift = Int where 0 <= it < 32
+
+// How many of the 32 bits after each push's opcode aren't its operand.
+const spare_bits: [Shift; 4] = [0, 24, 16, 0]
 
 // A division by zero has to stay in the program, to stop the turtle.
 pub inline fn can_fold(operator: u8, b: i32) -> Bool {
@@ -15,18 +19,17 @@ pub inline fn can_fold(operator: u8, b: i32) -> Bool {
 }
 
 pub inline fn fold(operator: u8, a: i32, b: i32) -> i32 {
-  divisor = Int(b) + Int(b == 0)  // The quotient is worked out even where it isn't wanted.
-  by_operator = [
-    a +% b,
-    a -% b,
-    a *% b,
-    i32.wrap(Int(a) / divisor),
-    i32.wrap(Int(a) % divisor),
-    i32(Int(a < b)),
-    i32(Int(a == b)),
-  ]
-
-  by_operator[operator - opcodes.add]
+  if operator <= opcodes.multiply {
+    sum = a +% (if operator == opcodes.add { b } else { i32(0) -% b })
+    product = a *% b
+    if operator == opcodes.multiply { product } else { sum }
+  } else if operator <= opcodes.remainder {
+    quotient = i32.wrap(Int(a) / b)
+    remainder = a -% quotient *% b
+    if operator == opcodes.divide { quotient } else { remainder }
+  } else {
+    i32(Int(if operator == opcodes.less { a < b } else { a == b }))
+  }
 }
 
 // Negating -32768 would take a wider push, and make the program longer.

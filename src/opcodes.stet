@@ -14,6 +14,7 @@ pub const subtract: u8 = 0x21
 pub const multiply: u8 = 0x22
 pub const divide: u8 = 0x23
 pub const remainder: u8 = 0x24
+pub const less: u8 = 0x25
 pub const equal: u8 = 0x26
 pub const negate: u8 = 0x27
 pub const is_zero: u8 = 0x28

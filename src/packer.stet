@@ -92,23 +92,26 @@ simd fn close_holes(edit code: [u8], layout: [Kept]) {
 
   for block in origin / block_size..layout.size - 1 {
     Kept { bytes, packed_at } = layout[block]
+    if packed_at > block * block_size { panic("packing only moves bytes back") }
     var to: Size = packed_at
     for group in 0..8 {
       kept = u8.wrap(bytes >> (8 * group))
       var row = [u8(0); 16], packed = [u8(0); 16]
       for k in 0..16 { row[k] = code[block * block_size + 8 * group + k] }
-      for k in 0..16 { packed[k] = row[Int(set_bits[kept][k] & 15)] }
+      for k in 0..16 { packed[k] = row[Int(set_bits[kept][k])] }
       code[to..to + 16].copy_from(packed)
       to += kept.count_ones()
     }
   }
 }
 
-// For each byte, the positions of the bits that are set in it.
-const set_bits: [[u8; 16]; 256] = set_bit_table()
+type Bit = u8 where it < 8
 
-fn set_bit_table() -> [[u8; 16]; 256] {
-  var rows = [[u8(0); 16]; 256]
+// For each byte, the positions of the bits that are set in it.
+const set_bits: [[Bit; 16]; 256] = set_bit_table()
+
+fn set_bit_table() -> [[Bit; 16]; 256] {
+  var rows: [[Bit; 16]; 256] = [[0; 16]; 256]
   for byte, edit row in rows {
     for k, position in positions_in([u64(byte)]) { row[k] = u8(position) }
   }

@@ -149,7 +149,7 @@ inline fn Rewriter.at_label(edit self, before: Size, label: Size) {
 }
 
 // Threads a jump, by merging its label into its target's, and then drops what can't be reached.
-fn Rewriter.at_jump(edit self, before: Size, jump: Size) {
+inline fn Rewriter.at_jump(edit self, before: Size, jump: Size) {
   label = if @opcode(before) == opcodes.nothing { before } else { jump }
   if is_labeled(@code[label]) and @target_of(jump) != label {
     return @merge(label, @target_of(jump))
@@ -159,9 +159,11 @@ fn Rewriter.at_jump(edit self, before: Size, jump: Size) {
   while not is_labeled(@code[unreached]) {
     @starts.remove(unreached)
     if opcodes.is_branch(@code[unreached]) {
-      // If an earlier label goes with it, the rewrites there come before the rest of these.
-      @forget_branch_to(@target_of(unreached))
-      return @revisit(jump)
+      target = @target_of(unreached)
+      @forget_branch_to(target)
+
+      // If an earlier label has gone, the rewrites there come before the rest of these.
+      if target <= jump and not is_labeled(@code[target]) { return @revisit(jump) }
     }
 
     unreached = @next(unreached)
@@ -171,7 +173,7 @@ fn Rewriter.at_jump(edit self, before: Size, jump: Size) {
 }
 
 // Replaces a push with its result, and removes the instruction that worked on it.
-fn Rewriter.fold_into(edit self, push: Size, value: i32, last: Size) {
+inline fn Rewriter.fold_into(edit self, push: Size, value: i32, last: Size) {
   replace_push(edit @code, push, value)
   @starts.remove(last)
   @revisit_after(last)
@@ -207,13 +209,13 @@ inline fn Rewriter.shorten(edit self, first: Size, last: Size, opcode: u8) {
   @remove(first)
 }
 
-fn Rewriter.change(edit self, at: Size, opcode: u8) {
+inline fn Rewriter.change(edit self, at: Size, opcode: u8) {
   @set_opcode(at, opcode)
   @revisit(at)
   @revisit_after(at)
 }
 
-fn Rewriter.remove(edit self, at: Size) {
+inline fn Rewriter.remove(edit self, at: Size) {
   if is_labeled(@code[at]) { @set_opcode(at, opcodes.nothing) } else { @starts.remove(at) }
   @revisit_after(at)
 }
@@ -228,7 +230,7 @@ inline fn Rewriter.forget_branch_to(edit self, label: Size) {
   if @labels.forget_branch_to(label) { @remove_label(label) }
 }
 
-fn Rewriter.remove_label(edit self, label: Size) {
+inline fn Rewriter.remove_label(edit self, label: Size) {
   @code[label] = @opcode(label)
   if @code[label] == opcodes.nothing { @starts.remove(label) }
   before = @previous(label)

@@ -11,43 +11,75 @@ pub data Scan { starts: List<u64>, branches: List<u64>, has_unknown_opcode: Bool
 pub simd fn scan(code: [u8]) -> Scan {
   block_count = code.size / block_size
   var starts = List.filled(block_count, u64(0)), branches = List.filled(block_count, u64(0))
-  var carried: u64 = 0, unknown: u64 = 0
-  for block in 0..block_count {
-    var row = [u8(0); block_size], known = [u8(0); block_size]
-    for k in 0..block_size { row[k] = code[block * block_size + k] }
-    for k in 0..block_size { known[k] = known_opcodes[Int(min(row[k], 63))] }
+  var carried: u64 = 0, any_unknown: u64 = 0
+  for first in 0..block_count by group_size {
+    count = min(group_size, block_count - first)
+    var widths = GroupWidths {}, unknown = [u64(0); group_size]
+    for i in 0..count {
+      var row = [u8(0); block_size], known = [u8(0); block_size]
+      for k in 0..block_size { row[k] = code[(first + i) * block_size + k] }
+      for k in 0..block_size { known[k] = known_opcodes[Int(min(row[k], 63))] }
 
-    branch = bitmask_x64(k => opcodes.is_branch(row[k]))
-    four = branch | bitmask_x64(k => row[k] == opcodes.push32)
-    widths = Widths {
-      one: four | bitmask_x64(k => row[k] -% opcodes.push8 < opcodes.store),
-      two: four | bitmask_x64(k => row[k] == opcodes.push16),
-      four,
+      branch = bitmask_x64(k => opcodes.is_branch(row[k]))
+      four = branch | bitmask_x64(k => row[k] == opcodes.push32)
+      widths.one[i] = four | bitmask_x64(k => row[k] -% opcodes.push8 < opcodes.store)
+      widths.two[i] = four | bitmask_x64(k => row[k] == opcodes.push16)
+      widths.four[i] = four
+      unknown[i] = ~branch & bitmask_x64(k => known[k] == 0)
+      branches[first + i] = branch
     }
 
-    found = find_starts(widths, carried)
-    carried = widths.overhang(found)
-    unknown |= found & ~branch & bitmask_x64(k => known[k] == 0)
-    starts[block] = found
-    branches[block] = found & branch
+    found = find_starts(widths, edit carried)
+    for i in 0..count {
+      starts[first + i] = found[i]
+      branches[first + i] &= found[i]
+      any_unknown |= unknown[i] & found[i]
+    }
   }
 
-  Scan { starts, branches, has_unknown_opcode: unknown != 0 }
+  Scan { starts, branches, has_unknown_opcode: any_unknown != 0 }
+}
+
+// This many blocks are worked on side by side, with one mask in each lane of a vector.
+const group_size = 8
+
+type Group = [u64; group_size]
+
+data GroupWidths {
+  one: Group = [0; group_size],
+  two: Group = [0; group_size],
+  four: Group = [0; group_size],
 }
 
 // A byte starts an instruction unless an earlier start has it as an operand. Each pass applies that
 // rule to a guess, and gets at least one more byte right. Few operands look like opcodes, so a few
-// passes usually settle the whole block.
-inline fn find_starts(widths: Widths, carried: u64) -> u64 {
-  var starts = ~carried
+// passes usually settle the whole group. `carried` is the operand that hangs over from the last
+// one.
+inline fn find_starts(widths: GroupWidths, edit carried: u64) -> Group {
+  var starts = [~u64(0); group_size]
   loop {
-    var guess = starts
-    for _ in 0..6 {  // Testing after each pass would be a branch that's hard to predict.
-      guess = starts
-      starts = ~(carried | widths.operands(guess))
+    var operands = [u64(0); group_size], overhangs = [u64(0); group_size], changed: u64 = 0
+    for i in 0..group_size {
+      block = Widths { one: widths.one[i], two: widths.two[i], four: widths.four[i] }
+      operands[i] = block.operands(starts[i])
+      overhangs[i] = block.overhang(starts[i])
     }
 
-    if starts == guess { return starts }
+    var from_before = [u64(0); group_size]
+    for i in 0..group_size {
+      from_before[i] = overhangs[(i + group_size - 1) % group_size]
+    }
+
+    for i in 0..group_size {
+      better = ~(operands[i] | (if i == 0 { carried } else { from_before[i] }))
+      changed |= better ^ starts[i]
+      starts[i] = better
+    }
+
+    if changed == 0 {
+      carried = from_before[0]
+      return starts
+    }
   }
 }
 

@@ -16,6 +16,8 @@ pub simd fn find_stops(code: [u8], starts: [u64]) -> List<u64> {
   for block in origin / block_size..starts.size - 1 {
     at = block * block_size
     live = starts[block]
+    if live == 0 { continue }
+
     var row = [u8(0); block_size]
     for k in 0..block_size { row[k] = opcodes.unlabeled(code[at + k]) }
 

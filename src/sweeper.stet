@@ -30,13 +30,21 @@ simd fn remove_hops(
     skips_jump = (target != next) & (code[next] == opcodes.jump)
     if not ((is_jump & (target == next)) | ((not is_jump) & skips_jump)) { continue }
 
-    code[next] = if is_jump { code[next] } else { opposite(unlabeled(code[branch])) }
-    if labels.forget_branch_to(target) { code[target] = unlabeled(code[target]) }
+    code[next] += to_reversed_branch[code[branch] & 3]
+    code[target] ^= opcodes.labeled * u8(Int(labels.forget_branch_to(target)))
     label_bit = code[branch] & opcodes.labeled
     code[branch] = label_bit | opcodes.nothing
     starts[branch / block_size] ^= u64(Int(label_bit == 0)) << (branch % block_size)
   }
 }
+
+// By a branch's low bits, what to add to the jump that it skips to make that the opposite branch.
+const to_reversed_branch: [u8; 4] = [
+  0,
+  opcodes.jump_if_not_zero - opcodes.jump,
+  opcodes.jump_if_zero - opcodes.jump,
+  0,
+]
 
 // Removes neighbors that undo each other. A long pair's first instruction has an operand.
 simd fn cancel_pairs(edit code: [u8], edit starts: [u64]) {
@@ -100,6 +108,8 @@ simd fn fold_arithmetic(edit code: [u8], edit starts: [u64]) {
   for block in origin / block_size..starts.size - 1 {
     at = block * block_size
     var live = NearStarts { earlier: starts[block - 1], current: starts[block] }
+    if live.current == 0 { continue }
+
     push = live.current & bitmask_x64(k => is_push(unlabeled(code[at + k])))
     unary = live.current & bitmask_x64(k => opcodes.is_unary(code[at + k]))
     operator = live.current & bitmask_x64(k => opcodes.is_operator(code[at + k]))
@@ -152,7 +162,7 @@ inline fn fold_at(edit near: [u8], edit live: NearStarts, lane: Lane64) {
   // The widest push always fits here, and packing narrows it.
   near.store_le32(first + 1, u32.wrap(fold(operator, pushed_at(near, first), b)))
   near[first] |= opcodes.push32
-  second_bit = u64(1) << (second % block_size)
+  second_bit = u64(1) << (second & 63)
   live.current ^= operator_bit | (second_bit & in_current)
   live.earlier ^= second_bit & ~in_current
 }

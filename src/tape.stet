@@ -69,7 +69,7 @@ simd fn label_targets(
     code[target] |= opcodes.labeled
     cells[target] += 1
     branches[short_count] = branch
-    short_count += Int(code.load_le32(branch + 1) <= branch_size)
+    short_count += Int(u64.wrap(target - branch - branch_size) <= branch_size)
   }
 
   branches.truncate(short_count)
