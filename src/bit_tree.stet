@@ -6,7 +6,7 @@ pub type BitTree {
   summary: Box<BitTree>?,  // The words that aren't zero, unless there are few enough to search.
 }
 
-const max_searched_words = 16
+const max_searched_words = 64
 
 pub fn BitTree.new(take words: List<u64>) -> BitTree {
   if words.size <= max_searched_words { return BitTree { words, summary: none } }
@@ -26,7 +26,7 @@ inline fn bit_for(number: Size) -> u64 { u64(1) << (number % 64) }
 pub inline fn BitTree.has(self, number: Size) -> Bool { @words[number / 64] & bit_for(number) != 0 }
 
 pub inline fn BitTree.add(edit self, number: Size) {
-  if @words[number / 64] == 0 { @add_word(number / 64) }
+  if @summary is not none and @words[number / 64] == 0 { @add_word(number / 64) }
   @words[number / 64] |= bit_for(number)
 }
 
@@ -36,7 +36,7 @@ fn BitTree.add_word(edit self, word: Size) {
 
 pub inline fn BitTree.remove(edit self, number: Size) {
   @words[number / 64] &= ~bit_for(number)
-  if @words[number / 64] == 0 { @remove_word(number / 64) }
+  if @summary is not none and @words[number / 64] == 0 { @remove_word(number / 64) }
 }
 
 fn BitTree.remove_word(edit self, word: Size) {

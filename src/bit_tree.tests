@@ -1,7 +1,7 @@
 import random
 
 test "a bit tree agrees with a Set, at each depth" {
-  word_count = each(1, 16, 17, 64, 65, 1024, 1025, 64 * 1024 + 1)
+  word_count = each(1, 16, 17, 64, 65, 1024, 1025, 4096, 4097, 64 * 1024 + 1)
   var tree = BitTree(List.filled(word_count, u64(0))), model = Set<Size>()
   var rng = random.new(word_count)
   for _ in 0..1000 {

@@ -32,6 +32,10 @@ pub inline fn is_push(opcode: u8) -> Bool { opcode <= push32 }
 
 pub inline fn is_operator(opcode: u8) -> Bool { opcode -% add <= equal - add }
 
+pub inline fn is_add_or_subtract(opcode: u8) -> Bool { opcode -% add <= subtract - add }
+
+pub inline fn is_multiply_or_divide(opcode: u8) -> Bool { opcode -% multiply <= divide - multiply }
+
 pub inline fn is_command(opcode: u8) -> Bool { forward <= opcode <= pen_down }
 
 pub inline fn is_unary(opcode: u8) -> Bool { opcode -% negate <= is_zero - negate }

@@ -6,6 +6,7 @@
 import ./bit_tree { BitTree }
 import ./constants { can_fold, fold, fold_unary, pushed_at, replace_push }
 import ./opcodes { is_conditional, is_labeled, is_push, opposite, unlabeled }
+import ./roles { roles_by_opcode }
 import ./stops { find_stops }
 import ./tape { Labels, Tape, origin }
 
@@ -100,8 +101,8 @@ inline fn Rewriter.at_swap(edit self, before: Size, last: Size) {
   } else if @code[before] <= opcodes.load {
     first = @previous(before)
     if @opcode(first) > opcodes.load { return }
-    @remove(last)
     @exchange(first, before)
+    @remove(last)  // This comes second, since what it revisits depends on the new order.
   }
 }
 
@@ -239,17 +240,15 @@ inline fn Rewriter.remove_label(edit self, label: Size) {
 
 // Revisits the windows that cross from a position to the instruction after it.
 inline fn Rewriter.revisit_after(edit self, at: Size) {
-  next = @next(at)
-  if can_end_rule(@code[next]) { @revisit(next) }
-  if can_be_inside_rule(@code[next]) { @revisit(@next(next)) }
-}
+  second = @next(at)
+  first = roles_by_opcode[@code[@previous(second)]]
+  middle = roles_by_opcode[@code[second]]
+  if first.second_last & middle.last != 0 { @revisit(second) }
 
-inline fn can_end_rule(opcode: u8) -> Bool {
-  opcode is not (opcodes.push8..=opcodes.load | opcodes.forward..=opcodes.pen_down)
-}
-
-inline fn can_be_inside_rule(opcode: u8) -> Bool {
-  opcode is opcodes.push8..=opcodes.load | opcodes.dup | opcodes.drop | opcodes.jump
+  third = @next(second)
+  if first.third_last & middle.second_last & roles_by_opcode[@code[third]].last != 0 {
+    @revisit(third)
+  }
 }
 
 inline fn Rewriter.revisit(edit self, last: Size) {

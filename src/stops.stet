@@ -40,7 +40,7 @@ pub simd fn find_stops(code: [u8], starts: [u64]) -> List<u64> {
     var found = swap | (bitmask_x64(k => row[k] == opcodes.drop) & live & ~after_fork)
     found |= operands.after(second_constant | zero | swap, live)
       & bitmask_x64(k => opcodes.is_operator(row[k]))
-    found |= ones.after(one, live) & bitmask_x64(k => row[k] -% opcodes.multiply <= 1)
+    found |= ones.after(one, live) & bitmask_x64(k => opcodes.is_multiply_or_divide(row[k]))
     found |= tests.after(push | unary, live) & (unary | conditional)
     found |= loads.after(load, live) & bitmask_x64(k => row[k] == opcodes.store) & ~other_variable
 

@@ -46,7 +46,7 @@ const to_reversed_branch: [u8; 4] = [
   0,
 ]
 
-// Removes neighbors that undo each other. A long pair's first instruction has an operand.
+// Removes neighbors that undo each other. Pairs are sorted by the size of their first instruction.
 simd fn cancel_pairs(edit code: [u8], edit starts: [u64]) {
   require code.size == starts.size * block_size
 
@@ -54,51 +54,52 @@ simd fn cancel_pairs(edit code: [u8], edit starts: [u64]) {
   for block in origin / block_size..starts.size - 1 {
     at = block * block_size
     live = starts[block] & ~carried
-    var short = live & bitmask_x64(k => is_short_pair(unlabeled(code[at + k]), code[at + k + 1]))
-    short &= ~(short <<% 1)  // In a run of swaps, the pairs overlap.
-    long = live
-      & bitmask_x64(k => is_long_pair(unlabeled(code[at + k]), code[at + k + 1], code[at + k + 2]))
+    var after_one = live & bitmask_x64(k => cancels_after_one(code, at + k))
+    after_one &= ~(after_one <<% 1)  // In a run of swaps, the pairs overlap.
+    after_two = live & bitmask_x64(k => cancels_after_two(code, at + k))
+    after_three = live & bitmask_x64(k => cancels_after_three(code, at + k))
 
     // A test for zero goes too, if the branch after it is in this block and so can be reversed.
-    tests = live
-      & ~(u64(1) << 63)
-      & bitmask_x64(k => is_zero_test(unlabeled(code[at + k]), code[at + k + 1]))
-    firsts = short | long | tests
-    holding_labels = firsts & bitmask_x64(k => opcodes.is_labeled(code[at + k]))
-    starts[block] = (live & ~(firsts | (short <<% 1) | (long <<% 2))) | holding_labels
-    carried = (short >> 63) | (long >> 62)
+    tests = live & ~(u64(1) << 63) & bitmask_x64(k => is_zero_test(code, at + k))
+    firsts = after_one | after_two | after_three | tests
+    seconds = (after_one <<% 1) | (after_two <<% 2) | (after_three <<% 3)
+    labeled = firsts & bitmask_x64(k => opcodes.is_labeled(code[at + k]))
+    starts[block] = (live & ~(firsts | seconds)) | labeled
+    carried = (after_one >> 63) | (after_two >> 62) | (after_three >> 61)
 
     var row = [u8(0); block_size]
-    for k in 0..block_size { row[k] = code[at + k] }
     for k in 0..block_size {
+      row[k] = code[at + k]
       row[k] = if has_lane(tests << 1, k) { opposite(row[k]) } else { row[k] }
+      row[k] = if has_lane(labeled, k) { opcodes.labeled | opcodes.nothing } else { row[k] }
     }
 
-    for k in 0..block_size {
-      code[at + k] = if has_lane(holding_labels, k) {
-        opcodes.labeled | opcodes.nothing
-      } else {
-        row[k]
-      }
-    }
+    for k in 0..block_size { code[at + k] = row[k] }
   }
 }
 
-inline fn is_short_pair(first: u8, second: u8) -> Bool {
+inline fn cancels_after_one(code: [u8], at: Size) -> Bool {
+  (first, second) = (unlabeled(code[at]), code[at + 1])
   is_copy = (first == opcodes.dup) | (first == opcodes.over)
   ((first == opcodes.swap) & (second == opcodes.swap)) | (is_copy & (second == opcodes.drop))
 }
 
-inline fn is_long_pair(first: u8, operand: u8, second: u8) -> Bool {
-  adds_zero = (operand == 0) & (second -% opcodes.add <= 1)
-  multiplies_by_one = (operand == 1) & (second -% opcodes.multiply <= 1)
-  is_dropped = second == opcodes.drop
-  ((first == opcodes.push8) & (is_dropped | adds_zero | multiplies_by_one))
-    | ((first == opcodes.load) & is_dropped)
+inline fn cancels_after_two(code: [u8], at: Size) -> Bool {
+  (first, operand, second) = (unlabeled(code[at]), code[at + 1], code[at + 2])
+  adds_zero = (operand == 0) & opcodes.is_add_or_subtract(second)
+  scales_by_one = (operand == 1) & opcodes.is_multiply_or_divide(second)
+  stores_back = (second == opcodes.store) & (code[at + 3] == operand)
+  drops = second == opcodes.drop
+  ((first == opcodes.push8) & (drops | adds_zero | scales_by_one))
+    | ((first == opcodes.load) & (drops | stores_back))
 }
 
-inline fn is_zero_test(first: u8, second: u8) -> Bool {
-  (first == opcodes.is_zero) & opcodes.is_conditional(second)
+inline fn cancels_after_three(code: [u8], at: Size) -> Bool {
+  (unlabeled(code[at]) == opcodes.push16) & (code[at + 3] == opcodes.drop)
+}
+
+inline fn is_zero_test(code: [u8], at: Size) -> Bool {
+  (unlabeled(code[at]) == opcodes.is_zero) & opcodes.is_conditional(code[at + 1])
 }
 
 simd fn fold_arithmetic(edit code: [u8], edit starts: [u64]) {

@@ -33,6 +33,7 @@ test "a swap is dropped only where the order doesn't matter" {
 test "two numbers are pushed in the order that a swap would leave them" {
   expect tidied([:push(1), :load(2), :swap]) == [:load(2), :push(1)]
   expect tidied([:push(2), :push(10), :swap, :divide]) == [:push(5)]
+  expect tidied([:push(1), :load(2), :swap, :negate]) == [:load(2), :push(-1)]
 }
 
 test "work on a number that's dropped goes too, unless it can stop the turtle" {
