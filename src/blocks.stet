@@ -14,6 +14,18 @@ pub inline fn has_position(block_masks: [u64], at: Size) -> Bool {
   has_lane(block_masks[at / block_size], at % block_size)
 }
 
+// Returns the first bit of each run of set bits, and its third, and so on. Where a run starts at an
+// even lane, the subtraction borrows all along it, and so turns its odd lanes into its even ones.
+pub inline fn every_other(mask: u64) -> u64 {
+  odd_lanes: u64 = 0xaaaa_aaaa_aaaa_aaaa
+  ((((mask <<% 1) | odd_lanes) -% mask) ^ odd_lanes) & mask
+}
+
+expect every_other(0b1111_0_111_00_11_0_1) == 0b0101_0_101_00_01_0_1
+
+expect every_other(~u64(0)) == 0x5555_5555_5555_5555
+  and every_other(~u64(1)) == 0xaaaa_aaaa_aaaa_aaaa
+
 // The bytes of a block that would take at least one, two and four bytes of operand, as opcodes.
 pub data Widths { one: u64, two: u64, four: u64 }
 

@@ -9,7 +9,7 @@ import ./sweeper { sweep }
 import ./tape { Tape }
 
 // A piece of this size and its labels fit in a core's own cache.
-const usual_piece_size = 16 * 1024
+const usual_piece_size = 8 * 1024
 
 // Returns none if the bytes aren't a program.
 pub fn tidy(bytes: [u8], piece_size: Size = usual_piece_size) -> List<u8>? {

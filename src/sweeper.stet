@@ -4,7 +4,7 @@
 // here only if the window would get the same result from it, whatever came before.
 
 import masks { Lane64, bitmask_x64, clear_first_set_bit, first_set_bit }
-import ./blocks { Follower, Position, block_size, has_lane }
+import ./blocks { Follower, Position, block_size, every_other, has_lane }
 import ./constants { can_fold, fold, fold_unary, pushed_at, replace_push }
 import ./instruction { branch_size }
 import ./opcodes { is_push, opposite, unlabeled }
@@ -54,8 +54,9 @@ simd fn cancel_pairs(edit code: [u8], edit starts: [u64]) {
   for block in origin / block_size..starts.size - 1 {
     at = block * block_size
     live = starts[block] & ~carried
-    var after_one = live & bitmask_x64(k => cancels_after_one(code, at + k))
-    after_one &= ~(after_one <<% 1)  // In a run of swaps, the pairs overlap.
+
+    // In a run of swaps, the pairs overlap.
+    after_one = every_other(live & bitmask_x64(k => cancels_after_one(code, at + k)))
     after_two = live & bitmask_x64(k => cancels_after_two(code, at + k))
     after_three = live & bitmask_x64(k => cancels_after_three(code, at + k))
 
