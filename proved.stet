@@ -1,8 +1,10 @@
 // Laws that hold for every window, and every state of the reference interpreter. This file is only
 // here for its proofs.
 
+import ./src/constants
 import ./src/instruction { Instruction, max_program_size, read, write }
 import ./src/interpreter { Effect, Machine }
+import ./src/opcodes
 import ./src/rules { Window, rewrite_for }
 
 // A rule never takes or makes a label, so it can't swallow a spot that a branch lands on.
@@ -55,6 +57,29 @@ fn perform_all(edit machine: Machine, code: [Instruction], following: Instructio
   if code.size > 1 and effect == :carry_on { effect = machine.perform(code[1]) }
   if code.size > 2 and effect == :carry_on { effect = machine.perform(code[2]) }
   if effect is :go_to(label) and following == :label(label) { :carry_on } else { effect }
+}
+
+// The fast tidier folds just the operators that the rules do, and to the same numbers.
+pub fn folds_agree(opcode: u8, a: i32, b: i32) -> Bool {
+  require opcodes.add <= opcode <= opcodes.equal
+
+  claim succeeds and result
+
+  (operator, _) = read([opcode], 0)
+  rewrite =
+    rewrite_for((:push(a), :push(b), operator)) else return not constants.can_fold(opcode, b)
+  constants.can_fold(opcode, b) and rewrite.replacement() == [:push(constants.fold(opcode, a, b))]
+}
+
+pub fn unary_folds_agree(opcode: u8, a: i32) -> Bool {
+  require opcodes.negate <= opcode <= opcodes.is_zero
+
+  claim succeeds and result
+
+  (operator, _) = read([opcode], 0)
+  folded = constants.fold_unary(opcode, a)
+  rewrite = rewrite_for((:push(a), operator, :forward)) else return folded is none
+  folded is some(value) and rewrite.replacement() == [:push(value)]
 }
 
 // An instruction takes the bytes that offsets are worked out from, and reads back as itself,

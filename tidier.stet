@@ -21,7 +21,10 @@ pub type Point = interpreter.Point
 pub fn tidy(bytes: [u8]) -> List<u8> fails Invalid {
   tested claim same as plain_tidy
 
-  fast.tidy(bytes) else plain_tidy(bytes)  // For broken bytes, the plain one says what's wrong.
+  fast.tidy(bytes) else {
+    _ = program.decode(bytes)  // This fails, and says what's wrong.
+    panic("only broken bytes are refused")
+  }
 }
 
 // This says what `tidy` has to return.

@@ -30,7 +30,7 @@ const simple: List<Instruction> = [
   :store(2),
 ]
 
-const phrase_kinds = 12
+const phrase_kinds = 13
 
 fn crowded_program(edit rng: Rng, max_phrases: Size) -> List<u8> {
   favorites = rng.sample(simple, rng.between(1, 8))
@@ -52,6 +52,7 @@ fn crowded_program(edit rng: Rng, max_phrases: Size) -> List<u8> {
       8 => code.push(jump_if)
       9 => code.extend([push, jump_if])
       10 => code.extend([:jump(near), :label(near)])
+      11 => if rng.chance(0.2) { code.extend(long_hole(edit rng)) }
       else => code.extend([jump_if.with_target(near), :jump(far), :label(near)])
     }
   }
@@ -61,6 +62,12 @@ fn crowded_program(edit rng: Rng, max_phrases: Size) -> List<u8> {
   }
 
   widened(edit rng, assemble(code))
+}
+
+// These cancel, and can leave whole blocks empty in the middle of a window.
+fn long_hole(edit rng: Rng) -> List<Instruction> {
+  pair: [Instruction; 2] = if rng.chance(0.2) { [:swap, :swap] } else { [:push(300), :drop] }
+  pair.repeat(rng.below(40))
 }
 
 // Gives some of the wide pushes a value that doesn't need the width, as `assemble` never does.
@@ -106,6 +113,21 @@ test "crowded programs in a row, cut into small pieces" {
   for _ in 0..500 {
     bytes = List.filled_by(6, _ => crowded_program(edit rng, 12)).flatten()
     expect fast.tidy(bytes, piece_size: 64) == plain_tidy(bytes)
+  }
+}
+
+test "a damaged program gets the same answer, or the same refusal" {
+  set_time_limit(120s)
+  var rng = random.new(2)
+  for _ in 0..2000 {
+    var bytes = crowded_program(edit rng, 30) + [u8(0x30)]
+    bytes[rng.below(bytes.size)] ^= u8(1) << rng.below(8)
+    expected = plain_tidy(bytes) catch refusal {
+      expect tidy(bytes) fails refusal
+      continue
+    }
+
+    expect tidy(bytes) == expected
   }
 }
 

@@ -1,8 +1,8 @@
-// Reads and folds the constants in a tape's code. Which push or operator comes next is hard to
-// predict, so `pushed_at` and `fold` don't branch on it.
+// Reads and folds the constants in a tape's code.
 
 import ./opcodes
 
+// A push's width is hard to predict, so this doesn't branch on it.
 pub inline fn pushed_at(code: [u8], push: Size) -> i32 {
   spare = spare_bits[code[push] & 3]
   i32.wrap(code.load_le32(push + 1) <<% spare) >> spare
@@ -18,6 +18,7 @@ pub inline fn can_fold(operator: u8, b: i32) -> Bool {
   b != 0 or operator is not (opcodes.divide | opcodes.remainder)
 }
 
+// Within each group of operators, the result is chosen without a branch.
 pub inline fn fold(operator: u8, a: i32, b: i32) -> i32 {
   if operator <= opcodes.multiply {
     sum = a +% (if operator == opcodes.add { b } else { i32(0) -% b })

@@ -92,6 +92,8 @@ simd fn close_holes(edit code: [u8], layout: [Kept]) {
 
   for block in origin / block_size..layout.size - 1 {
     Kept { bytes, packed_at } = layout[block]
+
+    // One test here saves a guard on each write.
     if packed_at > block * block_size { panic("packing only moves bytes back") }
     var to: Size = packed_at
     for group in 0..8 {

@@ -1,4 +1,5 @@
 // The rewrite rules. Each looks at three neighboring instructions, and nothing else.
+// rewriter.stet has the same rules for a tape, and stops.stet and roles.stet know their opcodes.
 //
 // A label is an instruction too, and no rule takes one. So a spot that a branch lands on keeps
 // apart what's before and after it.

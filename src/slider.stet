@@ -1,4 +1,5 @@
-// Slides the window over a program, and applies the rules until none has anything left to do.
+// Slides the window over a program, and applies the rules until none has anything left to do. This
+// is the plain tidier, which the tests compare fast.stet with.
 //
 // It always makes the rewrite that's nearest the start, as if it began again from the top each
 // time. But it steps back only to the few windows that a rewrite has changed. Each rewrite shrinks

@@ -16,14 +16,15 @@ pub fn sweep(edit tape: Tape) {
   fold_arithmetic(edit tape.code, edit tape.starts)
 }
 
-// Removes each jump to the next instruction, and makes one branch of each branch over a jump.
+// Removes each jump to the next instruction, and makes one branch of each branch over a jump. Which
+// of those comes next is hard to predict, so both take the same steps.
 simd fn remove_hops(
   edit code: [u8],
   edit starts: [u64],
   edit labels: Labels,
-  branches: [Position],
+  short_branches: [Position],
 ) {
-  for branch in branches {
+  for branch in short_branches {
     next = branch + branch_size
     target = written_target(code, branch)
     is_jump = unlabeled(code[branch]) == opcodes.jump
@@ -103,6 +104,7 @@ inline fn is_zero_test(code: [u8], at: Size) -> Bool {
   (unlabeled(code[at]) == opcodes.is_zero) & opcodes.is_conditional(code[at + 1])
 }
 
+// Folds from left to right, so that each result is ready for the arithmetic that uses it.
 simd fn fold_arithmetic(edit code: [u8], edit starts: [u64]) {
   require code.size == starts.size * block_size
 

@@ -68,6 +68,8 @@ simd fn label_targets(
     if not origin <= target <= end or not has_position(starts, target) { return none }
     code[target] |= opcodes.labeled
     cells[target] += 1
+
+    // The short ones gather at the front, with no branch to mispredict.
     branches[short_count] = branch
     short_count += Int(u64.wrap(target - branch - branch_size) <= branch_size)
   }
