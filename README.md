@@ -49,24 +49,41 @@ An instruction is an opcode, and sometimes a little-endian operand. In the table
 Opcodes are in hexadecimal. Numbers are signed, have 32 bits and wrap. Variables start at 0, and an empty stack gives zeros. The turtle starts at (0, 0) with its pen down, facing the way that y grows. A program finishes at the end of its bytes, and a branch may land there.
 
 ## How it works
-1. src/program.stet decodes the bytes, and puts a label wherever a branch lands.
-2. src/slider.stet slides a window of three instructions over them, and applies the rules in src/rules.stet. After each rewrite it steps back to the windows that have changed. It threads jumps by merging labels, so an endless loop of jumps just shrinks to one jump.
-3. The program is encoded again, with fresh offsets.
+The plain tidier, in src/slider.stet, says what the answer is. It slides a window of three instructions over a decoded program, and applies the rules in src/rules.stet. After each rewrite it steps back to the windows that have changed. It threads jumps by merging labels, so an endless loop of jumps just shrinks to one jump.
+
+Callers get the fast tidier, in src/fast.stet, which returns the same bytes. It works on a copy of the program, mostly 64 bytes at a time:
+1. src/tape.stet finds where instructions start, and labels those that a branch lands on.
+2. src/sweeper.stet makes the common rewrites whose order can't change the result.
+3. src/rewriter.stet slides the window and steps back as the plain one does, but skips to the few spots where src/stops.stet says that a rule may still apply.
+4. src/packer.stet repairs the offsets, and closes the holes that the rewrites have left.
+
+A program of over 32 KiB is first cut where no branch crosses, by src/pieces.stet, and the pieces are tidied on all the cores. To change a rule, change it in both tidiers. The tests compare them.
 
 It's only a peephole optimiser, so it doesn't track variables, and it keeps an unreachable loop, whose own branch still lands on it.
 
-A million instructions take about 0.06 s, and up to a second in the worst shape that we've found, a ring of jumps in random order. test/scale.stet times eight shapes.
+## Speed
+These times are for an editor's random blocks, on four cores with AVX-512. With only AVX2 they're about a fifth longer. To measure them, run `stet build bench/main.stet -o tmp/bench && tmp/bench`.
+
+| Load | Fast | Plain |
+|-|-|-|
+| One program of a million instructions | 1.5 ms | 68 ms |
+| A thousand programs of 50 to 2,000 | 4.6 ms | 63 ms |
+| A program of one block | 0.24 µs | 0.7 µs |
+
+A caller that reads the million instructions from a file peaks at about 7 MB. If one loop surrounds them all, they can't be cut, and take 7 ms and 17 MB. A million take about half a second in the worst shape that we've found, a ring of jumps in random order. test/scale.stet times eight shapes.
 
 ## What's proved, and what's tested
 Proved, for every input:
 - Each rule in src/rules.stet leaves the interpreter with the same stack and variables, and goes on to the same place, as the instructions that it replaces. No rule removes a move, a turn, a pen change or a division by zero that they would have reached.
 - None of those rules takes or makes a label, and each saves bytes or instructions without adding either.
-- Decoding always ends, and no bytes can make it panic, short of running out of memory.
-- An instruction reads back as it was written, and takes the number of bytes that offsets are worked out from.
+- The fast tidier's arithmetic folds an operator on given numbers just when those rules do, and to the same number. Finding and reading the numbers is only tested.
+- The decoder that `run` and `disassemble` use always ends, and no bytes can make it panic, short of running out of memory.
+- An instruction that `assemble` writes is read back the same by that decoder's reader, and takes the number of bytes that its offsets are worked out from.
 
 Only tested:
-- That whole programs draw the same lines and get no longer or slower, and that a second call changes nothing. This covers the sliding, the threading of jumps and the repair of offsets. Thousands of random programs are run in the interpreter, and compared with a plain tidier.
+- That `tidy` returns the plain tidier's bytes, or its refusal. It has its own decoder, encoder and copy of the rules, so apart from its arithmetic, the proofs above reach it only through this comparison. That's made on thousands of random, crowded and damaged programs, and on one of a million instructions.
+- That whole programs draw the same lines and get no longer or slower, and that a second call changes nothing. This covers the sliding, the threading of jumps and the repair of offsets. Thousands of random programs are run in the interpreter, and compared with a tidier that starts again from the top after each rewrite.
 - That exactly the broken programs are refused, by comparing damaged programs with a separate checker.
-- That tidying ends, in about linear time.
+- That tidying ends without a panic, in about linear time.
 
-Past decoding, indexes and counts are checked at run time.
+In `tidy`, indexes and counts are checked at run time, wherever the compiler can't show that they're safe.
