@@ -2,6 +2,8 @@
 
 must not panic
 
+import ./format { has_fault, is_branch_at, is_start, is_whole, size_for, target_at }
+
 // Names a spot in a program. In `read` and `write` it's the spot's position in bytes.
 pub type Label = u32
 
@@ -94,6 +96,14 @@ pub fn Instruction.byte_size(self) -> Size {
 // Returns the instruction that starts at a position, and how many bytes it takes.
 pub inline fn read(bytes: [u8], at: Size) -> (Instruction, Size) fails Invalid {
   require at < bytes.size <= max_program_size
+
+  claim if succeeds { is_whole(bytes, at) and result.1 == size_for(bytes[at]) }
+  claim if succeeds { (result.0.target() is not none) == is_branch_at(bytes, at) }
+  claim if succeeds and result.0.target() is some(target) {
+    target == target_at(bytes, at) and target <= bytes.size
+  }
+
+  claim if is_start(bytes, at) and fails fault { has_fault(bytes, fault) }
 
   match bytes[at] {
     0x01 => (:push(i8.wrap(bytes.get(at + 1) else fail :truncated(at))), 2)

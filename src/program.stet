@@ -2,6 +2,7 @@
 // an offset, so instructions can come and go without disturbing it.
 
 import bitset { BitSet }
+import ./format { has_fault, is_boundary, is_program, is_whole, lands_well, steps_over }
 import ./instruction { Instruction, Invalid, Label, max_program_size, read, write }
 
 // The labels are numbered below label_count. Each one that a branch names is in the list just once.
@@ -9,45 +10,82 @@ pub data Program { instructions: List<Instruction>, label_count: Size }
 
 // Puts a label wherever a branch lands, and numbers the labels in order.
 pub fn decode(bytes: [u8]) -> Program fails Invalid {
+  claim succeeds == is_program(bytes)
+  claim if fails fault { has_fault(bytes, fault) }
   claim never panics
   claim terminates
 
   if bytes.size > max_program_size { fail :too_large }
 
-  var starts = BitSet(), targets = List.filled(bytes.size / 64 + 1, u64(0)), count = 0
-  for_each_instruction(bytes, (at, instruction) => {
-    starts.add(at)
-    if instruction.target() is some(target) { targets[target / 64] |= bit_for(target) }
-    count += 1
-  })
-
-  starts.add(bytes.size)  // A branch may land just past the last instruction.
-  landings = Landings(targets)
-  var instructions = List<Instruction>()
+  (starts, landings, count) = survey(bytes)
+  var instructions = List<Instruction>(), at: Size = 0
   instructions.reserve(count + landings.count)
-  for_each_instruction(bytes, (at, instruction) => {
+  while at < bytes.size {
+    invariant is_boundary(bytes, at)
+    invariant every earlier in 0..at {
+      if is_boundary(bytes, earlier) { lands_well(bytes, earlier) }
+    }
+
+    (instruction, size) = read(bytes, at)
     if landings.has(at) { instructions.push(:label(landings.label_at(at))) }
     if instruction.target() is some(target) {
-      if not starts.has(target) { fail Invalid.branch_into_middle(at) }
+      if not starts.has(target) { fail :branch_into_middle(at) }
       instructions.push(instruction.with_target(landings.label_at(target)))
     } else {
       instructions.push(instruction)
     }
-  })
+
+    proof steps_over(bytes, at)
+    at += size
+  }
 
   if landings.has(bytes.size) { instructions.push(:label(landings.label_at(bytes.size))) }
   Program { instructions, label_count: landings.count }
 }
 
-inline fn for_each_instruction(bytes: [u8], visit: fn(Size, Instruction) fails Invalid) {
+// Returns where a branch may land, where one does, and how many instructions there are.
+fn survey(bytes: [u8]) -> (BitSet, Landings, Size) fails Invalid {
   require bytes.size <= max_program_size
 
-  var at: Size = 0
-  while at < bytes.size {
-    (instruction, size) = read(bytes, at)
-    visit(at, instruction)
-    at += size
+  claim if fails fault { has_fault(bytes, fault) and not is_program(bytes) }
+  claim if succeeds {
+    every at in 0..bytes.size + 1 { result.0.has(at) == is_boundary(bytes, at) }
   }
+
+  claim if succeeds {
+    every at in 0..bytes.size {
+      if is_boundary(bytes, at) { is_whole(bytes, at) }
+    }
+  }
+
+  claim if succeeds {
+    result.1.words.size == bytes.size / 64 + 1
+      and result.1.count <= bytes.size + 64
+      and result.2 <= bytes.size
+  }
+
+  var starts = BitSet(), targets = List.filled(bytes.size / 64 + 1, u64(0))
+  var at: Size = 0, count: Size = 0
+  while at < bytes.size {
+    invariant is_boundary(bytes, at) and count <= at
+    invariant every spot in 0..bytes.size + 1 {
+      starts.has(spot) == (spot < at and is_boundary(bytes, spot))
+    }
+
+    invariant every earlier in 0..at {
+      if is_boundary(bytes, earlier) { is_whole(bytes, earlier) }
+    }
+
+    (instruction, size) = read(bytes, at)
+    starts.add(at)
+    if instruction.target() is some(target) { targets[target / 64] |= bit_for(target) }
+    proof steps_over(bytes, at)
+    at += size
+    count += 1
+  }
+
+  starts.add(bytes.size)  // A branch may land just past the last instruction.
+  (starts, Landings(targets), count)
 }
 
 // The positions that branches land on, with a bit for each. A count for each word numbers them in
