@@ -1,6 +1,8 @@
 // Helps to work on a program a block of 64 bytes at a time. A mask has a bit for each byte of a
 // block, and the first byte's is the lowest.
 
+part proofs/blocks
+
 import masks { clear_first_set_bit, first_set_bit }
 
 pub const block_size = 64
@@ -12,6 +14,11 @@ pub inline fn has_lane(mask: u64, k: Int) -> Bool { (mask >> k) & 1 != 0 }
 
 pub inline fn has_position(block_masks: [u64], at: Size) -> Bool {
   has_lane(block_masks[at / block_size], at % block_size)
+}
+
+// The same, for claims. Nothing is set outside the masks.
+pub spec fn is_set(block_masks: [u64], at: Int) -> Bool {
+  0 <= at < 64 * block_masks.size and has_bit(block_masks[at / 64], at % 64)
 }
 
 // Returns the first bit of each run of set bits, and its third, and so on. Where a run starts at an
@@ -29,14 +36,25 @@ expect every_other(~u64(0)) == 0x5555_5555_5555_5555
 // The bytes of a block that would take at least one, two and four bytes of operand, as opcodes.
 pub data Widths { one: u64, two: u64, four: u64 }
 
+pub spec fn Widths.is_operand(self, starts: u64, k: Int) -> Bool {
+  (has_bit(starts, k - 1) and has_bit(@one, k - 1))
+    or (has_bit(starts, k - 2) and has_bit(@two, k - 2))
+    or (has_bit(starts, k - 3) and has_bit(@four, k - 3))
+    or (has_bit(starts, k - 4) and has_bit(@four, k - 4))
+}
+
 // Returns the operands of the instructions at `starts`, as far as they're in the same block.
 pub inline fn Widths.operands(self, starts: u64) -> u64 {
+  claim every k in 0..64 { has_bit(result, k) == @is_operand(starts, k) }
+
   four = starts & @four
   ((starts & @one) <<% 1) | ((starts & @two) <<% 2) | (four <<% 3) | (four <<% 4)
 }
 
 // Returns the rest of those operands, as a mask of the next block.
 pub inline fn Widths.overhang(self, starts: u64) -> u64 {
+  claim every k in 0..64 { has_bit(result, k) == @is_operand(starts, 64 + k) }
+
   four = starts & @four
   ((starts & @one) >> 63) | ((starts & @two) >> 62) | (four >> 61) | (four >> 60)
 }
@@ -45,26 +63,90 @@ pub inline fn Widths.overhang(self, starts: u64) -> u64 {
 pub simd fn positions_in(block_masks: [u64]) -> List<Position> {
   require block_masks.size * block_size < 1 << 32
 
+  claim lists_bits(result, block_masks, 64 * block_masks.size)
+  claim never panics
+  claim terminates
+
   var count: Size = 0
-  for mask in block_masks { count += mask.count_ones() }
+  for block, mask in block_masks {
+    invariant count == bits_before(block_masks, block)
+
+    count += mask.count_ones()
+  }
 
   var positions = List<Position>.filled(count + batch_size, 0), found: Size = 0
   for block, mask in block_masks {
-    var rest = mask
-    loop {
-      edit batch = positions[found..found + batch_size]
-      found += min(rest.count_ones(), batch_size)
-      for k in 0..batch_size {
-        batch[k] = u32(block * block_size + first_set_bit(rest))
-        rest = clear_first_set_bit(rest)
-      }
+    invariant positions.size == count + batch_size and found == bits_before(block_masks, block)
+    invariant found <= count and lists_bits(positions[..found], block_masks, 64 * block)
 
+    var rest = mask
+    proof bits_only_add_up(block_masks, block + 1, block_masks.size)
+    loop {
+      invariant positions.size == count + batch_size
+      invariant found + rest.count_ones() == bits_before(block_masks, block + 1)
+      invariant is_rest_of(mask, rest)
+      invariant lists_bits(positions[..found], block_masks, 64 * block + first_set_bit(rest))
+      decreases rest
+
+      list_batch(edit positions, edit found, edit rest, block, proof_only(block_masks))
       if rest == 0 { break }
     }
   }
 
   positions.truncate(count)
   positions
+}
+
+// Moves the first few bits of `rest`, which is what's left of a block's mask, to the list.
+inline fn list_batch(
+  edit positions: [Position],
+  edit found: Size,
+  edit rest: u64,
+  block: Size,
+  block_masks: ProofOnly<List<u64>>,
+) {
+  proved require block < block_masks.size < 1 << 26 and found + batch_size <= positions.size
+  proved require is_rest_of(block_masks[block], rest)
+  proved require lists_bits(positions[..found], block_masks, 64 * block + first_set_bit(rest))
+
+  claim found + rest.count_ones() == old found + (old rest).count_ones() and found <= positions.size
+  claim is_rest_of(block_masks[block], rest) and (rest == 0 or rest < old rest)
+  claim lists_bits(positions[..found], block_masks, 64 * block + first_set_bit(rest))
+
+  first = found
+  spec var listed = Int(found)
+  found += min(rest.count_ones(), batch_size)
+  for k in 0..batch_size {
+    invariant listed + rest.count_ones() == first + (old rest).count_ones()
+    invariant first <= listed <= first + k and (rest == 0 or listed == first + k)
+    invariant is_rest_of(block_masks[block], rest) and (rest == 0 or rest + k <= old rest)
+    invariant lists_bits(positions[..listed], block_masks, 64 * block + first_set_bit(rest))
+
+    spec earlier = positions[..listed]
+    positions[first..first + batch_size][k] = u32(block * block_size + first_set_bit(rest))
+    proof if rest != 0 {
+      clears_one_bit(block_masks[block], rest)
+      lists_next_bit(earlier, positions[..listed + 1], block_masks, block, rest)
+    } else {
+      prove positions[..listed] == earlier
+    }
+
+    spec listed += Int(rest != 0)
+    rest = clear_first_set_bit(rest)
+  }
+}
+
+// Whether a list has the positions of just the bits before `end`, in order.
+pub spec fn lists_bits(positions: [Position], block_masks: [u64], end: Int) -> Bool {
+  (every at in positions { at < end and is_set(block_masks, at) })
+    and (every at in 0..end {
+      if is_set(block_masks, at) {
+        any listed in positions { listed == at }
+      }
+    })
+    and every j in 0..positions.size {
+      every i in 0..j { positions[i] < positions[j] }
+    }
 }
 
 // Writing a whole batch, and counting only the real ones, saves most blocks a mispredicted branch.

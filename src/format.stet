@@ -82,3 +82,40 @@ pub proof fn steps_over(bytes: [u8], at: Int) {
     operand_left(bytes, next) == at + size_for(bytes[at]) - next
   }
 }
+
+// Whether some bytes are part of a longer run, from a position on.
+pub spec fn lies_at(piece: [u8], whole: [u8], start: Int) -> Bool {
+  0 <= start <= whole.size - piece.size
+    and every at in 0..piece.size { whole[start + at] == piece[at] }
+}
+
+// Bytes that begin at a boundary are read just as they would be alone.
+pub proof fn reads_alike(piece: [u8], whole: [u8], start: Int, at: Int) {
+  require lies_at(piece, whole, start), is_boundary(whole, start), 0 <= at <= piece.size
+  decreases at
+
+  claim operand_left(whole, start + at) == operand_left(piece, at)
+  claim if at < piece.size { whole[start + at] == piece[at] }
+  claim if at + 5 <= piece.size { target_at(whole, start + at) == start + target_at(piece, at) }
+
+  if at > 0 { reads_alike(piece, whole, start, at - 1) }
+}
+
+// A position that isn't a boundary is inside the instruction that starts here.
+pub spec fn owner_of(bytes: [u8], at: Int) -> Int {
+  require 0 <= at <= bytes.size
+
+  claim 0 <= result <= at and is_boundary(bytes, result)
+  claim result == at or operand_left(bytes, at) == result + size_for(bytes[result]) - at
+  claim (result == at) == is_boundary(bytes, at)
+
+  if is_boundary(bytes, at) { at } else { owner_of(bytes, at - 1) }
+}
+
+pub proof fn ends_at_boundary(bytes: [u8]) {
+  require is_program(bytes)
+
+  claim is_boundary(bytes, bytes.size)
+
+  prove owner_of(bytes, bytes.size) == bytes.size
+}

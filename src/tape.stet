@@ -1,10 +1,16 @@
 // A program that's decoded where it lies. Instructions are rewritten in place, and one that's
 // removed leaves a hole, so every offset stays right until the tape is packed.
 
-import ./blocks { Position, block_size, has_position, positions_in }
+part proofs/tape
+
+import ./blocks { Position, block_size, has_position, is_set, lists_bits, positions_in }
+import ./format {
+  ends_at_boundary, is_boundary, is_branch_at, is_opcode, is_program, is_start, is_whole,
+  lands_well, lies_at, owner_of, reads_alike, size_for, steps_over, target_at,
+}
 import ./instruction { branch_size, max_program_size }
 import ./opcodes
-import ./scanner { Scan, scan }
+import ./scanner { Scan, are_known, is_scanned, scan }
 
 // Where the program starts. There's a block of padding before it, and at least one after it.
 pub const origin = block_size
@@ -24,20 +30,33 @@ pub data Tape {
 pub fn Tape.of(bytes: [u8]) -> Tape? {
   require bytes.size <= max_program_size
 
+  claim (result is not none) == is_program(bytes)
+  claim never panics
+  claim terminates
+
   end = origin + bytes.size
-  size = (end + 1).round_up(block_size) + block_size
+  var code = padded(bytes)
+  Scan { starts, branches, has_unknown_opcode } = scan(code)
+  proof padding_hides_no_fault(bytes, code)
+  if has_unknown_opcode { return none }
+  if not has_position(starts, end) { return none }  // The last instruction is truncated.
+
+  positions = positions_in(branches)
+  proof branches_are_found(bytes, code, starts, branches, positions)
+  (labels, short_branches) = try label_targets(edit code, end, starts, positions)
+  Tape { code, end, starts, labels, short_branches }
+}
+
+inline fn padded(bytes: [u8]) -> List<u8> {
+  claim is_padded(bytes, result)
+
+  size = (origin + bytes.size + 1).round_up(block_size) + block_size
   var code = List<u8>()
   code.reserve_exact(size)
   code.grow_to(origin, padding)
   code.extend(bytes)
   code.grow_to(size, padding)
-
-  Scan { starts, branches, has_unknown_opcode } = scan(code)
-  if has_unknown_opcode { return none }
-  if not has_position(starts, end) { return none }  // The last instruction is truncated.
-
-  (labels, short_branches) = try label_targets(edit code, end, starts, positions_in(branches))
-  Tape { code, end, starts, labels, short_branches }
+  code
 }
 
 // Returns whether the last thing on the tape is a move, a turn or a pen change, and not a label.
@@ -57,14 +76,28 @@ simd fn label_targets(
   take branches: List<Position>,
 ) -> (Labels, List<Position>)? {
   require end < code.size
+  proved require code.size == 64 * starts.size and end < origin + (1 << 31) and is_set(starts, end)
+  proved require are_apart(branches, starts, end)
+
+  claim (result is not none)
+    == every branch in old branches { lands_on_tape(old code, starts, end, branch) }
+  claim never panics
 
   var cells = List.filled(end + 1, u32(0))
   code[end] |= opcodes.labeled
   cells[end] = 1
   var short_count: Size = 0
   for i in 0..branches.size {
+    invariant short_count <= i and branches.size == (old branches).size and cells.size == end + 1
+    invariant every j in i..branches.size { branches[j] == (old branches)[j] }
+    invariant every j in 0..i { lands_on_tape(old code, starts, end, (old branches)[j]) }
+    invariant every at in 0..code.size { is_set(starts, at) or code[at] == (old code)[at] }
+    invariant every cell in cells { cell <= i + 1 }
+    invariant i == 0 or 5 * i <= (old branches)[i - 1]
+
     branch = branches[i]
     target = written_target(code, branch)
+    prove target == target_at(old code, branch)
     if not origin <= target <= end or not has_position(starts, target) { return none }
     code[target] |= opcodes.labeled
     cells[target] += 1
@@ -80,6 +113,8 @@ simd fn label_targets(
 
 // Returns where a branch's offset points, whether or not that label has been merged.
 pub inline fn written_target(code: [u8], branch: Size) -> Int {
+  claim result == target_at(code, branch)
+
   branch + branch_size + i32.wrap(code.load_le32(branch + 1))
 }
 
