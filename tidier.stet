@@ -3,6 +3,7 @@
 pub module
 
 import ./src/fast
+import ./src/format { has_fault, is_program }
 import ./src/instruction
 import ./src/interpreter
 import ./src/program { Program }
@@ -19,6 +20,8 @@ pub type Point = interpreter.Point
 
 // Returns a program that draws the same lines, and is no longer.
 pub fn tidy(bytes: [u8]) -> List<u8> fails Invalid {
+  claim succeeds == is_program(bytes)
+  claim if fails fault { has_fault(bytes, fault) }
   tested claim same as plain_tidy
 
   fast.tidy(bytes) else {
@@ -32,6 +35,9 @@ fn plain_tidy(bytes: [u8]) -> List<u8> fails Invalid { slider.tidy(program.decod
 
 // Runs a program in the reference interpreter, for at most max_steps instructions.
 pub fn run(bytes: [u8], max_steps: Size) -> Drawing fails Invalid {
+  claim succeeds == is_program(bytes)
+  claim if fails fault { has_fault(bytes, fault) }
+
   interpreter.run(bytes, max_steps)
 }
 
@@ -42,5 +48,8 @@ pub fn assemble(instructions: [Instruction]) -> List<u8> fails Unassembled {
 
 // Returns a program's instructions, with a label wherever a branch lands. Labels count from 0.
 pub fn disassemble(bytes: [u8]) -> List<Instruction> fails Invalid {
+  claim succeeds == is_program(bytes)
+  claim if fails fault { has_fault(bytes, fault) }
+
   program.decode(bytes).instructions
 }

@@ -119,3 +119,29 @@ pub proof fn ends_at_boundary(bytes: [u8]) {
 
   prove owner_of(bytes, bytes.size) == bytes.size
 }
+
+pub proof fn programs_join(first: [u8], second: [u8]) {
+  require is_program(first), is_program(second), first.size + second.size < 1 << 31
+
+  claim is_program(first + second)
+
+  whole = first + second
+  ends_at_boundary(first)
+  reads_alike(first, whole, 0, first.size)
+  stays_sound(first, whole, 0)
+  stays_sound(second, whole, first.size)
+}
+
+proof fn stays_sound(piece: [u8], whole: [u8], start: Int) {
+  require is_program(piece), lies_at(piece, whole, start), is_boundary(whole, start)
+
+  claim every at in start..start + piece.size {
+    if is_boundary(whole, at) { is_whole(whole, at) and lands_well(whole, at) }
+  } by {
+    reads_alike(piece, whole, start, at - start)
+    prove is_whole(piece, at - start) and lands_well(piece, at - start)
+    if is_branch_at(piece, at - start) {
+      reads_alike(piece, whole, start, target_at(piece, at - start))
+    }
+  }
+}

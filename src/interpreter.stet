@@ -1,6 +1,7 @@
 // The reference interpreter, which says what a program means. It runs the bytes themselves, and has
 // its own arithmetic, so that it can't repeat a mistake in the tidier's labels or folding.
 
+import ./format { has_fault, is_boundary, is_program, steps_over }
 import ./instruction { Instruction, Invalid, Label, read }
 import ./program
 
@@ -10,10 +11,16 @@ pub type Ending = finished | divided_by_zero | out_of_steps
 pub data Drawing { lines: List<Line>, ending: Ending, steps: Size }
 
 pub fn run(bytes: [u8], max_steps: Size) -> Drawing fails Invalid {
+  claim succeeds == is_program(bytes)
+  claim if fails fault { has_fault(bytes, fault) }
+
   _ = program.decode(bytes)  // This refuses a fault even in code that would never run.
 
   var machine = Machine {}, turtle = Turtle {}, at: Size = 0, steps: Size = 0
   while at < bytes.size {
+    invariant is_boundary(bytes, at)
+
+    proof steps_over(bytes, at)
     if steps == max_steps {
       return Drawing { lines: turtle.lines, ending: :out_of_steps, steps }
     }
