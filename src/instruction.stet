@@ -3,6 +3,7 @@
 must not panic
 
 import ./format { has_fault, is_branch_at, is_start, is_whole, size_for, target_at }
+import ./meaning { instruction_at }
 
 // Names a spot in a program. In `read` and `write` it's the spot's position in bytes.
 pub type Label = u32
@@ -32,6 +33,9 @@ pub type Instruction =
   | jump_if_zero(Label)
   | jump_if_not_zero(Label)
   | label(Label)  // This marks where branches land. It does nothing, and takes no bytes.
+
+// What a program can tell the turtle.
+pub type Command = forward(i32) | turn(i32) | pen_up | pen_down
 
 // In a longer program, a branch's offset couldn't reach every spot.
 pub const max_program_size = 0x7fff_ffff
@@ -103,6 +107,7 @@ pub inline fn read(bytes: [u8], at: Size) -> (Instruction, Size) fails Invalid {
     target == target_at(bytes, at) and target <= bytes.size
   }
 
+  claim if succeeds { result.0 == instruction_at(bytes, at, bytes[at]) }
   claim if is_start(bytes, at) and fails fault { has_fault(bytes, fault) }
 
   match bytes[at] {

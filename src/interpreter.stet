@@ -2,7 +2,11 @@
 // its own arithmetic, so that it can't repeat a mistake in the tidier's labels or folding.
 
 import ./format { has_fault, is_boundary, is_program, steps_over }
-import ./instruction { Instruction, Invalid, Label, read }
+import ./instruction { Command, Instruction, Invalid, Label, read }
+import ./meaning {
+  Outcome, Spot, Stack, State, Steps, exit_of, is_led_to, leads_to, listing_of,
+  instruction_keeps_outcomes, performed, state_after,
+}
 import ./program
 
 pub data Point { x: F64, y: F64 }
@@ -13,51 +17,118 @@ pub data Drawing { lines: List<Line>, ending: Ending, steps: Size }
 pub fn run(bytes: [u8], max_steps: Size) -> Drawing fails Invalid {
   claim succeeds == is_program(bytes)
   claim if fails fault { has_fault(bytes, fault) }
+  claim never panics
+  claim terminates
 
   _ = program.decode(bytes)  // This refuses a fault even in code that would never run.
 
-  var machine = Machine {}, turtle = Turtle {}, at: Size = 0, steps: Size = 0
-  while at < bytes.size {
-    invariant is_boundary(bytes, at)
+  (turtle, ending, steps) = execute(bytes, max_steps)
+  Drawing { lines: turtle.lines, ending, steps }
+}
 
-    proof steps_over(bytes, at)
-    if steps == max_steps {
-      return Drawing { lines: turtle.lines, ending: :out_of_steps, steps }
+fn execute(bytes: [u8], max_steps: Size) -> (Turtle, Ending, Size) fails Invalid {
+  proved require is_program(bytes)
+
+  // The turtle is told just what meaning.stet says, and the run ends as that says.
+  spec start = Spot { at: 0, state: Machine {}.state([]) }
+  claim succeeds and leads_to(listing_of(bytes), start, :begins_with(result.0.commands))
+  claim if succeeds and result.1 == :divided_by_zero {
+    leads_to(listing_of(bytes), start, :divides_by_zero(result.0.commands))
+  }
+
+  claim if succeeds and result.1 == :finished {
+    any state: State {
+      leads_to(listing_of(bytes), start, :finishes(state)) and state.commands == result.0.commands
+    }
+  }
+
+  var machine = Machine {}, turtle = Turtle {}, at: Size = 0, steps: Size = 0
+  var ending = Ending.finished
+  spec var spot = start
+  while at < bytes.size and ending == :finished {
+    invariant is_boundary(bytes, at) and spot.at == if ending == :divided_by_zero { -1 } else { at }
+    invariant spot.state == machine.state(turtle.commands)
+    invariant every outcome: Outcome {
+      leads_to(listing_of(bytes), spot, outcome) == leads_to(listing_of(bytes), start, outcome)
     }
 
+    invariant steps <= max_steps
+    decreases max_steps - steps
+
+    if steps == max_steps {
+      ending = :out_of_steps
+      break
+    }
+
+    proof steps_over(bytes, at)
     (instruction, size) = read(bytes, at)
+    prove instruction == listing_of(bytes)[at]
     at += size
     steps += 1
     match machine.perform(instruction) {
       :carry_on => {}
       :go_to(target) => at = target
       :command(command) => turtle.obey(command)
-      :divided_by_zero => return Drawing { lines: turtle.lines, ending: :divided_by_zero, steps }
+      :divided_by_zero => ending = :divided_by_zero
+    }
+
+    spec next = performed(instruction, spot.state, spot.at + size)
+    proof instruction_keeps_outcomes(listing_of(bytes), spot, spot.at + size)
+    prove next.state == machine.state(turtle.commands)
+    prove next.at == if ending == :divided_by_zero { -1 } else { at }
+    spec spot = next
+  }
+
+  proof {
+    is_led_to(listing_of(bytes), spot, :begins_with(turtle.commands), Steps { count: 0 })
+    if ending == :finished {
+      is_led_to(listing_of(bytes), spot, :finishes(spot.state), Steps { count: 0 })
+    }
+
+    if ending == :divided_by_zero {
+      is_led_to(listing_of(bytes), spot, :divides_by_zero(turtle.commands), Steps { count: 0 })
     }
   }
 
-  Drawing { lines: turtle.lines, ending: :finished, steps }
+  (turtle, ending, steps)
 }
 
 pub data Machine { stack: List<i32> = [], variables: [i32; 256] = [0; 256] }
 
 // What an instruction does, besides changing the stack and the variables.
 pub type Effect = carry_on | go_to(Label) | command(Command) | divided_by_zero
-pub type Command = forward(i32) | turn(i32) | pen_up | pen_down
+
+spec fn Machine.state(self, commands: [Command]) -> State {
+  State { stack: Stack.of(@stack), variables: @variables, commands }
+}
 
 pub fn Machine.perform(edit self, instruction: Instruction) -> Effect {
+  claim every state: State {
+    if state == (old self).state(state.commands) {
+      state_after(instruction, state) == @state(
+        if result is :command(command) { state.commands + [command] } else { state.commands }
+      )
+    }
+  }
+
+  claim match exit_of(instruction, (old self).state([])) {
+    :onward => result is :carry_on | :command(_)
+    :to_target => result is :go_to(target) and instruction.target() == target
+    :stop => result is :divided_by_zero
+  }
+
   match instruction {
-    :push(value) => @stack.push(value)
-    :load(variable) => @stack.push(@variables[variable])
+    :push(value) => @push(value)
+    :load(variable) => @push(@variables[variable])
     :store(variable) => @variables[variable] = @pop()
-    :dup => @stack.push(@peek(0))
-    :over => @stack.push(@peek(1))
+    :dup => @push(@peek(0))
+    :over => @push(@peek(1))
     :drop => _ = @pop()
     :swap => {
       top = @pop()
       under = @pop()
-      @stack.push(top)
-      @stack.push(under)
+      @push(top)
+      @push(under)
     }
 
     :add => @combine((a, b) => a + b)
@@ -85,12 +156,25 @@ pub fn Machine.perform(edit self, instruction: Instruction) -> Effect {
 
 // The stack rests on endless zeros, so it can't underflow.
 pub fn Machine.peek(self, depth: Size) -> i32 {
+  claim if depth == 0 { result == Stack.of(@stack).top() }
+  claim if depth == 1 { result == Stack.of(@stack).popped().top() }
+
   if depth < @stack.size { @stack[@stack.size - 1 - depth] } else { 0 }
 }
 
-fn Machine.pop(edit self) -> i32 { @stack.pop() else 0 }
+fn Machine.pop(edit self) -> i32 {
+  claim result == Stack.of(old @stack).top() and Stack.of(@stack) == Stack.of(old @stack).popped()
 
-fn Machine.push_wrapped(edit self, value: Int) { @stack.push(i32.wrap(value)) }
+  @stack.pop() else 0
+}
+
+fn Machine.push(edit self, value: i32) {
+  claim Stack.of(@stack) == Stack.of(old @stack).pushed(value)
+
+  @stack.push(value)
+}
+
+fn Machine.push_wrapped(edit self, value: Int) { @push(i32.wrap(value)) }
 
 fn Machine.combine(edit self, operation: fn(Int, Int) -> Int) {
   b = @pop()
@@ -99,14 +183,18 @@ fn Machine.combine(edit self, operation: fn(Int, Int) -> Int) {
 }
 
 // The heading is in degrees, clockwise from straight up, which is the way that y grows.
+type Heading = Int where 0 <= it < 360
+
 type Turtle {
   position: Point = Point { x: 0.0, y: 0.0 },
-  heading: Int = 0,
+  heading: Heading = 0,
   is_pen_down: Bool = true,
   lines: List<Line> = [],
+  commands: ProofOnly<List<Command>> = proof_only([]),  // All that it has obeyed.
 }
 
 fn Turtle.obey(edit self, command: Command) {
+  @commands = proof_only(@commands + [command])
   match command {
     :forward(distance) => {
       to = Point {

@@ -1,0 +1,103 @@
+part of meaning
+
+pub proof fn top_goes_back(stack: Stack) { claim stack.popped().pushed(stack.top()) == stack }
+
+pub proof fn gap_does_nothing(state: State) {
+  claim state_after(gap, state) == state and exit_of(gap, state) == :onward
+}
+
+pub proof fn target_is_only_a_place(instruction: Instruction, target: u32, state: State) {
+  claim state_after(instruction.with_target(target), state) == state_after(instruction, state)
+  claim exit_of(instruction.with_target(target), state) == exit_of(instruction, state)
+}
+
+proof fn commands_only_grow(instruction: Instruction, state: State) {
+  claim state.commands.is_prefix_of(state_after(instruction, state).commands)
+}
+
+// What a run has shown, it goes on showing.
+pub proof fn stays_shown(listing: [Instruction], spot: Spot, outcome: Outcome, steps: Int) {
+  require shows_after(listing, spot, outcome, steps)
+  decreases max(steps, 0)
+
+  claim shows_after(listing, step(listing, spot), outcome, steps)
+
+  if steps > 0 {
+    stays_shown(listing, step(listing, spot), outcome, steps - 1)
+  } else if 0 <= spot.at < listing.size {
+    commands_only_grow(listing[spot.at], spot.state)
+  }
+}
+
+pub proof fn is_led_to(listing: [Instruction], spot: Spot, outcome: Outcome, steps: Steps) {
+  require shows_after(listing, spot, outcome, steps.count)
+
+  claim leads_to(listing, spot, outcome)
+}
+
+pub proof fn step_keeps_outcomes(listing: [Instruction], spot: Spot, outcome: Outcome) {
+  claim leads_to(listing, spot, outcome) == leads_to(listing, step(listing, spot), outcome)
+
+  next = step(listing, spot)
+  prove every steps: Steps {
+    if shows_after(listing, spot, outcome, steps.count) { leads_to(listing, next, outcome) }
+  } by {
+    stays_shown(listing, spot, outcome, steps.count)
+    is_led_to(listing, next, outcome, steps)
+  }
+
+  prove every steps: Steps {
+    if shows_after(listing, next, outcome, steps.count) { leads_to(listing, spot, outcome) }
+  } by {
+    is_led_to(listing, spot, outcome, Steps { count: max(steps.count, 0) + 1 })
+  }
+}
+
+pub proof fn acts_like_itself(listing: [Instruction]) { claim act_alike(listing, listing) }
+
+pub proof fn likeness_carries(first: [Instruction], second: [Instruction], third: [Instruction]) {
+  require act_alike(first, second), act_alike(second, third)
+
+  claim act_alike(first, third) and act_alike(third, first)
+}
+
+pub spec fn is_gap(listing: [Instruction], from: Int, to: Int) -> Bool {
+  0 <= from <= to <= listing.size and every at in from..to { listing[at] == gap }
+}
+
+pub proof fn gap_keeps_outcomes(
+  listing: [Instruction],
+  from: Int,
+  to: Int,
+  state: State,
+  outcome: Outcome,
+  steps: Int,
+) {
+  require is_gap(listing, from, to)
+  decreases to - from
+
+  claim leads_to(listing, Spot { at: from, state }, outcome)
+    == leads_to(listing, Spot { at: to, state }, outcome)
+  claim if shows_after(listing, Spot { at: from, state }, outcome, steps) {
+    shows_after(listing, Spot { at: to, state }, outcome, steps)
+  }
+
+  if from == to { return }
+  spot = Spot { at: from, state }
+  gap_does_nothing(state)
+  step_keeps_outcomes(listing, spot, outcome)
+  if shows_after(listing, spot, outcome, steps) { stays_shown(listing, spot, outcome, steps) }
+  gap_keeps_outcomes(listing, from + 1, to, state, outcome, steps)
+}
+
+pub proof fn instruction_keeps_outcomes(listing: [Instruction], spot: Spot, next: Int) {
+  require 0 <= spot.at, is_gap(listing, spot.at + 1, next)
+
+  claim every outcome: Outcome {
+    leads_to(listing, performed(listing[spot.at], spot.state, next), outcome)
+      == leads_to(listing, spot, outcome)
+  } by {
+    step_keeps_outcomes(listing, spot, outcome)
+    gap_keeps_outcomes(listing, spot.at + 1, next, step(listing, spot).state, outcome, 0)
+  }
+}
