@@ -1,0 +1,123 @@
+// The edits that a tidier makes to a listing. None of them changes what the whole program does.
+
+part proofs/edits
+
+import ./instruction { Instruction, Label }
+import ./meaning {
+  Outcome, Spot, State, Steps, act_alike, exit_of, gap, gap_does_nothing, gap_keeps_outcomes,
+  is_gap, is_led_to, leads_to, performed, shows_after, state_after, stays_shown, step,
+  step_keeps_outcomes, target_is_only_a_place, top_goes_back,
+}
+import ./rules { Window, rewrite_for }
+
+// Any rule may be applied to a stretch that no branch lands inside.
+pub proof fn rewriting_is_safe(before: [Instruction], after: [Instruction], from: Int, to: Int) {
+  require differ_only_in(before, after, from, to), to < 1 << 32
+  require is_unentered(before, from, to), is_unentered(after, from, to)
+  require is_rule(instructions_in(before, from, to), instructions_in(after, from, to), u32(to))
+
+  claim act_alike(before, after)
+
+  prove every state: State {
+    run_all(instructions_in(before, from, to), state, to)
+      == run_all(instructions_in(after, from, to), state, to)
+  } by {
+    rule_runs_alike(
+      instructions_in(before, from, to),
+      instructions_in(after, from, to),
+      u32(to),
+      state,
+    )
+  }
+
+  stretch_is_followed(before, after, from, to)
+  stretch_is_followed(after, before, from, to)
+}
+
+// Whether rules.stet replaces some instructions with others, where they're followed by a label.
+pub spec fn is_rule(taken: [Instruction], made: [Instruction], next: Label) -> Bool {
+  end = Instruction.label(next)
+  window = (taken.get(0) else end, taken.get(1) else end, taken.get(2) else end)
+  rewrite_for(window) is some(rewrite)
+    and rewrite.taken == taken.size
+    and rewrite.replacement() == made
+}
+
+pub spec fn instructions_in(listing: [Instruction], from: Int, to: Int) -> [Instruction] {
+  decreases max(to - from, 0)
+
+  if not 0 <= from < to <= listing.size { return [] }
+  without_gap(listing[from]) + instructions_in(listing, from + 1, to)
+}
+
+pub spec fn without_gap(item: Instruction) -> [Instruction] {
+  if item == gap { [] } else { [item] }
+}
+
+pub spec fn differ_only_in(
+  before: [Instruction],
+  after: [Instruction],
+  from: Int,
+  to: Int,
+) -> Bool {
+  0 <= from < to <= before.size
+    and before.size == after.size
+    and every at in 0..before.size { from <= at < to or before[at] == after[at] }
+}
+
+// A branch may land at either end of the stretch, but not inside it.
+pub spec fn is_unentered(listing: [Instruction], from: Int, to: Int) -> Bool {
+  every item in listing { item.target() is not some(target) or not from < target < to }
+}
+
+// If one spot only leads on to another, its branches may go straight there.
+pub proof fn threading_is_safe(
+  before: [Instruction],
+  after: [Instruction],
+  label: Label,
+  next: Int,
+  other: Label,
+) {
+  require is_redirected(before, after, label, other), leads_on(before, label, next, other)
+
+  claim act_alike(before, after)
+
+  prove every state: State {
+    every outcome: Outcome {
+      every steps: Steps {
+        is_followed(before, after, 0, 0, state, outcome, steps.count)
+          and is_followed(after, before, 0, 0, state, outcome, steps.count)
+      }
+    }
+  } by {
+    threaded_run_is_alike(
+      before,
+      after,
+      label,
+      next,
+      other,
+      Spot { at: 0, state },
+      outcome,
+      steps.count,
+    )
+  }
+}
+
+pub spec fn is_redirected(
+  before: [Instruction],
+  after: [Instruction],
+  label: Label,
+  other: Label,
+) -> Bool {
+  before.size == after.size and every at in 0..before.size {
+    after[at]
+      == if before[at].target() == label { before[at].with_target(other) } else { before[at] }
+  }
+}
+
+// Whether there's a gap from a label to `next`, which is either the other label or a jump to it.
+pub spec fn leads_on(listing: [Instruction], label: Label, next: Int, other: Label) -> Bool {
+  label != other
+    and is_gap(listing, label, next)
+    and (next == other or listing.get(next) == :jump(other))
+}

@@ -1,0 +1,224 @@
+part of edits
+
+// Whether a second run gets to what a first has shown after some steps.
+spec fn is_followed(
+  first: [Instruction],
+  second: [Instruction],
+  first_at: Int,
+  second_at: Int,
+  state: State,
+  outcome: Outcome,
+  steps: Int,
+) -> Bool {
+  not shows_after(first, Spot { at: first_at, state }, outcome, steps)
+    or leads_to(second, Spot { at: second_at, state }, outcome)
+}
+
+// Runs some instructions until one leaves them, or they get to `end`.
+spec fn run_all(code: [Instruction], state: State, end: Int) -> Spot {
+  if code.size == 0 { return Spot { at: end, state } }
+  if exit_of(code[0], state) != :onward { return performed(code[0], state, end) }
+  run_all(code[1..], state_after(code[0], state), end)
+}
+
+spec fn run_three(
+  first: Instruction,
+  second: Instruction,
+  third: Instruction,
+  state: State,
+  end: Int,
+) -> Spot {
+  if exit_of(first, state) != :onward { return performed(first, state, end) }
+  next = state_after(first, state)
+  if exit_of(second, next) != :onward { return performed(second, next, end) }
+  performed(third, state_after(second, next), end)
+}
+
+proof fn runs_as_three(code: [Instruction], state: State, end: Int) {
+  require code.size <= 3
+
+  claim run_all(code, state, end)
+    == run_three(code.get(0) else gap, code.get(1) else gap, code.get(2) else gap, state, end)
+
+  next = state_after(code.get(0) else gap, state)
+  gap_does_nothing(state)
+  gap_does_nothing(next)
+  gap_does_nothing(state_after(code.get(1) else gap, next))
+  unfold run_all(code, state, end) 4
+}
+
+proof fn rule_runs_alike(taken: [Instruction], made: [Instruction], end: Label, state: State) {
+  require is_rule(taken, made, end)
+
+  claim run_all(taken, state, end) == run_all(made, state, end)
+
+  runs_as_three(taken, state, end)
+  runs_as_three(made, state, end)
+  label = Instruction.label(end)
+  window_runs_alike(
+    (taken.get(0) else label, taken.get(1) else label, taken.get(2) else label),
+    end,
+    state,
+  )
+}
+
+proof fn window_runs_alike(window: Window, end: Label, state: State) {
+  claim if rewrite_for(window) is some(rewrite)
+      and (rewrite.taken > 1 or window.1 == :label(end))
+      and (rewrite.taken > 2 or window.2 == :label(end)) {
+    made = rewrite.replacement()
+    second = if rewrite.taken > 1 { window.1 } else { gap }
+    third = if rewrite.taken > 2 { window.2 } else { gap }
+    rewrite.taken > 0
+      and run_three(window.0, second, third, state, end)
+        == run_three(made.get(0) else gap, made.get(1) else gap, gap, state, end)
+  } by {
+    top_goes_back(state.stack)
+    top_goes_back(state.stack.popped())
+    cases window.0
+  }
+}
+
+proof fn stretch_keeps_outcomes(
+  listing: [Instruction],
+  spot: Spot,
+  to: Int,
+  outcome: Outcome,
+  steps: Int,
+) {
+  require 0 <= spot.at < to <= listing.size
+  decreases to - spot.at
+
+  spec exit = run_all(instructions_in(listing, spot.at, to), spot.state, to)
+  claim leads_to(listing, spot, outcome) == leads_to(listing, exit, outcome)
+  claim if steps > 0 and shows_after(listing, spot, outcome, steps) {
+    shows_after(listing, exit, outcome, steps - 1)
+  }
+
+  claim exit.at == to
+    or exit.at == -1
+    or any item in listing { item.target() is some(target) and target == exit.at }
+
+  (item, next, rest) =
+    (listing[spot.at], step(listing, spot), instructions_in(listing, spot.at + 1, to))
+  gap_does_nothing(spot.state)
+  step_keeps_outcomes(listing, spot, outcome)
+  if shows_after(listing, spot, outcome, steps) { stays_shown(listing, spot, outcome, steps) }
+  prove ([item] + rest)[1..] == rest
+  if exit_of(item, spot.state) == :onward and next.at < to {
+    prove exit == run_all(rest, next.state, to)
+    stretch_keeps_outcomes(listing, next, to, outcome, steps)
+  } else {
+    prove exit == next
+  }
+}
+
+spec fn is_patched(before: [Instruction], after: [Instruction], from: Int, to: Int) -> Bool {
+  differ_only_in(before, after, from, to)
+    and is_unentered(before, from, to)
+    and every state: State {
+      run_all(instructions_in(before, from, to), state, to)
+        == run_all(instructions_in(after, from, to), state, to)
+    }
+}
+
+proof fn stretch_is_followed(before: [Instruction], after: [Instruction], from: Int, to: Int) {
+  require is_patched(before, after, from, to)
+
+  claim every state: State {
+    every outcome: Outcome {
+      every steps: Steps {
+        is_followed(before, after, 0, 0, state, outcome, steps.count)
+      }
+    }
+  } by {
+    patched_run_is_alike(before, after, from, to, Spot { at: 0, state }, outcome, steps.count)
+  }
+}
+
+proof fn patched_run_is_alike(
+  before: [Instruction],
+  after: [Instruction],
+  from: Int,
+  to: Int,
+  spot: Spot,
+  outcome: Outcome,
+  steps: Int,
+) {
+  require is_patched(before, after, from, to), not from < spot.at < to
+  decreases max(steps, 0)
+
+  claim if shows_after(before, spot, outcome, steps) { leads_to(after, spot, outcome) }
+
+  if not shows_after(before, spot, outcome, steps) { return }
+  if steps <= 0 {
+    is_led_to(after, spot, outcome, Steps { count: 0 })
+  } else if spot.at == from {
+    stretch_keeps_outcomes(before, spot, to, outcome, steps)
+    stretch_keeps_outcomes(after, spot, to, outcome, steps)
+    exit = run_all(instructions_in(before, from, to), spot.state, to)
+    patched_run_is_alike(before, after, from, to, exit, outcome, steps - 1)
+  } else {
+    step_keeps_outcomes(after, spot, outcome)
+    prove step(after, spot) == step(before, spot)
+    patched_run_is_alike(before, after, from, to, step(before, spot), outcome, steps - 1)
+  }
+}
+
+proof fn passes_on(
+  listing: [Instruction],
+  label: Label,
+  next: Int,
+  other: Label,
+  state: State,
+  outcome: Outcome,
+  steps: Int,
+) {
+  require leads_on(listing, label, next, other)
+
+  claim leads_to(listing, Spot { at: label, state }, outcome)
+    == leads_to(listing, Spot { at: other, state }, outcome)
+  claim if shows_after(listing, Spot { at: label, state }, outcome, steps) {
+    shows_after(listing, Spot { at: other, state }, outcome, steps)
+  }
+
+  gap_keeps_outcomes(listing, label, next, state, outcome, steps)
+  if next == other { return }
+  spot = Spot { at: next, state }
+  prove step(listing, spot) == Spot { at: other, state }
+  step_keeps_outcomes(listing, spot, outcome)
+  if shows_after(listing, spot, outcome, steps) { stays_shown(listing, spot, outcome, steps) }
+}
+
+proof fn threaded_run_is_alike(
+  before: [Instruction],
+  after: [Instruction],
+  label: Label,
+  next: Int,
+  other: Label,
+  spot: Spot,
+  outcome: Outcome,
+  steps: Int,
+) {
+  require is_redirected(before, after, label, other), leads_on(before, label, next, other)
+  decreases max(steps, 0)
+
+  claim if shows_after(before, spot, outcome, steps) { leads_to(after, spot, outcome) }
+  claim if shows_after(after, spot, outcome, steps) { leads_to(before, spot, outcome) }
+
+  if steps <= 0 {
+    if not shows_after(before, spot, outcome, steps) { return }
+    is_led_to(before, spot, outcome, Steps { count: 0 })
+    is_led_to(after, spot, outcome, Steps { count: 0 })
+    return
+  }
+
+  (slow, quick) = (step(before, spot), step(after, spot))
+  step_keeps_outcomes(before, spot, outcome)
+  step_keeps_outcomes(after, spot, outcome)
+  threaded_run_is_alike(before, after, label, next, other, quick, outcome, steps - 1)
+  if slow == quick { return }
+  target_is_only_a_place(before[spot.at], other, spot.state)
+  prove slow.at == label and quick == Spot { at: other, state: slow.state }
+  passes_on(before, label, next, other, slow.state, outcome, steps - 1)
+}
