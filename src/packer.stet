@@ -5,7 +5,8 @@ import masks { bitmask_x64 }
 import ./blocks { Position, Widths, block_size, has_lane, positions_in }
 import ./instruction { branch_size }
 import ./opcodes
-import ./tape { Labels, Tape, origin }
+import ./labels { Labels }
+import ./tape { Tape, origin }
 
 pub fn pack(take tape: Tape) -> List<u8> {
   (layout, branches) = lay_out(edit tape.code, tape.starts)

@@ -8,7 +8,7 @@ import parallel
 import ./blocks { block_size, has_position, positions_in }
 import ./opcodes
 import ./scanner { scan }
-import ./tape { written_target }
+import ./labels { written_target }
 
 // Returns the bounds of the pieces, from 0 to the program's size. There's at most one cut in each
 // stretch. They're only proposals, since each stretch is decoded from a guess at where it starts.

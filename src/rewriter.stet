@@ -8,7 +8,8 @@ import ./constants { can_fold, fold, fold_unary, pushed_at, replace_push }
 import ./opcodes { is_conditional, is_labeled, is_push, opposite, unlabeled }
 import ./roles { roles_by_opcode }
 import ./stops { find_stops }
-import ./tape { Labels, Tape, origin }
+import ./labels { Labels }
+import ./tape { Tape, origin }
 
 pub fn rewrite(take tape: Tape) -> Tape {
   Tape { code, end, starts, labels, short_branches } = take tape

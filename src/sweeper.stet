@@ -8,7 +8,8 @@ import ./blocks { Follower, Position, block_size, every_other, has_lane }
 import ./constants { can_fold, fold, fold_unary, pushed_at, replace_push }
 import ./instruction { branch_size }
 import ./opcodes { is_push, opposite, unlabeled }
-import ./tape { Labels, Tape, origin, written_target }
+import ./labels { Labels, written_target }
+import ./tape { Tape, origin }
 
 pub fn sweep(edit tape: Tape) {
   remove_hops(edit tape.code, edit tape.starts, edit tape.labels, tape.short_branches)

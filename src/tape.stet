@@ -9,6 +9,7 @@ import ./format {
   lands_well, lies_at, owner_of, reads_alike, size_for, steps_over, target_at,
 }
 import ./instruction { branch_size, max_program_size }
+import ./labels { Labels, written_target }
 import ./opcodes
 import ./scanner { Scan, are_known, is_scanned, scan }
 
@@ -92,7 +93,7 @@ simd fn label_targets(
     invariant every j in i..branches.size { branches[j] == (old branches)[j] }
     invariant every j in 0..i { lands_on_tape(old code, starts, end, (old branches)[j]) }
     invariant every at in 0..code.size { is_set(starts, at) or code[at] == (old code)[at] }
-    invariant every cell in cells { cell <= i + 1 }
+    invariant cells.sum() == i + 1
     invariant i == 0 or 5 * i <= (old branches)[i - 1]
 
     branch = branches[i]
@@ -108,46 +109,5 @@ simd fn label_targets(
   }
 
   branches.truncate(short_count)
-  (Labels { cells }, branches)
-}
-
-// Returns where a branch's offset points, whether or not that label has been merged.
-pub inline fn written_target(code: [u8], branch: Size) -> Int {
-  claim result == target_at(code, branch)
-
-  branch + branch_size + i32.wrap(code.load_le32(branch + 1))
-}
-
-// A label is named by its position, and its cell holds the number of branches that go to it. Once
-// it's merged into another, the cell holds `merged` plus that one's position, and the branches that
-// still name it count as that one's. The merged labels form a union-find forest.
-pub type Labels { cells: List<u32> }
-
-// No program has room for this many branches.
-const merged: u32 = 1 << 30
-
-// Returns the label that a branch goes to now. It halves the path as it goes, so that a long chain
-// of jumps isn't walked again for each branch into it.
-pub inline fn Labels.target_of(edit self, code: [u8], branch: Size) -> Size {
-  var label = written_target(code, branch)
-  while @cells[label] >= merged {
-    parent = @cells[label] - merged
-    if @cells[parent] < merged { return parent }
-    @cells[label] = @cells[parent]
-    label = @cells[parent] - merged
-  }
-
-  label
-}
-
-// Hands all of a label's branches to another.
-pub inline fn Labels.merge(edit self, label: Size, other: Size) {
-  @cells[other] += @cells[label]
-  @cells[label] = merged + u32(other)
-}
-
-// Returns whether that was the label's last branch.
-pub inline fn Labels.forget_branch_to(edit self, label: Size) -> Bool {
-  @cells[label] -= 1
-  @cells[label] == 0
+  (Labels(cells), branches)
 }
