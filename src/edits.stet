@@ -5,7 +5,7 @@ part proofs/edits
 import ./instruction { Instruction, Label }
 import ./meaning {
   Outcome, Spot, State, Steps, act_alike, exit_of, gap, gap_does_nothing, gap_keeps_outcomes,
-  is_gap, is_led_to, leads_to, performed, shows_after, state_after, stays_shown, step,
+  is_followed, is_gap, is_led_to, leads_to, performed, shows_after, state_after, stays_shown, step,
   step_keeps_outcomes, target_is_only_a_place, top_goes_back,
 }
 import ./rules { Window, rewrite_for }
@@ -85,8 +85,8 @@ pub proof fn threading_is_safe(
   prove every state: State {
     every outcome: Outcome {
       every steps: Steps {
-        is_followed(before, after, 0, 0, state, outcome, steps.count)
-          and is_followed(after, before, 0, 0, state, outcome, steps.count)
+        is_followed(before, after, state, outcome, steps.count)
+          and is_followed(after, before, state, outcome, steps.count)
       }
     }
   } by {

@@ -3,7 +3,7 @@
 
 part proofs/meaning
 
-import ./format { is_start, target_at }
+import ./format { is_start, size_for, target_at }
 import ./instruction { Command, Instruction }
 
 // A listing has an item for each byte of a program. That's the instruction which starts there, or

@@ -8,10 +8,13 @@ import ./format {
   ends_at_boundary, is_boundary, is_branch_at, is_opcode, is_program, is_start, is_whole,
   lands_well, lies_at, owner_of, reads_alike, size_for, steps_over, target_at,
 }
-import ./instruction { branch_size, max_program_size }
-import ./labels { Labels, written_target }
+import ./instruction { Instruction, branch_size, max_program_size }
+import ./labels { Labels, Landings, written_target }
+import ./meaning { act_alike, listing_of, operands_read_alike }
+import ./moves { moving_is_safe, is_closed, repaired }
 import ./opcodes
 import ./scanner { Scan, are_known, is_scanned, scan }
+import ./sheet { Sheet, branches_to, goes_to }
 
 // Where the program starts. There's a block of padding before it, and at least one after it.
 pub const origin = block_size
@@ -27,11 +30,47 @@ pub data Tape {
   short_branches: List<Position>,  // Those that skipped at most a jump's length, when decoded.
 }
 
+pub spec fn Tape.sheet(self) -> Sheet { Sheet.of(@code, @starts, @labels.landings) }
+
+// Whether the tape is sound, and does just what a program does.
+pub spec fn Tape.stands_for(self, listing: [Instruction]) -> Bool {
+  @is_sound() and act_alike(listing, @sheet().listing())
+}
+
+pub spec fn Tape.is_sound(self) -> Bool { @sheet().is_sound() and @sheet().end() == @end }
+
+// Whether nothing has been rewritten yet.
+pub spec fn Tape.is_fresh(self) -> Bool {
+  @sheet().is_intact_from(origin)
+    and @sheet().is_unmerged()
+    and are_short(@sheet(), @short_branches)
+}
+
+pub spec fn are_short(sheet: Sheet, branches: [Position]) -> Bool {
+  are_in_order(branches) and every branch in branches { is_short(sheet, branch) }
+}
+
+pub spec fn is_short(sheet: Sheet, branch: Int) -> Bool {
+  sheet.has(branch)
+    and sheet.is_branch(branch)
+    and branch + 5 <= target_at(sheet.code, branch) <= branch + 10
+}
+
+pub spec fn are_in_order(branches: [Position]) -> Bool {
+  every j in 0..branches.size {
+    every i in 0..j { branches[i] + 5 <= branches[j] }
+  }
+}
+
 // Returns none if the bytes aren't a program. `program.decode` can say why.
 pub fn Tape.of(bytes: [u8]) -> Tape? {
   require bytes.size <= max_program_size
 
   claim (result is not none) == is_program(bytes)
+  claim if result is some(tape) {
+    tape.stands_for(listing_of(bytes)) and tape.is_fresh() and tape.end == origin + bytes.size
+  }
+
   claim never panics
   claim terminates
 
@@ -44,7 +83,17 @@ pub fn Tape.of(bytes: [u8]) -> Tape? {
 
   positions = positions_in(branches)
   proof branches_are_found(bytes, code, starts, branches, positions)
+  spec (plain, found) = (code, positions)
   (labels, short_branches) = try label_targets(edit code, end, starts, positions)
+  proof {
+    sheet = Sheet.of(code, starts, labels.landings)
+    prove is_decoded(bytes, plain, found, sheet)
+    decoded_sheet_is_right(bytes, plain, found, sheet)
+    prove every branch in short_branches { is_short(sheet, branch) } by {
+      decoded_spot_is_right(bytes, plain, found, sheet, branch)
+    }
+  }
+
   Tape { code, end, starts, labels, short_branches }
 }
 
@@ -82,6 +131,14 @@ simd fn label_targets(
 
   claim (result is not none)
     == every branch in old branches { lands_on_tape(old code, starts, end, branch) }
+  claim if result is some((labels, short)) {
+    labels.landings.is_sound()
+      and labels.landings.roots.size == end + 1
+      and (every at, root in labels.landings.roots { root == at })
+      and is_counted(old code, code, old branches, labels.landings.counts)
+      and are_short_ones(old code, old branches, short)
+  }
+
   claim never panics
 
   var cells = List.filled(end + 1, u32(0))
@@ -94,14 +151,26 @@ simd fn label_targets(
     invariant every j in 0..i { lands_on_tape(old code, starts, end, (old branches)[j]) }
     invariant every at in 0..code.size { is_set(starts, at) or code[at] == (old code)[at] }
     invariant cells.sum() == i + 1
+    invariant is_counted(old code, code, (old branches)[..i], cells.map(cell => Int(cell)))
+    invariant are_short_ones(old code, (old branches)[..i], branches[..short_count])
     invariant i == 0 or 5 * i <= (old branches)[i - 1]
 
     branch = branches[i]
     target = written_target(code, branch)
     prove target == target_at(old code, branch)
     if not origin <= target <= end or not has_position(starts, target) { return none }
+    spec (code_before, counts_before) = (code, cells.map(cell => Int(cell)))
     code[target] |= opcodes.labeled
     cells[target] += 1
+    proof counts_one_more(
+      old code,
+      code_before,
+      code,
+      old branches,
+      i,
+      counts_before,
+      cells.map(cell => Int(cell)),
+    )
 
     // The short ones gather at the front, with no branch to mispredict.
     branches[short_count] = branch

@@ -1,19 +1,5 @@
 part of edits
 
-// Whether a second run gets to what a first has shown after some steps.
-spec fn is_followed(
-  first: [Instruction],
-  second: [Instruction],
-  first_at: Int,
-  second_at: Int,
-  state: State,
-  outcome: Outcome,
-  steps: Int,
-) -> Bool {
-  not shows_after(first, Spot { at: first_at, state }, outcome, steps)
-    or leads_to(second, Spot { at: second_at, state }, outcome)
-}
-
 // Runs some instructions until one leaves them, or they get to `end`.
 spec fn run_all(code: [Instruction], state: State, end: Int) -> Spot {
   if code.size == 0 { return Spot { at: end, state } }
@@ -127,9 +113,7 @@ proof fn stretch_is_followed(before: [Instruction], after: [Instruction], from: 
 
   claim every state: State {
     every outcome: Outcome {
-      every steps: Steps {
-        is_followed(before, after, 0, 0, state, outcome, steps.count)
-      }
+      every steps: Steps { is_followed(before, after, state, outcome, steps.count) }
     }
   } by {
     patched_run_is_alike(before, after, from, to, Spot { at: 0, state }, outcome, steps.count)

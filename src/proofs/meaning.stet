@@ -101,3 +101,29 @@ pub proof fn instruction_keeps_outcomes(listing: [Instruction], spot: Spot, next
     gap_keeps_outcomes(listing, spot.at + 1, next, step(listing, spot).state, outcome, 0)
   }
 }
+
+// Whether a second program gets to what a first has shown after some steps.
+pub spec fn is_followed(
+  first: [Instruction],
+  second: [Instruction],
+  state: State,
+  outcome: Outcome,
+  steps: Int,
+) -> Bool {
+  start = Spot { at: 0, state }
+  not shows_after(first, start, outcome, steps) or leads_to(second, start, outcome)
+}
+
+pub proof fn operands_read_alike(first: [u8], at: Int, second: [u8], place: Int, opcode: u8) {
+  require 0 <= at <= first.size - size_for(opcode), 0 <= place <= second.size - size_for(opcode)
+  require every spot in at + 1..at + size_for(opcode) { first[spot] == second[spot - at + place] }
+
+  claim if size_for(opcode) > 1 { byte_at(first, at + 1) == byte_at(second, place + 1) }
+  claim if 0x01 <= opcode <= 0x03 {
+    value_at(first, at, opcode) == value_at(second, place, opcode)
+  }
+
+  claim if 0x40 <= opcode <= 0x42 {
+    target_at(first, at) - at == target_at(second, place) - place
+  }
+}
