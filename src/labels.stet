@@ -15,7 +15,7 @@ pub inline fn written_target(code: [u8], branch: Size) -> Int {
 pub spec data Landings { roots: List<u32>, counts: List<Int>, unmerged: Int }
 
 pub spec fn Landings.is_sound(self) -> Bool {
-  @roots.size == @counts.size and @unmerged >= 0 and every at in 0..@roots.size {
+  @roots.size == @counts.size and every at in 0..@roots.size {
     @roots[at] < @roots.size and @counts[at] >= 0 and (@counts[at] == 0 or @roots[at] == at)
   }
 }

@@ -1,0 +1,304 @@
+// The edits that keep a tape sound, and when they add up to one of the rules in rules.stet. The
+// sweeper and the rewriter cite these for each change that they make.
+
+part proofs/progress
+
+import ./edits {
+  differ_only_in, instructions_in, is_redirected, is_rule, is_unentered, rewriting_is_safe,
+  threading_is_safe, without_gap,
+}
+import ./format { target_at }
+import ./instruction { Instruction, Label }
+import ./meaning { act_alike, acts_like_itself, gap, is_gap, likeness_carries, operands_read_alike }
+import ./opcodes { jump, nothing }
+import ./sheet { Sheet, branches_to, goes_to, lands_on_label }
+import ./tape { origin }
+
+// Whether a sheet is sound, does just what an earlier one did, and weighs no more.
+pub spec fn follows(before: Sheet, after: Sheet) -> Bool {
+  after.is_sound()
+    and after.end() == before.end()
+    and after.code.size == before.code.size
+    and act_alike(before.listing(), after.listing())
+    and weight(after) <= weight(before)
+}
+
+pub spec fn improves(before: Sheet, after: Sheet) -> Bool {
+  follows(before, after) and weight(after) < weight(before)
+}
+
+// Each rule and each threaded jump lowers this, so there can't be an endless run of them.
+pub spec fn weight(sheet: Sheet) -> Int { weight_of(sheet.listing()) + sheet.landings.unmerged }
+
+pub spec fn weight_of(listing: [Instruction]) -> Int {
+  opaque
+
+  claim result >= 0
+
+  listing.sum(item => item_weight(item))
+}
+
+spec fn item_weight(item: Instruction) -> Int {
+  if item == gap { 0 } else { 1 + item.byte_size() }
+}
+
+pub proof fn follows_itself(sheet: Sheet) {
+  require sheet.is_sound()
+
+  claim follows(sheet, sheet) by { acts_like_itself(sheet.listing()) }
+}
+
+pub proof fn follows_on(first: Sheet, second: Sheet, third: Sheet) {
+  require follows(first, second), follows(second, third)
+
+  claim follows(first, third) by {
+    likeness_carries(first.listing(), second.listing(), third.listing())
+  }
+}
+
+// Whether only a stretch has changed, and it has whole instructions, the same labels and no new
+// branch.
+pub spec fn is_edited(before: Sheet, after: Sheet, from: Int, to: Int) -> Bool {
+  before.has(from)
+    and from < to <= before.end()
+    and is_same_outside(before, after, from, to)
+    and every at in from..to { is_fair_edit(before, after, at) }
+}
+
+pub spec fn is_same_outside(before: Sheet, after: Sheet, from: Int, to: Int) -> Bool {
+  after.landings == before.landings
+    and after.code.size == before.code.size
+    and after.live.size == before.live.size
+    and (every at in 0..before.code.size { from <= at < to or after.code[at] == before.code[at] })
+    and every at in 0..before.live.size { from <= at < to or after.live[at] == before.live[at] }
+}
+
+pub spec fn is_fair_edit(before: Sheet, after: Sheet, at: Int) -> Bool {
+  if after.is_label(at) != before.is_label(at) { return false }
+  if not after.is_live(at) { return true }
+  after.is_whole(at)
+    and (not after.is_branch(at)
+      or (before.is_live(at)
+        and before.is_branch(at)
+        and target_at(after.code, at) == target_at(before.code, at)))
+}
+
+pub proof fn editing_is_sound(before: Sheet, after: Sheet, from: Int, to: Int) {
+  require before.is_sound(), is_edited(before, after, from, to)
+
+  claim after.is_sound() and differ_only_in(before.listing(), after.listing(), from, to)
+
+  prove every at in 0..before.end() { from <= at < to or is_untouched(before, after, at) } by {
+    if before.has(at) {
+      prove before.is_whole(at)
+      stays_untouched(before, after, at)
+    }
+  }
+
+  prove every at in 0..before.end() {
+    if after.item(at).target() is some(target) { before.item(at).target() == target }
+  } by {
+    prove if from <= at < to {
+      is_fair_edit(before, after, at)
+    } else {
+      is_untouched(before, after, at)
+    }
+  }
+
+  prove every label in 0..before.end() + 1 {
+    after.spare_count(label) >= before.spare_count(label)
+  } by {
+    no_branch_is_added(before.listing(), after.listing(), label, before.end())
+  }
+
+  prove after.has_true_labels()
+  prove after.has_whole_instructions()
+}
+
+// The sheet without a label. If that was all that an instruction had stayed for, it goes too.
+pub spec fn without_label(sheet: Sheet, label: Int) -> Sheet {
+  if not (0 <= label < sheet.code.size and label < sheet.live.size) { return sheet }
+  Sheet {
+    ..sheet,
+    code: sheet.code.with_item_at(label, sheet.opcode(label)),
+    live: sheet.live.with_item_at(label, sheet.opcode(label) != nothing),
+  }
+}
+
+pub spec fn forgetting(sheet: Sheet, label: Int) -> Sheet {
+  require 0 <= label < sheet.landings.counts.size
+
+  fewer = Sheet { ..sheet, landings: sheet.landings.forgetting(label) }
+  if fewer.landings.counts[label] == 0 { without_label(fewer, label) } else { fewer }
+}
+
+// A label only goes when no branch lands on it.
+pub proof fn forgetting_is_sound(before: Sheet, after: Sheet, label: Int) {
+  require before.is_sound(), origin <= label <= before.end(), before.spare_count(label) > 0
+  require after == forgetting(before, label)
+
+  claim after.is_sound() and after.listing() == before.listing()
+
+  prove before.is_label(label)
+  prove every at in 0..before.end() { is_untouched(before, after, at) } by {
+    if before.has(at) { prove before.is_whole(at) }
+    if after.has(at) { stays_untouched(before, after, at) }
+  }
+
+  prove after.listing() == before.listing()
+  prove after.has_true_labels()
+  prove after.has_whole_instructions()
+}
+
+pub spec fn merging(sheet: Sheet, label: Int, other: Int) -> Sheet {
+  require 0 <= label < sheet.landings.counts.size, 0 <= other < sheet.landings.counts.size
+
+  without_label(Sheet { ..sheet, landings: sheet.landings.merging(label, other) }, label)
+}
+
+// Whether nothing is done between a label and `next`, which is another label or a jump to one.
+pub spec fn can_merge(sheet: Sheet, label: Int, next: Int, other: Int) -> Bool {
+  sheet.has(label)
+    and sheet.is_label(label)
+    and sheet.is_label(other)
+    and label != other
+    and (next == label or (sheet.opcode(label) == nothing and are_neighbors(sheet, label, next)))
+    and (next == other or (sheet.opcode(next) == jump and sheet.target(next) == other))
+}
+
+pub proof fn merging_improves(before: Sheet, after: Sheet, label: Int, next: Int, other: Int) {
+  require before.is_sound(), can_merge(before, label, next, other), other <= before.end()
+  require after == merging(before, label, other)
+
+  claim improves(before, after)
+
+  prove every at in 0..before.end() {
+    is_redirected_at(before, after, at, u32(label), u32(other))
+  } by {
+    merging_redirects(before, after, at, u32(label), u32(other))
+  }
+
+  prove is_redirected(before.listing(), after.listing(), u32(label), u32(other))
+  prove every at in 0..before.end() + 1 { after.spare_count(at) >= 0 } by {
+    redirecting_moves_counts(
+      before.listing(),
+      after.listing(),
+      u32(label),
+      u32(other),
+      at,
+      before.end(),
+    )
+    prove before.spare_count(label) >= 0 and before.spare_count(at) >= 0
+  }
+
+  redirecting_moves_counts(
+    before.listing(),
+    after.listing(),
+    u32(label),
+    u32(other),
+    0,
+    before.end(),
+  )
+  prove after.has_true_labels()
+  prove after.has_whole_instructions()
+  threading_is_safe(before.listing(), after.listing(), u32(label), next, u32(other))
+}
+
+pub spec fn are_neighbors(sheet: Sheet, first: Int, second: Int) -> Bool {
+  first < second
+    and sheet.is_live(first)
+    and sheet.is_live(second)
+    and sheet.is_hole(first + 1, second)
+}
+
+// Whether a rule may take an instruction along with the one before it.
+pub spec fn are_joined(sheet: Sheet, first: Int, second: Int) -> Bool {
+  are_neighbors(sheet, first, second)
+    and sheet.has(first)
+    and sheet.has(second)
+    and not sheet.is_label(second)
+}
+
+// Whether both sheets are sound, and have the same labels.
+pub spec fn are_sound(before: Sheet, after: Sheet) -> Bool {
+  before.is_sound()
+    and after.is_sound()
+    and after.landings == before.landings
+    and after.code.size == before.code.size
+}
+
+// In these three, a rule has taken that many instructions, and only a hole follows them up to
+// `end`.
+pub proof fn single_improves(before: Sheet, after: Sheet, only: Int, end: Int) {
+  require are_sound(before, after), before.has(only), are_neighbors(before, only, end)
+
+  spec (was, now) = (before.listing(), after.listing())
+
+  require now == was.with_item_at(only, now[only])
+  require is_rule([was[only]], without_gap(now[only]), u32(end))
+
+  claim improves(before, after)
+
+  skips_gap(was, only, end, end)
+  skips_gap(now, only, end, end)
+  rule_improves(before, after, only, end)
+}
+
+pub proof fn pair_improves(before: Sheet, after: Sheet, first: Int, last: Int, end: Int) {
+  require are_sound(before, after),
+    are_joined(before, first, last),
+    last < end <= before.end(),
+    before.is_hole(last + 1, end)
+
+  spec (was, now) = (before.listing(), after.listing())
+
+  require every at in 0..was.size { at == first or at == last or now[at] == was[at] }
+  require is_rule(
+    [was[first], was[last]],
+    without_gap(now[first]) + without_gap(now[last]),
+    u32(end),
+  )
+
+  claim improves(before, after)
+
+  skips_gap(was, first, last, end)
+  skips_gap(was, last, end, end)
+  skips_gap(now, first, last, end)
+  skips_gap(now, last, end, end)
+  prove instructions_in(was, first, end) == [was[first], was[last]]
+  rule_improves(before, after, first, end)
+}
+
+// The second instruction may have moved.
+pub proof fn triple_improves(
+  before: Sheet,
+  after: Sheet,
+  first: Int,
+  second: Int,
+  moved: Int,
+  last: Int,
+) {
+  require are_sound(before, after),
+    are_joined(before, first, second),
+    are_joined(before, second, last),
+    first < moved < last
+
+  spec (was, now) = (before.listing(), after.listing())
+
+  require every at in 0..was.size {
+    at == first or at == moved or at == last or now[at] == if at == second { gap } else { was[at] }
+  }
+
+  require is_rule(
+    [was[first], was[second], was[last]],
+    without_gap(now[first]) + without_gap(now[moved]) + without_gap(now[last]),
+    u32(last + 1),
+  )
+
+  claim improves(before, after)
+
+  skips_gaps(was, first, second, last)
+  skips_gaps(now, first, moved, last)
+  prove instructions_in(was, first, last + 1) == [was[first], was[second], was[last]]
+  rule_improves(before, after, first, last + 1)
+}
