@@ -1,9 +1,16 @@
 // Reads and folds the constants in a tape's code.
 
+import ./format { size_for }
+import ./meaning { value_at }
 import ./opcodes
 
 // A push's width is hard to predict, so this doesn't branch on it.
 pub inline fn pushed_at(code: [u8], push: Size) -> i32 {
+  require push + 5 <= code.size
+
+  claim never panics
+  claim if code[push] & 3 != 0 { result == value_at(code, push, code[push] & 3) }
+
   spare = spare_bits[code[push] & 3]
   i32.wrap(code.load_le32(push + 1) <<% spare) >> spare
 }
@@ -20,6 +27,11 @@ pub inline fn can_fold(operator: u8, b: i32) -> Bool {
 
 // Within each group of operators, the result is chosen without a branch.
 pub inline fn fold(operator: u8, a: i32, b: i32) -> i32 {
+  require can_fold(operator, b)
+
+  claim terminates
+  claim never panics
+
   if operator <= opcodes.multiply {
     sum = a +% (if operator == opcodes.add { b } else { i32(0) -% b })
     product = a *% b
@@ -42,6 +54,15 @@ pub inline fn fold_unary(operator: u8, a: i32) -> i32? {
 // Gives a push another value, and keeps its label. It needs room for three bytes, or for five if
 // the value has more than 16 bits. The instructions that fold to a value always took that many.
 pub inline fn replace_push(edit code: [u8], push: Size, value: i32) {
+  require push + 5 <= code.size
+
+  claim never panics
+  claim code[push] == (old code)[push] / 0x80 * 0x80 + push_for(value)
+  claim value_at(code, push, push_for(value)) == value
+  claim every at in 0..code.size {
+    push <= at < push + size_for(push_for(value)) or code[at] == (old code)[at]
+  }
+
   label_bit = code[push] & opcodes.labeled
   if i16.of(value) is not none {
     code[push] = label_bit | opcodes.push16
@@ -50,4 +71,8 @@ pub inline fn replace_push(edit code: [u8], push: Size, value: i32) {
     code[push] = label_bit | opcodes.push32
     code.store_le32(push + 1, u32.wrap(value))
   }
+}
+
+pub spec fn push_for(value: i32) -> u8 {
+  if -0x8000 <= value < 0x8000 { opcodes.push16 } else { opcodes.push32 }
 }

@@ -36,6 +36,8 @@ pub proof fn rewriting_is_safe(before: [Instruction], after: [Instruction], from
 
 // Whether rules.stet replaces some instructions with others, where they're followed by a label.
 pub spec fn is_rule(taken: [Instruction], made: [Instruction], next: Label) -> Bool {
+  opaque
+
   end = Instruction.label(next)
   window = (taken.get(0) else end, taken.get(1) else end, taken.get(2) else end)
   rewrite_for(window) is some(rewrite)

@@ -64,6 +64,8 @@ pub spec fn is_branch_at(bytes: [u8], at: Int) -> Bool {
 
 // Where the branch at a position goes.
 pub spec fn target_at(bytes: [u8], at: Int) -> Int {
+  opaque
+
   if not 0 <= at <= bytes.size - 5 { return -1 }
   offset =
     bytes[at + 1] + 0x100 * bytes[at + 2] + 0x1_0000 * bytes[at + 3] + 0x100_0000 * bytes[at + 4]

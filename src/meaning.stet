@@ -63,6 +63,8 @@ pub spec fn instruction_for(opcode: u8, variable: u8, value: i32, target: u32) -
 
 // The operand that follows a position, for a push with this opcode.
 pub spec fn value_at(bytes: [u8], at: Int, opcode: u8) -> i32 {
+  opaque
+
   (first, second) = (byte_at(bytes, at + 1), byte_at(bytes, at + 2))
   (third, fourth) = (byte_at(bytes, at + 3), byte_at(bytes, at + 4))
   match opcode {

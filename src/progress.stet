@@ -1,16 +1,21 @@
 // The edits that keep a tape sound, and when they add up to one of the rules in rules.stet. The
 // sweeper and the rewriter cite these for each change that they make.
 
-part proofs/progress
+part proofs/progress, proofs/tape_rules
 
+import ./constants { can_fold, fold, fold_unary, push_for }
 import ./edits {
   differ_only_in, instructions_in, is_redirected, is_rule, is_unentered, rewriting_is_safe,
   threading_is_safe, without_gap,
 }
-import ./format { target_at }
+import ./format { is_opcode, size_for, target_at }
 import ./instruction { Instruction, Label }
-import ./meaning { act_alike, acts_like_itself, gap, is_gap, likeness_carries, operands_read_alike }
-import ./opcodes { jump, nothing }
+import ./meaning {
+  act_alike, acts_like_itself, gap, instruction_for, is_gap, likeness_carries, operands_read_alike,
+}
+import ./opcodes {
+  is_conditional, is_operator, is_unary, is_zero, jump, jump_if_zero, nothing, opposite, push16,
+}
 import ./sheet { Sheet, branches_to, goes_to, lands_on_label }
 import ./tape { origin }
 
@@ -113,6 +118,81 @@ pub proof fn editing_is_sound(before: Sheet, after: Sheet, from: Int, to: Int) {
 
   prove after.has_true_labels()
   prove after.has_whole_instructions()
+}
+
+pub spec fn is_replaced(before: Sheet, after: Sheet, at: Int, item: Instruction) -> Bool {
+  are_sound(before, after)
+    and 0 <= at < before.end()
+    and after.listing() == before.listing().with_item_at(at, item)
+}
+
+pub spec fn discarding(sheet: Sheet, at: Int) -> Sheet {
+  if not 0 <= at < sheet.live.size { return sheet }
+  Sheet { ..sheet, live: sheet.live.with_item_at(at, false) }
+}
+
+pub proof fn discarding_is_sound(before: Sheet, after: Sheet, at: Int) {
+  require before.is_sound(),
+    before.has(at),
+    not before.is_label(at),
+    after == discarding(before, at)
+
+  claim is_replaced(before, after, at, gap) by { editing_is_sound(before, after, at, at + 1) }
+}
+
+// The sheet with another opcode at a position, which keeps its label and its operand.
+pub spec fn changing(sheet: Sheet, at: Int, opcode: u8) -> Sheet {
+  if not 0 <= at < sheet.code.size { return sheet }
+  Sheet {
+    ..sheet,
+    code: sheet.code.with_item_at(at, u8.wrap(sheet.byte(at) - sheet.opcode(at) + opcode)),
+  }
+}
+
+pub spec fn can_become(sheet: Sheet, at: Int, opcode: u8) -> Bool {
+  sheet.has(at) and match opcode {
+    opcodes.nothing => sheet.is_label(at)
+    0x40..=0x42 => sheet.is_branch(at)
+    else => is_opcode(opcode) and size_for(opcode) == 1
+  }
+}
+
+pub spec fn changed(sheet: Sheet, at: Int, opcode: u8) -> Instruction {
+  instruction_for(opcode, 0, 0, sheet.target(at))
+}
+
+pub proof fn changing_is_sound(before: Sheet, after: Sheet, at: Int, opcode: u8) {
+  require before.is_sound(), can_become(before, at, opcode), after == changing(before, at, opcode)
+
+  claim is_replaced(before, after, at, changed(before, at, opcode))
+
+  prove before.is_whole(at)
+    and after.opcode(at) == opcode
+    and target_at(after.code, at) == target_at(before.code, at)
+
+  editing_is_sound(before, after, at, at + 1)
+}
+
+// Where a rule has changed two instructions and removed a branch, its label counts one too many.
+pub proof fn loses_branch(before: Sheet, after: Sheet, first: Int, last: Int, branch: Int) {
+  spec (was, now, other) = (before.listing(), after.listing(), first + last - branch)
+
+  require are_sound(before, after),
+    before.has(first),
+    before.has(last),
+    branch == first or branch == last
+  require before.is_branch(branch), now[branch].target() is none
+  require every at in 0..was.size { at == first or at == last or now[at] == was[at] }
+  require now[other].target() is none or now[other].target() == was[other].target()
+
+  claim after.spare_count(before.target(branch)) > 0
+
+  lands_on_label(before, branch)
+  label = before.target(branch)
+  without = was.with_item_at(branch, gap)
+  no_branch_is_added(without, now, label, was.size)
+  prove goes_to(was[branch], label) and before.spare_count(label) >= 0
+  prove branches_to(without, label) < branches_to(was, label)
 }
 
 // The sheet without a label. If that was all that an instruction had stayed for, it goes too.

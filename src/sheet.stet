@@ -82,6 +82,8 @@ pub spec fn Sheet.is_padded(self) -> Bool {
 }
 
 pub spec fn Sheet.has_whole_instructions(self) -> Bool {
+  opaque
+
   every at in origin..@end() {
     if @is_live(at) { @is_whole(at) }
   }
@@ -97,6 +99,8 @@ pub spec fn Sheet.is_whole(self, at: Int) -> Bool {
 
 // Every branch is counted at its target, and each spot that has a count is labeled.
 pub spec fn Sheet.has_true_labels(self) -> Bool {
+  opaque
+
   every at in 0..@landings.counts.size {
     (@landings.counts[at] > 0) == @is_label(at) and @spare_count(at) >= 0
   }
@@ -104,6 +108,8 @@ pub spec fn Sheet.has_true_labels(self) -> Bool {
 
 // How many of the branches that a label counts have gone.
 pub spec fn Sheet.spare_count(self, label: Int) -> Int {
+  opaque
+
   (@landings.counts.get(label) else 0) - branches_to(@listing(), label) - Int(label == @end())
 }
 

@@ -1,0 +1,49 @@
+part of rewriter
+
+spec fn Rewriter.sheet(self) -> Sheet { Sheet.of(@code, @starts.words, @labels.landings) }
+
+// Either a rule has been applied, or nothing has changed and the window hasn't stepped back.
+spec fn Rewriter.is_after(self, earlier: Rewriter) -> Bool {
+  improves(earlier.sheet(), @sheet())
+    or (@sheet() == earlier.sheet() and @settled == earlier.settled)
+}
+
+spec fn is_window(sheet: Sheet, before: Int, last: Int) -> Bool {
+  sheet.is_sound() and are_neighbors(sheet, before, last)
+}
+
+spec fn is_exchanged(before: Sheet, after: Sheet, first: Int, second: Int) -> Bool {
+  moved = first + size_for(before.opcode(second))
+  are_sound(before, after)
+    and is_same_outside(before, after, first, before.past(second))
+    and after.item(first) == before.item(second)
+    and after.item(moved) == before.item(first)
+    and every at in 0..before.end() {
+      at == first
+        or at == moved
+        or after.listing()[at] == if at == second { gap } else { before.listing()[at] }
+    }
+}
+
+proof fn exchanging_is_sound(before: Sheet, after: Sheet, first: Int, second: Int) {
+  require before.is_sound(), are_joined(before, first, second)
+  require before.opcode(first) <= opcodes.load, before.opcode(second) <= opcodes.load
+
+  spec (moved, end) = (first + size_for(before.opcode(second)), before.past(second))
+
+  require is_same_outside(before, after, first, end),
+    every at in first..end { after.is_live(at) == (at == first or at == moved) }
+  require after.byte(first) == before.byte(first) - before.opcode(first) + before.byte(second),
+    after.byte(moved) == before.opcode(first)
+  require every at in first + 1..moved { after.byte(at) == before.byte(at - first + second) }
+  require every at in moved + 1..moved + size_for(before.opcode(first)) {
+    after.byte(at) == before.byte(at - moved + first)
+  }
+
+  claim is_exchanged(before, after, first, second)
+
+  prove before.is_whole(first) and before.is_whole(second) and before.past(first) <= second
+  operands_read_alike(after.code, first, before.code, second, before.opcode(second))
+  operands_read_alike(after.code, moved, before.code, first, before.opcode(first))
+  editing_is_sound(before, after, first, end)
+}
