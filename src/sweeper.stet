@@ -3,15 +3,27 @@
 // The order of rewrites can change the result, as in `load, load, swap, add`. So a rewrite belongs
 // here only if the window would get the same result from it, whatever came before.
 
+part proofs/hops
+
 import masks { Lane64, bitmask_x64, clear_first_set_bit, first_set_bit }
-import ./blocks { Follower, Position, block_size, every_other, has_lane }
+import ./blocks { Follower, Position, block_size, every_other, has_lane, is_set }
 import ./constants { can_fold, fold, fold_unary, pushed_at, replace_push }
+import ./format { target_at }
 import ./instruction { branch_size }
+import ./meaning { gap, operands_read_alike }
 import ./opcodes { is_push, opposite, unlabeled }
 import ./labels { Labels, written_target }
-import ./tape { Tape, origin }
+import ./progress {
+  can_become, changing, changing_is_sound, editing_is_sound, follows, follows_itself, follows_on,
+  forgetting, forgetting_is_sound, going_nowhere_is_rule, hopping_is_rule, improves, is_replaced,
+  loses_branch, pair_improves, single_improves,
+}
+import ./sheet { Sheet, bits_of, lands_on_label }
+import ./tape { Tape, are_short, is_short, origin }
 
 pub fn sweep(edit tape: Tape) {
+  proved require tape.is_sound() and tape.is_fresh()
+
   remove_hops(edit tape.code, edit tape.starts, edit tape.labels, tape.short_branches)
   cancel_pairs(edit tape.code, edit tape.starts)
   fold_arithmetic(edit tape.code, edit tape.starts)
@@ -25,19 +37,60 @@ simd fn remove_hops(
   edit labels: Labels,
   short_branches: [Position],
 ) {
-  for branch in short_branches {
-    next = branch + branch_size
-    target = written_target(code, branch)
-    is_jump = unlabeled(code[branch]) == opcodes.jump
-    skips_jump = (target != next) & (code[next] == opcodes.jump)
-    if not ((is_jump & (target == next)) | ((not is_jump) & skips_jump)) { continue }
+  spec was = Sheet.of(old code, old starts, old labels.landings)
+  proved require was.is_sound()
+    and was.is_unmerged()
+    and was.is_intact_from(origin)
+    and are_short(was, short_branches)
 
-    code[next] += to_reversed_branch[code[branch] & 3]
-    code[target] ^= opcodes.labeled * u8(Int(labels.forget_branch_to(target)))
-    label_bit = code[branch] & opcodes.labeled
-    code[branch] = label_bit | opcodes.nothing
-    starts[branch / block_size] ^= u64(Int(label_bit == 0)) << (branch % block_size)
+  claim follows(was, Sheet.of(code, starts, labels.landings))
+  claim is_tight_from(Sheet.of(code, starts, labels.landings), origin)
+  claim never panics
+  claim terminates
+
+  spec var done = Int(origin)
+  proof follows_itself(was)
+  for i, branch in short_branches {
+    spec sheet = Sheet.of(code, starts, labels.landings)
+
+    invariant follows(was, sheet) and is_hopped_up_to(sheet, done)
+    invariant every j in i..short_branches.size {
+      done <= short_branches[j] and is_short(sheet, short_branches[j])
+    }
+
+    spec earlier = Sheet.of(code, starts, labels.landings)
+    remove_hop(edit code, edit starts, edit labels, branch)
+    proof follows_on(was, earlier, Sheet.of(code, starts, labels.landings))
+    spec done = branch + 1
   }
+}
+
+inline fn remove_hop(edit code: [u8], edit starts: [u64], edit labels: Labels, branch: Size) {
+  spec was = Sheet.of(old code, old starts, old labels.landings)
+  proved require was.is_sound() and is_hopped_up_to(was, branch) and is_short(was, branch)
+
+  claim is_past_hop(was, Sheet.of(code, starts, labels.landings), branch)
+  claim never panics
+  claim terminates
+
+  proof short_branch_may_stay(was, branch)
+  next = branch + branch_size
+  target = written_target(code, branch)
+  is_jump = unlabeled(code[branch]) == opcodes.jump
+  skips_jump = (target != next) & (code[next] == opcodes.jump)
+  if not ((is_jump & (target == next)) | ((not is_jump) & skips_jump)) { return }
+
+  proof hop_may_go(was, branch)
+  code[next] += to_reversed_branch[code[branch] & 3]
+  prove Sheet.of(code, starts, labels.landings) == reversing(was, branch)
+  label_bit = code[branch] & opcodes.labeled
+  code[branch] = label_bit | opcodes.nothing
+  proof flips_one_bit(starts, branch, label_bit == 0)
+  starts[branch / block_size] ^= u64(Int(label_bit == 0)) << (branch % block_size)
+  spec emptied = emptying(reversing(was, branch), branch)
+  prove Sheet.of(code, starts, labels.landings) == emptied
+  code[target] ^= opcodes.labeled * u8(Int(labels.forget_branch_to(target)))
+  prove Sheet.of(code, starts, labels.landings) == forgetting(emptied, target)
 }
 
 // By a branch's low bits, what to add to the jump that it skips to make that the opposite branch.
