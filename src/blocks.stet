@@ -24,6 +24,10 @@ pub spec fn is_set(block_masks: [u64], at: Int) -> Bool {
 // Returns the first bit of each run of set bits, and its third, and so on. Where a run starts at an
 // even lane, the subtraction borrows all along it, and so turns its odd lanes into its even ones.
 pub inline fn every_other(mask: u64) -> u64 {
+  claim every k in 0..64 {
+    if has_bit(result, k) { has_bit(mask, k) and not has_bit(result, k + 1) }
+  } by bits
+
   odd_lanes: u64 = 0xaaaa_aaaa_aaaa_aaaa
   ((((mask <<% 1) | odd_lanes) -% mask) ^ odd_lanes) & mask
 }

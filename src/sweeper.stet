@@ -3,20 +3,22 @@
 // The order of rewrites can change the result, as in `load, load, swap, add`. So a rewrite belongs
 // here only if the window would get the same result from it, whatever came before.
 
-part proofs/hops
+part proofs/hops, proofs/pairs
 
 import masks { Lane64, bitmask_x64, clear_first_set_bit, first_set_bit }
 import ./blocks { Follower, Position, block_size, every_other, has_lane, is_set }
 import ./constants { can_fold, fold, fold_unary, pushed_at, replace_push }
+import ./edits { is_rule }
 import ./format { target_at }
 import ./instruction { branch_size }
 import ./meaning { gap, operands_read_alike }
 import ./opcodes { is_push, opposite, unlabeled }
-import ./labels { Labels, written_target }
+import ./labels { Labels, Landings, written_target }
 import ./progress {
-  can_become, changing, changing_is_sound, editing_is_sound, follows, follows_itself, follows_on,
-  forgetting, forgetting_is_sound, going_nowhere_is_rule, hopping_is_rule, improves, is_replaced,
-  loses_branch, pair_improves, single_improves,
+  can_become, changing, changing_is_sound, are_joined, changed, discarding, discarding_is_sound,
+  testing_is_rule, editing_is_sound, follows, follows_itself, follows_on, forgetting,
+  forgetting_is_sound, going_nowhere_is_rule, hopping_is_rule, improves, is_replaced, loses_branch,
+  pair_improves, single_improves,
 }
 import ./sheet { Sheet, bits_of, lands_on_label }
 import ./tape { Tape, are_short, is_short, origin }
@@ -25,7 +27,7 @@ pub fn sweep(edit tape: Tape) {
   proved require tape.is_sound() and tape.is_fresh()
 
   remove_hops(edit tape.code, edit tape.starts, edit tape.labels, tape.short_branches)
-  cancel_pairs(edit tape.code, edit tape.starts)
+  cancel_pairs(edit tape.code, edit tape.starts, tape.labels.landings)
   fold_arithmetic(edit tape.code, edit tape.starts)
 }
 
@@ -102,36 +104,112 @@ const to_reversed_branch: [u8; 4] = [
 ]
 
 // Removes neighbors that undo each other. Pairs are sorted by the size of their first instruction.
-simd fn cancel_pairs(edit code: [u8], edit starts: [u64]) {
+simd fn cancel_pairs(edit code: [u8], edit starts: [u64], landings: ProofOnly<Landings>) {
+  spec was = Sheet.of(old code, old starts, landings)
   require code.size == starts.size * block_size
+  proved require was.is_sound() and is_tight_from(was, origin)
+
+  claim follows(was, Sheet.of(code, starts, landings))
+  claim never panics
+  claim terminates
 
   var carried: u64 = 0
+  proof follows_itself(was)
   for block in origin / block_size..starts.size - 1 {
-    at = block * block_size
-    live = starts[block] & ~carried
+    spec sheet = carrying(code, starts, landings, block, carried)
 
-    // In a run of swaps, the pairs overlap.
-    after_one = every_other(live & bitmask_x64(k => cancels_after_one(code, at + k)))
-    after_two = live & bitmask_x64(k => cancels_after_two(code, at + k))
-    after_three = live & bitmask_x64(k => cancels_after_three(code, at + k))
+    invariant follows(was, sheet) and is_tight_from(sheet, 64 * block)
 
-    // A test for zero goes too, if the branch after it is in this block and so can be reversed.
-    tests = live & ~(u64(1) << 63) & bitmask_x64(k => is_zero_test(code, at + k))
-    firsts = after_one | after_two | after_three | tests
-    seconds = (after_one <<% 1) | (after_two <<% 2) | (after_three <<% 3)
-    labeled = firsts & bitmask_x64(k => opcodes.is_labeled(code[at + k]))
-    starts[block] = (live & ~(firsts | seconds)) | labeled
-    carried = (after_one >> 63) | (after_two >> 62) | (after_three >> 61)
-
-    var row = [u8(0); block_size]
-    for k in 0..block_size {
-      row[k] = code[at + k]
-      row[k] = if has_lane(tests << 1, k) { opposite(row[k]) } else { row[k] }
-      row[k] = if has_lane(labeled, k) { opcodes.labeled | opcodes.nothing } else { row[k] }
-    }
-
-    for k in 0..block_size { code[at + k] = row[k] }
+    spec earlier = carrying(code, starts, landings, block, carried)
+    cancel_block(edit code, edit starts, landings, block, edit carried)
+    proof follows_on(was, earlier, carrying(code, starts, landings, block + 1, carried))
   }
+
+  proof nothing_is_left_to_carry(code, starts, landings, carried)
+}
+
+// `carried` has the second halves of the pairs that began in the block before.
+inline fn cancel_block(
+  edit code: [u8],
+  edit starts: [u64],
+  landings: ProofOnly<Landings>,
+  block: Size,
+  edit carried: u64,
+) {
+  spec was = carrying(old code, old starts, landings, block, old carried)
+  proved require 0 < block < starts.size - 1 and was.is_sound() and is_tight_from(was, 64 * block)
+
+  claim follows(was, carrying(code, starts, landings, block + 1, carried))
+  claim is_tight_from(carrying(code, starts, landings, block + 1, carried), 64 * block + 64)
+  claim never panics
+  claim terminates
+
+  at = block * block_size
+  live = starts[block] & ~carried
+  prove every k in 0..64 { has_bit(live, k) == was.is_live(at + k) }
+  pairs = find_pairs(code, at, live)
+  starts[block] = pairs.starts_left(live)
+  carried = pairs.overhang()
+  mark_pairs(edit code, at, pairs)
+  proof {
+    block_is_cancelled(old code, old starts, code, starts, landings, block, old carried, pairs)
+    cancelling_follows(was, at, live, pairs, 64)
+  }
+}
+
+// Masks of the first instructions of a block's pairs. `labeled` has those that a branch lands on.
+data Pairs { after_one: u64, after_two: u64, after_three: u64, tests: u64, labeled: u64 }
+
+inline fn find_pairs(code: [u8], at: Size, live: u64) -> Pairs {
+  proved require at + 2 * block_size <= code.size < 1 << 32
+
+  claim every k in 0..64 { result.is_right(code, at, live, k) }
+
+  // In a run of swaps, the pairs overlap.
+  after_one = every_other(live & bitmask_x64(k => cancels_after_one(code, at + k)))
+  after_two = live & bitmask_x64(k => cancels_after_two(code, at + k))
+  after_three = live & bitmask_x64(k => cancels_after_three(code, at + k))
+
+  // A test for zero goes too, if the branch after it is in this block and so can be reversed.
+  tests = live & ~(u64(1) << 63) & bitmask_x64(k => is_zero_test(code, at + k))
+  firsts = after_one | after_two | after_three | tests
+  labeled = firsts & bitmask_x64(k => opcodes.is_labeled(code[at + k]))
+  Pairs { after_one, after_two, after_three, tests, labeled }
+}
+
+inline fn Pairs.starts_left(self, live: u64) -> u64 {
+  claim every k in 0..64 { has_bit(result, k) == @is_left(k, has_bit(live, k), 64) }
+
+  firsts = @after_one | @after_two | @after_three | @tests
+  seconds = (@after_one <<% 1) | (@after_two <<% 2) | (@after_three <<% 3)
+  (live & ~(firsts | seconds)) | @labeled
+}
+
+inline fn Pairs.overhang(self) -> u64 {
+  claim every k in 0..64 { has_bit(result, k) == @has_second(64 + k, 64) }
+
+  (@after_one >> 63) | (@after_two >> 62) | (@after_three >> 61)
+}
+
+// Reverses the branch after each test for zero, and keeps a place for each label.
+inline fn mark_pairs(edit code: [u8], at: Size, pairs: Pairs) {
+  proved require at + block_size <= code.size and not has_bit(pairs.tests, 63)
+
+  claim every spot in 0..code.size {
+    code[spot] == pairs.byte_left(spot - at, (old code)[spot], 64)
+  }
+
+  var row = [u8(0); block_size]
+  for k in 0..block_size {
+    invariant every j in 0..k { row[j] == pairs.byte_left(j, code[at + j], 64) }
+
+    prove has_lane(pairs.tests <<% 1, k) == has_bit(pairs.tests, k - 1) by bits
+    row[k] = code[at + k]
+    row[k] = if has_lane(pairs.tests <<% 1, k) { opposite(row[k]) } else { row[k] }
+    row[k] = if has_lane(pairs.labeled, k) { opcodes.labeled | opcodes.nothing } else { row[k] }
+  }
+
+  for k in 0..block_size { code[at + k] = row[k] }
 }
 
 inline fn cancels_after_one(code: [u8], at: Size) -> Bool {
