@@ -73,6 +73,18 @@ pub inline fn replace_push(edit code: [u8], push: Size, value: i32) {
   }
 }
 
+// The same, where there's room for five bytes.
+pub inline fn widen_push(edit code: [u8], push: Size, value: i32) {
+  proved require push + 5 <= code.size and code[push] % 0x80 <= opcodes.push32
+
+  claim code[push] == (old code)[push] / 0x80 * 0x80 + opcodes.push32
+  claim value_at(code, push, opcodes.push32) == value
+  claim every at in 0..code.size { push <= at < push + 5 or code[at] == (old code)[at] }
+
+  code.store_le32(push + 1, u32.wrap(value))
+  code[push] |= opcodes.push32
+}
+
 pub spec fn push_for(value: i32) -> u8 {
   if -0x8000 <= value < 0x8000 { opcodes.push16 } else { opcodes.push32 }
 }

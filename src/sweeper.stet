@@ -3,19 +3,20 @@
 // The order of rewrites can change the result, as in `load, load, swap, add`. So a rewrite belongs
 // here only if the window would get the same result from it, whatever came before.
 
-part proofs/hops, proofs/pairs
+part proofs/hops, proofs/pairs, proofs/folds
 
 import masks { Lane64, bitmask_x64, clear_first_set_bit, first_set_bit }
 import ./blocks { Follower, Position, block_size, every_other, has_lane, is_set }
-import ./constants { can_fold, fold, fold_unary, pushed_at, replace_push }
+import ./constants { can_fold, fold, fold_unary, push_for, pushed_at, replace_push, widen_push }
 import ./edits { is_rule }
-import ./format { target_at }
-import ./instruction { branch_size }
-import ./meaning { gap, operands_read_alike }
+import ./format { size_for, target_at }
+import ./instruction { Instruction, branch_size }
+import ./meaning { gap, operands_read_alike, value_at }
 import ./opcodes { is_push, opposite, unlabeled }
 import ./labels { Labels, Landings, written_target }
 import ./progress {
-  can_become, changing, changing_is_sound, are_joined, changed, discarding, discarding_is_sound,
+  can_become, changing, changing_is_sound, are_joined, are_neighbors, are_sound, folding_is_rule,
+  is_same_outside, triple_improves, unary_folding_is_rule, changed, discarding, discarding_is_sound,
   testing_is_rule, editing_is_sound, follows, follows_itself, follows_on, forgetting,
   forgetting_is_sound, going_nowhere_is_rule, hopping_is_rule, improves, is_replaced, loses_branch,
   pair_improves, single_improves,
@@ -26,9 +27,17 @@ import ./tape { Tape, are_short, is_short, origin }
 pub fn sweep(edit tape: Tape) {
   proved require tape.is_sound() and tape.is_fresh()
 
+  claim tape.is_sound() and follows((old tape).sheet(), tape.sheet())
+  claim never panics
+  claim terminates
+
   remove_hops(edit tape.code, edit tape.starts, edit tape.labels, tape.short_branches)
+  spec hopped = tape.sheet()
   cancel_pairs(edit tape.code, edit tape.starts, tape.labels.landings)
-  fold_arithmetic(edit tape.code, edit tape.starts)
+  spec cancelled = tape.sheet()
+  fold_arithmetic(edit tape.code, edit tape.starts, tape.labels.landings)
+  proof follows_on((old tape).sheet(), hopped, cancelled)
+  proof follows_on((old tape).sheet(), cancelled, tape.sheet())
 }
 
 // Removes each jump to the next instruction, and makes one branch of each branch over a jump. Which
@@ -237,11 +246,21 @@ inline fn is_zero_test(code: [u8], at: Size) -> Bool {
 }
 
 // Folds from left to right, so that each result is ready for the arithmetic that uses it.
-simd fn fold_arithmetic(edit code: [u8], edit starts: [u64]) {
+simd fn fold_arithmetic(edit code: [u8], edit starts: [u64], landings: ProofOnly<Landings>) {
+  spec was = Sheet.of(old code, old starts, landings)
   require code.size == starts.size * block_size
+  proved require was.is_sound()
+
+  claim follows(was, Sheet.of(code, starts, landings))
+  claim never panics
+  claim terminates
 
   var constants = Follower {}
+  proof follows_itself(was)
   for block in origin / block_size..starts.size - 1 {
+    invariant follows(was, Sheet.of(code, starts, landings))
+
+    spec frame = Frame { sheet: Sheet.of(code, starts, landings), start: 64 * block - 64 }
     at = block * block_size
     var live = NearStarts { earlier: starts[block - 1], current: starts[block] }
     if live.current == 0 { continue }
@@ -254,53 +273,181 @@ simd fn fold_arithmetic(edit code: [u8], edit starts: [u64]) {
     // row. Adding a bit clears the rest of its run. The first run may have begun in the last block.
     runs = push | unary | operator | ~live.current
     second_constants = constants.after(push | unary, live.current) & push
-    var candidates = unary | (operator & ~(runs +% (second_constants | 1)))
+    candidates = unary | (operator & ~(runs +% (second_constants | 1)))
 
-    edit near = code[at - block_size..at + 2 * block_size]
-    while candidates != 0 {
-      fold_at(edit near, edit live, first_set_bit(candidates))
-      candidates = clear_first_set_bit(candidates)
+    prove every k in 0..64 {
+      if has_bit(candidates, k) { has_bit(unary, k) or has_bit(operator, k) }
     }
 
+    proof frame_fits(frame, code, starts, block, live)
+    fold_lanes(
+      edit code[at - block_size..at + 2 * block_size],
+      edit live,
+      candidates,
+      proof_only(frame),
+    )
     (starts[block - 1], starts[block]) = (live.earlier, live.current)
+    proof frame_fits(frame, code, starts, block, live)
+    proof follows_on(was, frame.sheet, Sheet.of(code, starts, landings))
   }
 }
 
 // The starts of a block, and of the one before it.
 data NearStarts { earlier: u64, current: u64 }
 
+inline fn fold_lanes(edit near: [u8], edit live: NearStarts, lanes: u64, frame: ProofOnly<Frame>) {
+  proved require frame.holds(near)
+    and frame.sheet.is_sound()
+    and frame.filled(near, live) == frame.sheet
+  proved require are_arithmetic(near, live, lanes)
+
+  claim follows(frame.sheet, frame.filled(near, live))
+  claim never panics
+  claim terminates
+
+  var left = lanes
+  proof follows_itself(frame.sheet)
+  while left != 0 {
+    invariant follows(frame.sheet, frame.filled(near, live)) and are_arithmetic(near, live, left)
+    decreases left
+
+    spec earlier = frame.filled(near, live)
+    fold_at(edit near, edit live, first_set_bit(left), frame)
+    proof follows_on(frame.sheet, earlier, frame.filled(near, live))
+    left = clear_first_set_bit(left)
+  }
+}
+
 // Folds the arithmetic in one lane of the current block, if its operands are pushes within the 64
 // bytes before it. `near` is the code from the start of the earlier block.
-inline fn fold_at(edit near: [u8], edit live: NearStarts, lane: Lane64) {
-  operator = near[block_size + lane]
-  operator_bit = u64(1) << lane
-  in_current = operator_bit - 1
+inline fn fold_at(edit near: [u8], edit live: NearStarts, lane: Lane64, frame: ProofOnly<Frame>) {
+  spec was = frame.filled(old near, old live)
+  proved require frame.holds(near) and was.is_sound() and is_arithmetic(near, live, lane)
 
-  // Bit k is set if an instruction starts at near[lane + k].
-  recent = ((live.current & in_current) | (live.earlier & ~in_current)).rotate_right(lane)
+  claim follows(was, frame.filled(near, live))
+    and is_same_after(old near, old live, near, live, lane)
+  claim never panics
+  claim terminates
+
+  proof follows_itself(was)
+  recent = live.before(lane)
   if recent == 0 { return }
   second = lane + last_set_bit(recent)
-  if opcodes.is_unary(operator) {
-    if not is_push(unlabeled(near[second])) { return }
-    result = fold_unary(operator, pushed_at(near, second)) else return
-    replace_push(edit near, second, result)
-    live.current ^= operator_bit
-    return
+  prove live.are_neighbors(second, block_size + lane)
+  if opcodes.is_unary(near[block_size + lane]) {
+    return fold_one(edit near, edit live, second, lane, frame)
   }
 
-  older = recent ^ (u64(1) << last_set_bit(recent))
+  older = without_last_set_bit(recent)
   if older == 0 { return }
-  first = lane + last_set_bit(older)
+  fold_two(edit near, edit live, lane + last_set_bit(older), second, lane, frame)
+}
+
+inline fn fold_one(
+  edit near: [u8],
+  edit live: NearStarts,
+  push: Size,
+  lane: Lane64,
+  frame: ProofOnly<Frame>,
+) {
+  spec was = frame.filled(old near, old live)
+  proved require frame.holds(near) and was.is_sound() and opcodes.is_unary(near[64 + lane])
+  proved require live.are_neighbors(push, 64 + lane)
+
+  claim follows(was, frame.filled(near, live))
+    and is_same_after(old near, old live, near, live, lane)
+  claim never panics
+  claim terminates
+
+  proof follows_itself(was)
+  if not is_push(unlabeled(near[push])) { return }
+  proof push_is_framed(frame, near, live, push)
+  value = fold_unary(near[block_size + lane], pushed_at(near, push)) else return
+  replace_push(edit near, push, value)
+  live.remove(lane)
+  proof unary_fold_follows(frame, old near, old live, near, live, push, 64 + lane, value)
+}
+
+inline fn fold_two(
+  edit near: [u8],
+  edit live: NearStarts,
+  first: Size,
+  second: Size,
+  lane: Lane64,
+  frame: ProofOnly<Frame>,
+) {
+  spec was = frame.filled(old near, old live)
+  proved require frame.holds(near) and was.is_sound() and opcodes.is_operator(near[64 + lane])
+  proved require lane <= second
+    and live.are_neighbors(first, second)
+    and live.are_neighbors(second, 64 + lane)
+
+  claim follows(was, frame.filled(near, live))
+    and is_same_after(old near, old live, near, live, lane)
+  claim never panics
+  claim terminates
+
+  proof follows_itself(was)
+  operator = near[block_size + lane]
   if not is_push(unlabeled(near[first]) | near[second]) { return }  // That tests both at once.
+  proof push_is_framed(frame, near, live, first)
+  proof push_is_framed(frame, near, live, second)
   b = pushed_at(near, second)
   if not can_fold(operator, b) { return }
 
   // The widest push always fits here, and packing narrows it.
-  near.store_le32(first + 1, u32.wrap(fold(operator, pushed_at(near, first), b)))
-  near[first] |= opcodes.push32
-  second_bit = u64(1) << (second & 63)
-  live.current ^= operator_bit | (second_bit & in_current)
-  live.earlier ^= second_bit & ~in_current
+  a = pushed_at(near, first)
+  widen_push(edit near, first, fold(operator, a, b))
+  live.remove_both(second, lane)
+  proof fold_follows(frame, old near, old live, near, live, first, second, 64 + lane, a, b)
 }
 
-inline fn last_set_bit(mask: u64) -> Lane64 { 63 - mask.leading_zeros() }
+// Returns a mask in which bit k is set if an instruction starts at near[lane + k].
+inline fn NearStarts.before(self, lane: Lane64) -> u64 {
+  claim every at in lane..lane + 64 { has_bit(result, at - lane) == @has(at) } by {
+    recent_bit_is_right(self, lane, at - lane)
+  }
+
+  in_current = (u64(1) << lane) - 1
+  ((@current & in_current) | (@earlier & ~in_current)).rotate_right(lane)
+}
+
+inline fn NearStarts.remove(edit self, lane: Lane64) {
+  proved require @has(64 + lane)
+
+  claim every at in 0..128 { @has(at) == ((old self).has(at) and at != 64 + lane) }
+
+  @current ^= u64(1) << lane
+}
+
+// Removes a lane of the current block, and a start that's at most 64 bytes before it.
+inline fn NearStarts.remove_both(edit self, other: Size, lane: Lane64) {
+  proved require @has(other) and @has(64 + lane) and lane <= other < 64 + lane
+
+  claim every at in 0..128 {
+    @has(at) == ((old self).has(at) and at != other and at != 64 + lane)
+  }
+
+  (other_bit, lane_bit) = (u64(1) << (other & 63), u64(1) << lane)
+  in_current = lane_bit - 1
+  @current ^= lane_bit | (other_bit & in_current)
+  @earlier ^= other_bit & ~in_current
+}
+
+inline fn last_set_bit(mask: u64) -> Lane64 {
+  require mask != 0
+
+  claim has_bit(mask, result) and every k in 0..64 { k <= result or not has_bit(mask, k) }
+
+  63 - mask.leading_zeros()
+}
+
+inline fn without_last_set_bit(mask: u64) -> u64 {
+  require mask != 0
+
+  claim every k in 0..64 {
+    has_bit(result, k) == (has_bit(mask, k) and k < last_set_bit(mask))
+  }
+
+  mask ^ (u64(1) << last_set_bit(mask))
+}
