@@ -25,6 +25,7 @@ pub fn tidy(bytes: [u8], piece_size: Size = usual_piece_size) -> List<u8>? {
 }
 
 fn tidied_tape(bytes: [u8]) -> Tape? {
+  claim if result is some(tape) { tape.is_sound() }
   claim (result is not none) == is_program(bytes)
 
   var tape = try Tape.of(bytes)

@@ -1,15 +1,23 @@
 // Turns a tape back into a program. It narrows the pushes, repairs the offsets and closes the
 // holes.
 
+part proofs/layout
+
 import masks { bitmask_x64 }
-import ./blocks { Position, Widths, block_size, has_lane, positions_in }
+import ./blocks { Position, Widths, block_size, has_lane, is_set, positions_in }
+import ./format { is_opcode, size_for }
 import ./instruction { branch_size }
+import ./meaning { value_at }
 import ./opcodes
 import ./labels { Labels }
+import ./sheet { Sheet }
 import ./tape { Tape, origin }
 
 pub fn pack(take tape: Tape) -> List<u8> {
-  (layout, branches) = lay_out(edit tape.code, tape.starts)
+  proved require tape.is_sound()
+
+  spec sheet = tape.sheet()
+  (layout, branches) = lay_out(edit tape.code, tape.starts, proof_only(sheet))
   repair_offsets(edit tape.code, edit tape.labels, layout, positions_in(branches))
   close_holes(edit tape.code, layout)
   copy tape.code[..packed_position(layout, tape.end)]
@@ -24,46 +32,114 @@ inline fn packed_position(layout: [Kept], at: Size) -> Size {
 }
 
 // Gives each instruction its final opcode. Returns what's kept of each block, and its branches.
-simd fn lay_out(edit code: [u8], starts: [u64]) -> (List<Kept>, List<u64>) {
+simd fn lay_out(
+  edit code: [u8],
+  starts: [u64],
+  sheet: ProofOnly<Sheet>,
+) -> (List<Kept>, List<u64>) {
   require code.size == starts.size * block_size
+  proved require sheet.is_sound() and sheet == Sheet.of(code, starts, sheet.landings)
+
+  claim is_laid_out(sheet, result.0, starts.size - 1) and is_narrowed(sheet, code, code.size - 64)
+  claim result.1.size == starts.size
+    and every at in 0..code.size { is_set(result.1, at) == is_live_branch(sheet, at) }
+  claim never panics
+  claim terminates
 
   var layout = List.filled(starts.size, Kept {}), branches = List.filled(starts.size, u64(0))
   var carried: u64 = 0, packed_at: Position = 0
   for block in origin / block_size..starts.size - 1 {
-    at = block * block_size
+    invariant is_laid_out(sheet, layout, block) and is_narrowed(sheet, code, 64 * block)
+    invariant packed_at == place_of(sheet, 64 * block) and is_overhang(sheet, 64 * block, carried)
+    invariant branches.size == starts.size and every at in 0..code.size {
+      is_set(branches, at) == (at < 64 * block and is_live_branch(sheet, at))
+    }
+
     live = starts[block]
-    var row = [u8(0); block_size]
-    for k in 0..block_size {
-      byte = code[at + k]
-      opcode = narrowed(
-        opcodes.unlabeled(byte),
-        code[at + k + 1],
-        code[at + k + 2],
-        code[at + k + 3],
-        code[at + k + 4],
-      )
-
-      row[k] = if has_lane(live, k) { opcode } else { byte }
-    }
-
-    for k in 0..block_size { code[at + k] = row[k] }
-
-    branch = bitmask_x64(k => row[k] >= opcodes.jump)
-    four = branch | bitmask_x64(k => row[k] == opcodes.push32)
-    widths = Widths {
-      one: four | bitmask_x64(k => row[k] <= opcodes.store),
-      two: four | bitmask_x64(k => row[k] == opcodes.push16),
-      four,
-    }
-
-    bytes = (live & bitmask_x64(k => row[k] != opcodes.nothing)) | widths.operands(live) | carried
-    carried = widths.overhang(live)
+    prove every k in 0..64 { has_bit(live, k) == sheet.is_live(64 * block + k) }
+    row = narrow_block(edit code, block * block_size, live, sheet)
+    (bytes, branching) = keep_block(row, live, edit carried, sheet, proof_only(64 * block))
     layout[block] = Kept { bytes, packed_at }
-    branches[block] = live & branch
+    branches[block] = branching
+    proof counts_places(sheet, 64 * block, bytes, 64)
     packed_at += u32(bytes.count_ones())
   }
 
   (layout, branches)
+}
+
+// Also returns the block's new bytes.
+inline fn narrow_block(
+  edit code: [u8],
+  at: Size,
+  live: u64,
+  sheet: ProofOnly<Sheet>,
+) -> [u8; block_size] {
+  proved require origin <= at <= code.size - 128 and is_narrowed(sheet, code, at)
+  proved require every k in 0..64 { has_bit(live, k) == sheet.is_live(at + k) }
+
+  claim is_narrowed(sheet, code, at + 64)
+    and every k in 0..64 { result[k] == final_byte(sheet, at + k) }
+
+  var row = [u8(0); block_size]
+  for k in 0..block_size {
+    invariant every j in 0..k { row[j] == final_byte(sheet, at + j) }
+
+    byte = code[at + k]
+    opcode = narrowed(
+      opcodes.unlabeled(byte),
+      code[at + k + 1],
+      code[at + k + 2],
+      code[at + k + 3],
+      code[at + k + 4],
+    )
+
+    prove opcodes.unlabeled(byte) == sheet.opcode(at + k)
+    row[k] = if has_lane(live, k) { opcode } else { byte }
+    prove row[k] == final_byte(sheet, at + k) by { unfold final_byte(sheet, at + k) }
+  }
+
+  for k in 0..block_size { code[at + k] = row[k] }
+  row
+}
+
+// Returns the bytes of a block that are kept, and its branches. `carried` is the operand that hangs
+// over from the block before.
+inline fn keep_block(
+  row: [u8; block_size],
+  live: u64,
+  edit carried: u64,
+  sheet: ProofOnly<Sheet>,
+  at: ProofOnly<Size>,
+) -> (u64, u64) {
+  proved require sheet.is_sound() and is_overhang(sheet, at, carried)
+  proved require every k in 0..64 { has_bit(live, k) == sheet.is_live(at + k) }
+  proved require every k in 0..64 { row[k] == final_byte(sheet, at + k) }
+
+  claim are_kept(sheet, at, result.0) and is_overhang(sheet, at + 64, carried)
+  claim every k in 0..64 { has_bit(result.1, k) == is_live_branch(sheet, at + k) } by {
+    final_opcode_is_right(sheet, at + k)
+  }
+
+  branch = bitmask_x64(k => row[k] >= opcodes.jump)
+  four = branch | bitmask_x64(k => row[k] == opcodes.push32)
+  widths = Widths {
+    one: four | bitmask_x64(k => row[k] <= opcodes.store),
+    two: four | bitmask_x64(k => row[k] == opcodes.push16),
+    four,
+  }
+
+  prove every k in 0..64 {
+    if has_bit(live, k) { has_width(widths, k, row[k]) }
+  } by {
+    final_opcode_is_right(sheet, at + k)
+  }
+
+  opcodes_kept = live & bitmask_x64(k => row[k] != opcodes.nothing)
+  proof operands_are_kept(sheet, at, live, widths, carried, opcodes_kept)
+  bytes = opcodes_kept | widths.operands(live) | carried
+  carried = widths.overhang(live)
+  (bytes, live & branch)
 }
 
 // Returns the narrowest push that holds a push's value, given the four bytes after its opcode. Any
