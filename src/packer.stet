@@ -1,33 +1,63 @@
 // Turns a tape back into a program. It narrows the pushes, repairs the offsets and closes the
 // holes.
 
-part proofs/layout
+part proofs/layout, proofs/packing
 
 import masks { bitmask_x64 }
-import ./blocks { Position, Widths, block_size, has_lane, is_set, positions_in }
-import ./format { is_opcode, size_for }
+import ./blocks { Position, Widths, block_size, has_lane, is_set, lists_bits, positions_in }
+import ./format {
+  is_boundary, is_opcode, is_program, is_whole, lands_well, size_for, steps_over, target_at,
+}
 import ./instruction { branch_size }
-import ./meaning { value_at }
+import ./meaning { act_alike, gap, listing_of, operands_read_alike, value_at }
+import ./moves { is_closed, is_moved, moving_is_safe, repaired }
 import ./opcodes
 import ./labels { Labels }
-import ./sheet { Sheet }
+import ./sheet { Sheet, lands_on_label }
 import ./tape { Tape, origin }
 
 pub fn pack(take tape: Tape) -> List<u8> {
   proved require tape.is_sound()
 
-  spec sheet = tape.sheet()
+  // Only gaps are left out, and each branch goes to the new place of its old target.
+  spec sheet = (old tape).sheet()
+  claim is_moved(sheet.listing(), listing_of(result), places_of(sheet))
+  claim is_program(result) and result.size <= sheet.end() - origin
+  claim act_alike(sheet.listing(), listing_of(result))
+  claim never panics
+  claim terminates
+
   (layout, branches) = lay_out(edit tape.code, tape.starts, proof_only(sheet))
-  repair_offsets(edit tape.code, edit tape.labels, layout, positions_in(branches))
-  close_holes(edit tape.code, layout)
-  copy tape.code[..packed_position(layout, tape.end)]
+  repair_offsets(
+    edit tape.code,
+    edit tape.labels,
+    layout,
+    positions_in(branches),
+    proof_only(sheet),
+  )
+  spec loose = tape.code
+  close_holes(edit tape.code, layout, proof_only(sheet))
+  packed = copy tape.code[..packed_position(layout, tape.end, proof_only(sheet))]
+  prove every at in origin..tape.end {
+    if is_kept(sheet, at) { place_of(sheet, at) < packed.size }
+  } by {
+    places_are_in_order(sheet, at, tape.end)
+  }
+
+  proof packing_is_safe(sheet, loose, packed)
+  packed
 }
 
 // Which of a block's bytes are kept, and where the first of them goes.
 data Kept { bytes: u64 = 0, packed_at: Position = 0 }
 
-inline fn packed_position(layout: [Kept], at: Size) -> Size {
+inline fn packed_position(layout: [Kept], at: Size, sheet: ProofOnly<Sheet>) -> Size {
+  proved require is_laid_out(sheet, layout, layout.size - 1) and origin <= at < sheet.code.size - 64
+
+  claim result == place_of(sheet, at)
+
   kept = layout[at / block_size]
+  proof counts_places(sheet, 64 * (at / 64), kept.bytes, at % 64)
   kept.packed_at + (kept.bytes & ((u64(1) << (at % block_size)) - 1)).count_ones()
 }
 
@@ -154,34 +184,101 @@ inline fn sign_of(byte: u8) -> u8 {
   if byte >= 0x80 { 0xff } else { 0 }
 }
 
-simd fn repair_offsets(edit code: [u8], edit labels: Labels, layout: [Kept], branches: [Position]) {
-  for branch in branches {
+simd fn repair_offsets(
+  edit code: [u8],
+  edit labels: Labels,
+  layout: [Kept],
+  branches: [Position],
+  sheet: ProofOnly<Sheet>,
+) {
+  proved require sheet.is_sound()
+    and labels.landings == sheet.landings
+    and lists_branches(sheet, branches)
+  proved require is_laid_out(sheet, layout, layout.size - 1)
+    and is_narrowed(sheet, code, code.size - 64)
+
+  claim is_repaired(sheet, code, code.size)
+  claim never panics
+  claim terminates
+
+  spec var done = 0
+  proof narrowing_keeps_operands(sheet, code)
+  for i, branch in branches {
+    invariant labels.landings == sheet.landings and is_repaired(sheet, code, done)
+    invariant done == if i == 0 { 0 } else { branches[i - 1] + 1 }
+
+    proof lands_on_label(sheet, branch)
+    prove sheet.is_whole(branch) and is_repaired_at(sheet, code, done, branch)
+    proof operands_read_alike(code, branch, sheet.code, branch, opcodes.jump)
+    spec earlier = code
     target = labels.target_of(code, branch)
-    offset = packed_position(layout, target) - packed_position(layout, branch) - branch_size
-    code.store_le32(branch + 1, u32.wrap(offset))  // A negative one is in two's complement.
+    offset =
+      packed_position(layout, target, sheet) - packed_position(layout, branch, sheet) - branch_size
+    write_offset(edit code, branch, offset)
+    prove every at in done..branch { not is_live_branch(sheet, at) }
+    proof repairs_one_more(sheet, earlier, code, done, branch)
+    spec done = branch + 1
   }
+
+  prove every at in done..code.size { not is_live_branch(sheet, at) }
+}
+
+inline fn write_offset(edit code: [u8], branch: Size, offset: Int) {
+  proved require -(1 << 31) <= offset < 1 << 31
+
+  claim target_at(code, branch) == branch + branch_size + offset
+  claim every at in 0..code.size { branch < at < branch + 5 or code[at] == (old code)[at] }
+
+  code.store_le32(branch + 1, u32.wrap(offset))  // A negative one is in two's complement.
 }
 
 // Moves the bytes that are kept to the front, with one shuffle for each group of eight. The padding
 // before the program keeps what's written away from what's still to be read.
-simd fn close_holes(edit code: [u8], layout: [Kept]) {
+simd fn close_holes(edit code: [u8], layout: [Kept], sheet: ProofOnly<Sheet>) {
   require code.size == layout.size * block_size
+  proved require is_laid_out(sheet, layout, layout.size - 1) and layout.size > 2
+
+  claim is_gathered(sheet, old code, code, code.size - 64)
+  claim never panics
+  claim terminates
 
   for block in origin / block_size..layout.size - 1 {
+    invariant is_closed_up_to(sheet, old code, code, 64 * block)
+
     Kept { bytes, packed_at } = layout[block]
 
     // One test here saves a guard on each write.
     if packed_at > block * block_size { panic("packing only moves bytes back") }
     var to: Size = packed_at
     for group in 0..8 {
+      invariant to <= 64 * block + 8 * group
+      invariant to == place_of(sheet, 64 * block + 8 * group)
+      invariant is_closed_up_to(sheet, old code, code, 64 * block + 8 * group)
+
+      spec earlier = code
       kept = u8.wrap(bytes >> (8 * group))
-      var row = [u8(0); 16], packed = [u8(0); 16]
-      for k in 0..16 { row[k] = code[block * block_size + 8 * group + k] }
-      for k in 0..16 { packed[k] = row[Int(set_bits[kept][k])] }
-      code[to..to + 16].copy_from(packed)
+      gather(edit code, block * block_size + 8 * group, to, kept)
+      proof group_is_kept(sheet, 64 * block, bytes, group)
+      proof closes_one_more(sheet, old code, earlier, code, 64 * block + 8 * group, kept)
       to += kept.count_ones()
     }
   }
+}
+
+// Copies those of eight bytes that are kept, and may write anything in the rest of 16.
+inline fn gather(edit code: [u8], from: Size, to: Size, kept: u8) {
+  claim is_group_gathered(old code, code, from, to, kept)
+
+  var row = [u8(0); 16], packed = [u8(0); 16]
+  for k in 0..16 { row[k] = code[from + k] }
+  for k in 0..16 { packed[k] = row[Int(set_bits[kept][k])] }
+  prove every k in 0..8 {
+    if has_bit(kept, k) { packed[rank_of(kept, k)] == code[from + k] }
+  } by {
+    table_is_right(kept, k)
+  }
+
+  code[to..to + 16].copy_from(packed)
 }
 
 type Bit = u8 where it < 8
