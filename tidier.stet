@@ -6,6 +6,7 @@ import ./src/fast
 import ./src/format { has_fault, is_program }
 import ./src/instruction
 import ./src/interpreter
+import ./src/meaning { act_alike, listing_of }
 import ./src/program { Program }
 import ./src/slider
 
@@ -22,6 +23,15 @@ pub type Point = interpreter.Point
 pub fn tidy(bytes: [u8]) -> List<u8> fails Invalid {
   claim succeeds == is_program(bytes)
   claim if fails fault { has_fault(bytes, fault) }
+
+  // The result is a program that's no longer. It gives the turtle the same commands in the same
+  // order, and ends the same way.
+  claim if succeeds { is_program(result) and result.size <= bytes.size }
+  claim if succeeds { act_alike(listing_of(bytes), listing_of(result)) }
+
+  // The only recursion is in a bit tree, which is at most five deep.
+  claim never panics except ["deep recursion"]
+  claim terminates
   tested claim same as plain_tidy
 
   fast.tidy(bytes) else {

@@ -576,7 +576,7 @@ inline fn Rewriter.set_opcode(edit self, at: Size, opcode: u8) {
 inline fn Rewriter.target_of(edit self, branch: Size) -> Size {
   proved require @sheet().is_sound() and @sheet().has(branch) and @sheet().is_branch(branch)
 
-  claim never panics except ["deep recursion"]
+  claim never panics
   claim terminates
   claim @sheet() == (old self).sheet() and result == @sheet().target(branch)
   claim origin <= result <= @sheet().end() and @sheet().is_label(result)
