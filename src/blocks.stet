@@ -163,6 +163,35 @@ pub data Follower { carried: u64 = 0 }
 // addition's carry runs through a hole, and stops at the next start. A block that has no starts has
 // to be skipped.
 pub inline fn Follower.after(edit self, kind: u64, starts: u64) -> u64 {
+  // Lane j has the last start before lane k. Lane -1 is the block before, and 64 the one after.
+  claim every k in 0..65 {
+    every j in -1..k {
+      if old @carried <= 1 and kind & ~starts == 0 and are_next_starts(starts, j, k) {
+        is_after_kind = if j < 0 { old @carried == 1 } else { has_bit(kind, j) }
+        if k == 64 { @carried == Int(is_after_kind) } else { has_bit(result, k) == is_after_kind }
+      }
+    }
+  } by {
+    carry_runs_through(kind, starts, old @carried, j, k)
+  }
+
+  claim every k in 0..64 {
+    if has_bit(result, k) { has_bit(starts, k) }
+  }
+
   sum = (kind | ~starts) +% kind
   (sum +% replace(edit @carried, u64(Int(sum < kind)))) & starts
+}
+
+pub spec fn are_next_starts(starts: u64, j: Int, k: Int) -> Bool {
+  starts != 0
+    and (j == -1 or has_bit(starts, j))
+    and (k == 64 or has_bit(starts, k))
+    and is_clear_between(starts, j, k)
+}
+
+pub spec fn is_clear_between(mask: u64, j: Int, k: Int) -> Bool {
+  every i in 0..64 {
+    if j < i < k { not has_bit(mask, i) }
+  }
 }

@@ -33,7 +33,7 @@ pub fn rewrite(take tape: Tape) -> Tape {
   claim terminates
 
   Tape { code, end, starts, labels, short_branches } = take tape
-  stops = find_stops(code, starts)
+  stops = find_stops(code, starts, proof_only((old tape).sheet()))
   var rewriter = Rewriter { code, starts: BitTree(starts), labels, pending: BitTree(stops) }
   rewriter.slide()
   Tape {

@@ -50,6 +50,15 @@ pub spec fn Sheet.is_hole(self, from: Int, to: Int) -> Bool {
   every at in from..to { not @is_live(at) }
 }
 
+// The instruction before a position, or -1 if there's none.
+pub spec fn Sheet.previous(self, at: Int) -> Int {
+  claim -1 <= result < max(at, 0)
+    and (result == -1 or @is_live(result))
+    and @is_hole(result + 1, at)
+
+  if at <= 0 { -1 } else if @is_live(at - 1) { at - 1 } else { @previous(at - 1) }
+}
+
 pub spec fn Sheet.item(self, at: Int) -> Instruction {
   if not @has(at) { return gap }
   instruction_for(@opcode(at), @byte(at + 1), value_at(@code, at, @opcode(at)), @target(at))

@@ -40,3 +40,12 @@ proof fn lists_next_bit(
 
   claim lists_bits(positions, block_masks, 64 * block + first_set_bit(clear_first_set_bit(rest)))
 }
+
+proof fn carry_runs_through(kind: u64, starts: u64, carried: u64, j: Int, k: Int) {
+  require carried <= 1, kind & ~starts == 0, -1 <= j < k <= 64, are_next_starts(starts, j, k)
+
+  spec sum = (kind | ~starts) +% kind
+  spec is_after_kind = if j < 0 { carried == 1 } else { has_bit(kind, j) }
+  claim is_after_kind
+    == (if k == 64 { sum < kind } else { has_bit((sum +% carried) & starts, k) }) by bits
+}
