@@ -18,7 +18,7 @@ import ./progress {
   follows, follows_itself, follows_on, forgetting, forgetting_is_sound, improves, is_same_outside,
   merging, merging_improves, pair_improves, single_improves, triple_improves, without_label,
 }
-import ./roles { roles_by_opcode }
+import ./roles { might_end_rule, might_fill_rule }
 import ./sheet { Sheet, lands_on_label }
 import ./stops { find_stops }
 import ./instruction { Instruction }
@@ -534,14 +534,11 @@ inline fn Rewriter.revisit_after(edit self, at: Size) {
   claim @sheet() == (old self).sheet()
 
   second = @next(at)
-  first = roles_by_opcode[@code[@previous(second)]]
-  middle = roles_by_opcode[@code[second]]
-  if first.second_last & middle.last != 0 { @revisit(second) }
+  (first, middle) = (@code[@previous(second)], @code[second])
+  if might_end_rule(first, middle) { @revisit(second) }
 
   third = @next(second)
-  if first.third_last & middle.second_last & roles_by_opcode[@code[third]].last != 0 {
-    @revisit(third)
-  }
+  if might_fill_rule(first, middle, @code[third]) { @revisit(third) }
 }
 
 inline fn Rewriter.revisit(edit self, last: Size) {

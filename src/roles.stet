@@ -1,7 +1,45 @@
 // Says from opcodes alone whether a rule might match a window, so that most windows that a rewrite
 // has changed needn't be revisited.
 
+part proofs/roles
+
 import ./opcodes
+import ./sheet { Sheet, lands_on_label }
+import ./windows { pair_matches, triple_matches }
+
+// Whether a rule might end with these two opcodes.
+pub inline fn might_end_rule(before: u8, last: u8) -> Bool {
+  roles_by_opcode[before].second_last & roles_by_opcode[last].last != 0
+}
+
+// Whether a rule might take these three.
+pub inline fn might_fill_rule(first: u8, before: u8, last: u8) -> Bool {
+  roles_by_opcode[first].third_last
+      & roles_by_opcode[before].second_last
+      & roles_by_opcode[last].last
+    != 0
+}
+
+// Those miss no rule of rules.stet, except the one for unreachable code. That's applied from its
+// jump.
+pub proof fn roles_cover_the_rules(sheet: Sheet, first: Int, before: Int, last: Int) {
+  require sheet.is_sound()
+
+  spec (a, b, c) = (sheet.byte(first), sheet.byte(before), sheet.byte(last))
+  claim if pair_matches(sheet, before, last)
+      and (sheet.opcode(before) != opcodes.jump or sheet.is_label(last)) {
+    might_end_rule(b, c)
+  }
+
+  claim if triple_matches(sheet, first, before, last) {
+    might_end_rule(b, c) and might_fill_rule(a, b, c)
+  }
+
+  table_is_right(a)
+  table_is_right(b)
+  table_is_right(c)
+  if triple_matches(sheet, first, before, last) { triple_shares_rule(sheet, first, before, last) }
+}
 
 // A set of rules, which are grouped by their last instruction.
 type Rules = u8
@@ -16,22 +54,23 @@ const at_label: Rules = 64
 const at_jump: Rules = 128
 
 // The rules in which an instruction can have each place.
-pub data Roles { last: Rules, second_last: Rules, third_last: Rules }
+data Roles { last: Rules, second_last: Rules, third_last: Rules }
 
-pub const roles_by_opcode: [Roles; 256] = role_table()
+const roles_by_opcode: [Roles; 256] = role_table()
 
 fn role_table() -> [Roles; 256] {
   var all = [Roles { last: 0, second_last: 0, third_last: 0 }; 256]
-  for byte, edit roles in all {
-    opcode = opcodes.unlabeled(u8(byte))
-    roles = Roles {
-      last: as_last(u8(byte)),
-      second_last: as_second_last(opcode) | at_jump,  // A jump's rules follow any instruction.
-      third_last: as_third_last(opcode),
-    }
-  }
-
+  for byte, edit roles in all { roles = Roles.of(u8(byte)) }
   all
+}
+
+fn Roles.of(byte: u8) -> Roles {
+  opcode = opcodes.unlabeled(byte)
+  Roles {
+    last: as_last(byte),
+    second_last: as_second_last(opcode) | at_jump,  // A jump's rules follow any instruction.
+    third_last: as_third_last(opcode),
+  }
 }
 
 fn as_last(opcode: u8) -> Rules {
