@@ -1,11 +1,26 @@
-// Laws that hold for every window, and every state of the reference interpreter. This file is only
-// here for its proofs.
+// Laws that hold for every program, every window and every state of the reference interpreter. This
+// file is only here for its proofs.
 
 import ./src/constants
+import ./src/format { is_program }
 import ./src/instruction { Instruction, max_program_size, read, write }
-import ./src/interpreter { Effect, Machine }
+import ./src/interpreter { Effect, Machine, drawings_agree }
+import ./src/meaning { listing_of }
 import ./src/opcodes
 import ./src/rules { Window, rewrite_for }
+import ./tidier
+
+// However long each is run for, a program and its tidied form draw the same lines as far as both
+// have got. Once one has ended, the other never draws more or ends another way.
+pub fn tidying_keeps_the_drawing(bytes: [u8], steps: Size, tidied_steps: Size) -> ProofOnly<Bool> {
+  claim if is_program(bytes) { succeeds and result }
+
+  tidied = tidier.tidy(bytes)
+  before = tidier.run(bytes, steps)
+  after = tidier.run(tidied, tidied_steps)
+  proof drawings_agree(listing_of(bytes), listing_of(tidied), before, after)
+  proof_only(before.agrees_with(after) and after.agrees_with(before))
+}
 
 // A rule never takes or makes a label, so it can't swallow a spot that a branch lands on.
 pub proof fn labels_are_kept(window: Window) {

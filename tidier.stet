@@ -47,6 +47,9 @@ fn plain_tidy(bytes: [u8]) -> List<u8> fails Invalid { slider.tidy(program.decod
 pub fn run(bytes: [u8], max_steps: Size) -> Drawing fails Invalid {
   claim succeeds == is_program(bytes)
   claim if fails fault { has_fault(bytes, fault) }
+  claim if succeeds { result.is_by(listing_of(bytes)) }
+  claim never panics
+  claim terminates
 
   interpreter.run(bytes, max_steps)
 }

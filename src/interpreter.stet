@@ -1,11 +1,13 @@
 // The reference interpreter, which says what a program means. It runs the bytes themselves, and has
 // its own arithmetic, so that it can't repeat a mistake in the tidier's labels or folding.
 
+part proofs/interpreter
+
 import ./format { has_fault, is_boundary, is_program, steps_over }
 import ./instruction { Command, Instruction, Invalid, Label, read }
 import ./meaning {
-  Outcome, Spot, Stack, State, Steps, exit_of, is_led_to, leads_to, listing_of,
-  instruction_keeps_outcomes, performed, state_after,
+  Outcome, Spot, Stack, State, Steps, act_alike, are_compatible, outcomes_are_compatible, exit_of,
+  is_led_to, leads_to, listing_of, instruction_keeps_outcomes, performed, state_after,
 }
 import ./program
 
@@ -14,34 +16,47 @@ pub data Line { from: Point, to: Point }
 pub type Ending = finished | divided_by_zero | out_of_steps
 pub data Drawing { lines: List<Line>, ending: Ending, steps: Size }
 
+// Whether meaning.stet says that a program draws these lines, and then ends this way or has more to
+// do.
+pub spec fn Drawing.is_by(self, listing: [Instruction]) -> Bool {
+  any state: State { @is_at(listing, state) }
+}
+
+spec fn Drawing.is_at(self, listing: [Instruction], state: State) -> Bool {
+  identical(@lines, lines_of(state.commands))
+    and leads_to(listing, first_spot(), outcome_for(@ending, state))
+}
+
+// Whether two runs have drawn the same lines, as far as both have got. If this one has ended, the
+// other has drawn no more, and hasn't ended another way.
+pub spec fn Drawing.agrees_with(self, other: Drawing) -> Bool {
+  common = min(@lines.size, other.lines.size)
+  if not identical(@lines[..common], other.lines[..common]) { return false }
+  @ending == :out_of_steps
+    or (other.lines.size == common and (other.ending == @ending or other.ending == :out_of_steps))
+}
+
+spec fn first_spot() -> Spot { Spot { at: 0, state: Machine {}.state([]) } }
+
+spec fn outcome_for(ending: Ending, state: State) -> Outcome {
+  match ending {
+    :finished => :finishes(state)
+    :divided_by_zero => :divides_by_zero(state.commands)
+    :out_of_steps => :begins_with(state.commands)
+  }
+}
+
 pub fn run(bytes: [u8], max_steps: Size) -> Drawing fails Invalid {
   claim succeeds == is_program(bytes)
   claim if fails fault { has_fault(bytes, fault) }
+  claim if succeeds { result.is_by(listing_of(bytes)) }
+  claim if succeeds and result.ending == :out_of_steps { result.steps == max_steps }
   claim never panics
   claim terminates
 
   _ = program.decode(bytes)  // This refuses a fault even in code that would never run.
 
-  (turtle, ending, steps) = execute(bytes, max_steps)
-  Drawing { lines: turtle.lines, ending, steps }
-}
-
-fn execute(bytes: [u8], max_steps: Size) -> (Turtle, Ending, Size) fails Invalid {
-  proved require is_program(bytes)
-
-  // The turtle is told just what meaning.stet says, and the run ends as that says.
-  spec start = Spot { at: 0, state: Machine {}.state([]) }
-  claim succeeds and leads_to(listing_of(bytes), start, :begins_with(result.0.commands))
-  claim if succeeds and result.1 == :divided_by_zero {
-    leads_to(listing_of(bytes), start, :divides_by_zero(result.0.commands))
-  }
-
-  claim if succeeds and result.1 == :finished {
-    any state: State {
-      leads_to(listing_of(bytes), start, :finishes(state)) and state.commands == result.0.commands
-    }
-  }
-
+  spec start = first_spot()
   var machine = Machine {}, turtle = Turtle {}, at: Size = 0, steps: Size = 0
   var ending = Ending.finished
   spec var spot = start
@@ -79,18 +94,10 @@ fn execute(bytes: [u8], max_steps: Size) -> (Turtle, Ending, Size) fails Invalid
     spec spot = next
   }
 
-  proof {
-    is_led_to(listing_of(bytes), spot, :begins_with(turtle.commands), Steps { count: 0 })
-    if ending == :finished {
-      is_led_to(listing_of(bytes), spot, :finishes(spot.state), Steps { count: 0 })
-    }
-
-    if ending == :divided_by_zero {
-      is_led_to(listing_of(bytes), spot, :divides_by_zero(turtle.commands), Steps { count: 0 })
-    }
-  }
-
-  (turtle, ending, steps)
+  proof is_led_to(listing_of(bytes), spot, outcome_for(ending, spot.state), Steps { count: 0 })
+  prove identical(turtle.lines, lines_of(spot.state.commands))
+    and leads_to(listing_of(bytes), start, outcome_for(ending, spot.state))
+  Drawing { lines: turtle.lines, ending, steps }
 }
 
 pub data Machine { stack: List<i32> = [], variables: [i32; 256] = [0; 256] }
@@ -185,31 +192,58 @@ fn Machine.combine(edit self, operation: fn(Int, Int) -> Int) {
 // The heading is in degrees, clockwise from straight up, which is the way that y grows.
 type Heading = Int where 0 <= it < 360
 
-type Turtle {
+data Pose {
   position: Point = Point { x: 0.0, y: 0.0 },
   heading: Heading = 0,
   is_pen_down: Bool = true,
-  lines: List<Line> = [],
-  commands: ProofOnly<List<Command>> = proof_only([]),  // All that it has obeyed.
 }
 
-fn Turtle.obey(edit self, command: Command) {
-  @commands = proof_only(@commands + [command])
+fn Pose.after(self, command: Command) -> Pose {
+  claim never panics
+
   match command {
     :forward(distance) => {
-      to = Point {
+      position = Point {
         x: @position.x + F64(distance) * sine(@heading),
         y: @position.y + F64(distance) * sine(@heading + 90),
       }
 
-      if @is_pen_down { @lines.push(Line { from: @position, to }) }
-      @position = to
+      Pose { ..self, position }
     }
 
-    :turn(degrees) => @heading = (@heading + degrees).floor_mod(360)
-    :pen_up => @is_pen_down = false
-    :pen_down => @is_pen_down = true
+    :turn(degrees) => Pose { ..self, heading: (@heading + degrees).floor_mod(360) }
+    :pen_up => Pose { ..self, is_pen_down: false }
+    :pen_down => Pose { ..self, is_pen_down: true }
   }
+}
+
+type Turtle {
+  pose: Pose = Pose {},
+  lines: List<Line> = [],
+  commands: ProofOnly<List<Command>> = proof_only([]),  // All that it has obeyed.
+}
+  // What it has drawn depends only on those.
+  claim identical(@pose, pose_after(@commands)) and identical(@lines, lines_of(@commands))
+
+fn Turtle.obey(edit self, command: Command) {
+  from = @pose.position
+  @pose = @pose.after(command)
+  if command is :forward(_) and @pose.is_pen_down { @lines.push(Line { from, to: @pose.position }) }
+  @commands = proof_only(@commands + [command])
+  prove @commands[..@commands.size - 1] == old @commands
+}
+
+spec fn pose_after(commands: [Command]) -> Pose {
+  last = commands.last() else return Pose {}
+  pose_after(commands[..commands.size - 1]).after(last)
+}
+
+pub spec fn lines_of(commands: [Command]) -> [Line] {
+  last = commands.last() else return []
+  earlier = commands[..commands.size - 1]
+  if last is not :forward(_) or not pose_after(commands).is_pen_down { return lines_of(earlier) }
+  lines_of(earlier)
+    + [Line { from: pose_after(earlier).position, to: pose_after(commands).position }]
 }
 
 // This is exact at right angles, so that a square closes.

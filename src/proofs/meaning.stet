@@ -127,3 +127,53 @@ pub proof fn operands_read_alike(first: [u8], at: Int, second: [u8], place: Int,
     target_at(first, at) - at == target_at(second, place) - place
   }
 }
+
+spec fn commands_of(outcome: Outcome) -> [Command] {
+  match outcome {
+    :begins_with(commands) | :divides_by_zero(commands) => commands
+    :finishes(state) => state.commands
+  }
+}
+
+// Whether one run could show both.
+pub spec fn are_compatible(a: Outcome, b: Outcome) -> Bool {
+  a == b
+    or (a is :begins_with(_) and commands_of(a).is_prefix_of(commands_of(b)))
+    or (b is :begins_with(_) and commands_of(b).is_prefix_of(commands_of(a)))
+}
+
+proof fn both_are_shown(
+  listing: [Instruction],
+  spot: Spot,
+  a: Outcome,
+  b: Outcome,
+  a_steps: Int,
+  b_steps: Int,
+) {
+  require shows_after(listing, spot, a, a_steps), shows_after(listing, spot, b, b_steps)
+  decreases max(max(a_steps, b_steps), 0)
+
+  claim are_compatible(a, b)
+
+  if a_steps <= 0 and b_steps <= 0 { return }
+  stays_shown(listing, spot, a, a_steps)
+  stays_shown(listing, spot, b, b_steps)
+  both_are_shown(listing, step(listing, spot), a, b, a_steps - 1, b_steps - 1)
+}
+
+pub proof fn outcomes_are_compatible(listing: [Instruction], spot: Spot, a: Outcome, b: Outcome) {
+  require leads_to(listing, spot, a), leads_to(listing, spot, b)
+
+  claim are_compatible(a, b)
+
+  prove every a_steps: Steps {
+    every b_steps: Steps {
+      if shows_after(listing, spot, a, a_steps.count)
+          and shows_after(listing, spot, b, b_steps.count) {
+        are_compatible(a, b)
+      }
+    }
+  } by {
+    both_are_shown(listing, spot, a, b, a_steps.count, b_steps.count)
+  }
+}
