@@ -80,7 +80,7 @@ pub fn run(bytes: [u8], max_steps: Size) -> Drawing fails Invalid {
     prove instruction == listing_of(bytes)[at]
     at += size
     steps += 1
-    match machine.perform(instruction) {
+    match machine.step(instruction) {
       :carry_on => {}
       :go_to(target) => at = target
       :command(command) => turtle.obey(command)
@@ -109,7 +109,8 @@ spec fn Machine.state(self, commands: [Command]) -> State {
   State { stack: Stack.of(@stack), variables: @variables, commands }
 }
 
-pub fn Machine.perform(edit self, instruction: Instruction) -> Effect {
+// `perform`, with what meaning.stet says of it. These claims would slow the proofs that call that.
+fn Machine.step(edit self, instruction: Instruction) -> Effect {
   claim every state: State {
     if state == (old self).state(state.commands) {
       state_after(instruction, state) == @state(
@@ -124,18 +125,22 @@ pub fn Machine.perform(edit self, instruction: Instruction) -> Effect {
     :stop => result is :divided_by_zero
   }
 
+  @perform(instruction)
+}
+
+pub fn Machine.perform(edit self, instruction: Instruction) -> Effect {
   match instruction {
-    :push(value) => @push(value)
-    :load(variable) => @push(@variables[variable])
+    :push(value) => @stack.push(value)
+    :load(variable) => @stack.push(@variables[variable])
     :store(variable) => @variables[variable] = @pop()
-    :dup => @push(@peek(0))
-    :over => @push(@peek(1))
+    :dup => @stack.push(@peek(0))
+    :over => @stack.push(@peek(1))
     :drop => _ = @pop()
     :swap => {
       top = @pop()
       under = @pop()
-      @push(top)
-      @push(under)
+      @stack.push(top)
+      @stack.push(under)
     }
 
     :add => @combine((a, b) => a + b)
@@ -163,25 +168,12 @@ pub fn Machine.perform(edit self, instruction: Instruction) -> Effect {
 
 // The stack rests on endless zeros, so it can't underflow.
 pub fn Machine.peek(self, depth: Size) -> i32 {
-  claim if depth == 0 { result == Stack.of(@stack).top() }
-  claim if depth == 1 { result == Stack.of(@stack).popped().top() }
-
   if depth < @stack.size { @stack[@stack.size - 1 - depth] } else { 0 }
 }
 
-fn Machine.pop(edit self) -> i32 {
-  claim result == Stack.of(old @stack).top() and Stack.of(@stack) == Stack.of(old @stack).popped()
+fn Machine.pop(edit self) -> i32 { @stack.pop() else 0 }
 
-  @stack.pop() else 0
-}
-
-fn Machine.push(edit self, value: i32) {
-  claim Stack.of(@stack) == Stack.of(old @stack).pushed(value)
-
-  @stack.push(value)
-}
-
-fn Machine.push_wrapped(edit self, value: Int) { @push(i32.wrap(value)) }
+fn Machine.push_wrapped(edit self, value: Int) { @stack.push(i32.wrap(value)) }
 
 fn Machine.combine(edit self, operation: fn(Int, Int) -> Int) {
   b = @pop()

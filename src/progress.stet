@@ -14,7 +14,8 @@ import ./meaning {
   act_alike, acts_like_itself, gap, instruction_for, is_gap, likeness_carries, operands_read_alike,
 }
 import ./opcodes {
-  is_conditional, is_operator, is_unary, is_zero, jump, jump_if_zero, nothing, opposite, push16,
+  is_conditional, is_operator, is_unary, is_zero, jump, jump_if_zero, load, nothing, opposite,
+  push16,
 }
 import ./sheet { Sheet, branches_to, goes_to, lands_on_label }
 import ./tape { origin }

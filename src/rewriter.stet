@@ -12,11 +12,12 @@ import ./format { size_for }
 import ./meaning { gap, instruction_for, operands_read_alike }
 import ./opcodes { is_conditional, is_labeled, is_push, opposite, unlabeled }
 import ./progress {
-  are_joined, are_neighbors, are_sound, can_become, can_merge, folding_is_rule,
-  unary_folding_is_rule, testing_is_rule, hopping_is_rule, going_nowhere_is_rule, changed, changing,
-  changing_is_sound, discarding, discarding_is_sound, is_replaced, loses_branch, editing_is_sound,
-  follows, follows_itself, follows_on, forgetting, forgetting_is_sound, improves, is_same_outside,
-  merging, merging_improves, pair_improves, single_improves, triple_improves, without_label,
+  are_joined, are_neighbors, are_sound, can_become, can_merge, dropping_unreached_is_rule,
+  exchanging_is_rule, folding_is_rule, unary_folding_is_rule, testing_is_rule, hopping_is_rule,
+  going_nowhere_is_rule, changed, changing, changing_is_sound, discarding, discarding_is_sound,
+  is_replaced, loses_branch, editing_is_sound, follows, follows_itself, follows_on, forgetting,
+  forgetting_is_sound, improves, is_same_outside, merging, merging_improves, pair_improves,
+  single_improves, triple_improves, without_label,
 }
 import ./roles { might_end_rule, might_fill_rule }
 import ./sheet { Sheet, lands_on_label }
@@ -202,11 +203,27 @@ inline fn Rewriter.at_swap(edit self, before: Size, last: Size) {
     proof pair_improves(was, @sheet(), before, last, last + 1)
   } else if @code[before] <= opcodes.load {
     first = @previous(before)
-    if @opcode(first) > opcodes.load { return }
-    @exchange(first, before)
-    @remove(last)  // This comes second, since what it revisits depends on the new order.
-    proof triple_improves(was, @sheet(), first, before, first + size_for(was.opcode(before)), last)
+    if @opcode(first) <= opcodes.load { @swap_early(first, before, last) }
   }
+}
+
+// Two pushes or loads in the other order need no swap.
+inline fn Rewriter.swap_early(edit self, first: Size, second: Size, last: Size) {
+  spec was = (old self).sheet()
+  proved require was.is_sound() and are_joined(was, first, second) and are_joined(was, second, last)
+  proved require was.opcode(first) <= opcodes.load and was.opcode(second) <= opcodes.load
+  proved require was.opcode(last) == opcodes.swap
+
+  claim never panics except ["deep recursion"]
+  claim terminates
+  claim improves(was, @sheet())
+
+  proof exchanging_is_rule(was, first, second, u32(last + 1))
+  @exchange(first, second)
+  @remove(last)  // This comes second, since what it revisits depends on the new order.
+  spec (now, moved) = (@sheet().listing(), first + size_for(was.opcode(second)))
+  prove now[first] == was.item(second) and now[moved] == was.item(first) and now[last] == gap
+  proof triple_improves(was, @sheet(), first, second, moved, last)
 }
 
 inline fn Rewriter.at_drop(edit self, before: Size, last: Size) {
@@ -315,6 +332,7 @@ inline fn Rewriter.at_jump(edit self, before: Size, jump: Size) {
     spec earlier = @sheet()
     target = if opcodes.is_branch(@code[unreached]) { some(@target_of(unreached)) } else { none }
     @discard(unreached)
+    proof dropping_unreached_is_rule(earlier, jump, unreached)
     proof pair_improves(earlier, @sheet(), jump, unreached, unreached + 1)
     proof if earlier != was { follows_on(was, earlier, @sheet()) }
     if target is some(other) {
