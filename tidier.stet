@@ -32,6 +32,13 @@ pub fn tidy(bytes: [u8]) -> List<u8> fails Invalid {
   // The only recursion is in a bit tree, which is at most five deep.
   claim never panics except ["deep recursion"]
   claim terminates
+
+  fast_tidy(bytes)
+}
+
+// This claim has a function to itself. Beside those above, which are slow to evaluate, it would be
+// tested on fewer calls.
+fn fast_tidy(bytes: [u8]) -> List<u8> fails Invalid {
   tested claim same as plain_tidy
 
   fast.tidy(bytes) else {

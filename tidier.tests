@@ -135,3 +135,71 @@ test "an editor's program that's long enough to be cut" {
   bytes = assemble(naive_program(1, 50_000))
   expect tidy(bytes) == plain_tidy(bytes)
 }
+
+// Every instruction, with the operands that a rule might tell apart. It's read from the decoder, so
+// that a new opcode is tried too. There are three labels.
+fn alphabet() -> List<Instruction> {
+  var all: List<Instruction> = [:push(1), :push(300), :load(1), :label(1)]
+  for opcode in 0..256 {
+    (decoded, _) = instruction.read([u8(opcode), 0, 0, 0, 0], 0) catch _ { continue }
+    for label in 0..3 { all.push_unique(decoded.with_target(u32(label))) }
+  }
+
+  all
+}
+
+// Puts label 0 before some code, label 1 after it unless it has that, and label 2 further on.
+fn with_labels(code: [Instruction]) -> List<Instruction> {
+  var all: List<Instruction> = [:label(0)]
+  for each in code + [Instruction.label(1)] {
+    if each is not :label(_) or not all.has(each) { all.push(each) }
+  }
+
+  all + [Instruction.turn, :jump_if_zero(1), :label(2)]
+}
+
+test "every window, across two blocks, and where it only forms after another rewrite" {
+  set_time_limit(120s)
+
+  // The sweeper leaves these to the window, which has to step back when they've gone.
+  (first_gap, second_gap) = each((0, 0), (2, 0), (0, 2))
+  all = alphabet()
+  var count = 0
+  for a in all {
+    for b in all {
+      for c in all {
+        var code: List<Instruction> = [a]
+        code.grow_by(first_gap, :negate)
+        code.push(b)
+        code.grow_by(second_gap, :negate)
+        code.push(c)
+        count += 1
+        bytes = List.filled(57 + count % 7, u8(0x32)) + assemble(with_labels(code))
+        expect fast.tidy(bytes) == plain_tidy(bytes)
+      }
+    }
+  }
+}
+
+test "no window is lost to a cut, whatever it comes after" {
+  set_time_limit(120s)
+  straight = alphabet().filter(each => each.target() is none and each is not :label(_))
+  for before in straight {
+    for middle in straight {
+      bytes = assemble(straight.flat_map(after => [before, middle, after, :store(2)].repeat(14)))
+      expect fast.tidy(bytes, piece_size: 64) == plain_tidy(bytes)
+    }
+  }
+}
+
+test "a long program whose cuts are under a branch, or in unreachable code" {
+  set_time_limit(120s)
+  far = Instruction.label(0xffff_ffff)
+  (first, last) =
+    each((far, Instruction.jump_if_zero(0xffff_ffff)), (Instruction.jump(0xffff_ffff), far))
+  body = naive_program(2, 10_000)
+  moves = [Instruction.push(7), Instruction.forward].repeat(8000)
+  endless: List<Instruction> = [:label(0xffff_fffe), :jump(0xffff_fffe)]
+  bytes = assemble(moves + [first] + body + [last] + endless[..each(0, 2)] + moves)
+  expect tidy(bytes) == plain_tidy(bytes)
+}
