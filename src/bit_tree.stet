@@ -29,7 +29,6 @@ pub fn BitTree.new(take words: List<u64>) -> BitTree {
   if words.size <= max_searched_words { return BitTree { words, summary: none } }
 
   summary = List.filled_by(words.size.ceil_div(64), i => nonzero_words(words.chunk_up_to(i, 64)))
-  prove summarizes(summary, words)
   BitTree { words, summary: Box.of(BitTree(summary)) }
 }
 
@@ -44,7 +43,6 @@ fn nonzero_words(words: [u64]) -> u64 {
       has_bit(mask, k) == (at + k < words.size and words[at + k] != 0)
     }
 
-    proof shifts_in(mask, word != 0)
     mask = (mask <<% 1) | u64(Int(word != 0))
   }
 
@@ -68,7 +66,6 @@ pub inline fn BitTree.add(edit self, number: Size) {
     is_set(@words, other) == (other == number or is_set(old @words, other))
   }
 
-  proof changes_one_bit(@words[number / 64], number % 64)
   if @summary is not none and @words[number / 64] == 0 { add_word(edit @summary, number / 64) }
   @words[number / 64] |= bit_for(number)
 }
@@ -94,7 +91,6 @@ pub inline fn BitTree.remove(edit self, number: Size) {
     is_set(@words, other) == (other != number and is_set(old @words, other))
   }
 
-  proof changes_one_bit(@words[number / 64], number % 64)
   @words[number / 64] &= ~bit_for(number)
   if @summary is not none and @words[number / 64] == 0 { remove_word(edit @summary, number / 64) }
 }
@@ -119,7 +115,6 @@ pub inline fn BitTree.before(self, number: Size) -> Size? {
   claim if result is some(found) { found < number and is_set(@words, found) }
   claim every other in (result else -1) + 1..number { not is_set(@words, other) }
 
-  proof splits_word(@words[number / 64], number % 64)
   var word = number / 64, bits = @words[word] & (bit_for(number) - 1)
   if bits == 0 {
     word = try @word_before(word)
@@ -156,7 +151,6 @@ pub inline fn BitTree.after(self, number: Size) -> Size? {
     bits = @words[word]
   }
 
-  proof finds_outer_bits(bits)
   64 * word + bits.trailing_zeros()
 }
 

@@ -86,10 +86,7 @@ pub simd fn positions_in(block_masks: [u64]) -> List<Position> {
     var rest = mask
     proof bits_only_add_up(block_masks, block + 1, block_masks.size)
     loop {
-      invariant positions.size == count + batch_size
       invariant found + rest.count_ones() == bits_before(block_masks, block + 1)
-      invariant is_rest_of(mask, rest)
-      invariant lists_bits(positions[..found], block_masks, 64 * block + first_set_bit(rest))
       decreases rest
 
       list_batch(edit positions, edit found, edit rest, block, proof_only(block_masks))
@@ -123,16 +120,12 @@ inline fn list_batch(
   for k in 0..batch_size {
     invariant listed + rest.count_ones() == first + (old rest).count_ones()
     invariant first <= listed <= first + k and (rest == 0 or listed == first + k)
-    invariant is_rest_of(block_masks[block], rest) and (rest == 0 or rest + k <= old rest)
-    invariant lists_bits(positions[..listed], block_masks, 64 * block + first_set_bit(rest))
 
     spec earlier = positions[..listed]
     positions[first..first + batch_size][k] = u32(block * block_size + first_set_bit(rest))
     proof if rest != 0 {
       clears_one_bit(block_masks[block], rest)
       lists_next_bit(earlier, positions[..listed + 1], block_masks, block, rest)
-    } else {
-      prove positions[..listed] == earlier
     }
 
     spec listed += Int(rest != 0)

@@ -4,9 +4,9 @@ part proofs/edits
 
 import ./instruction { Instruction, Label }
 import ./meaning {
-  Outcome, Spot, State, Steps, act_alike, exit_of, gap, gap_does_nothing, gap_keeps_outcomes,
-  is_followed, is_gap, is_led_to, leads_to, performed, shows_after, state_after, stays_shown, step,
-  step_keeps_outcomes, target_is_only_a_place, top_goes_back,
+  Outcome, Spot, State, Steps, act_alike, exit_of, gap, gap_keeps_outcomes, is_followed, is_gap,
+  leads_to, performed, shows_after, state_after, stays_shown, step, step_keeps_outcomes,
+  target_is_only_a_place, top_goes_back,
 }
 import ./rules { Window, rewrite_for }
 

@@ -54,8 +54,13 @@ fn tidied_tape(bytes: [u8]) -> Tape? {
   sweep(edit tape)
   spec swept = tape.sheet().listing()
   rewritten = rewrite(tape)
-  proof likeness_carries(listing_of(bytes), decoded, swept)
-  proof likeness_carries(listing_of(bytes), swept, rewritten.sheet().listing())
+
+  // Each stage does what the one before it did.
+  proof {
+    likeness_carries(listing_of(bytes), decoded, swept)
+    likeness_carries(listing_of(bytes), swept, rewritten.sheet().listing())
+  }
+
   rewritten
 }
 

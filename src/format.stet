@@ -118,8 +118,6 @@ pub proof fn ends_at_boundary(bytes: [u8]) {
   require is_program(bytes)
 
   claim is_boundary(bytes, bytes.size)
-
-  prove owner_of(bytes, bytes.size) == bytes.size
 }
 
 pub proof fn programs_join(first: [u8], second: [u8]) {
@@ -128,9 +126,7 @@ pub proof fn programs_join(first: [u8], second: [u8]) {
   claim is_program(first + second)
 
   whole = first + second
-  ends_at_boundary(first)
-  reads_alike(first, whole, 0, first.size)
-  stays_sound(first, whole, 0)
+  ends_at_boundary(first)  // So the second is read just as it would be alone.
   stays_sound(second, whole, first.size)
 }
 
@@ -141,7 +137,6 @@ proof fn stays_sound(piece: [u8], whole: [u8], start: Int) {
     if is_boundary(whole, at) { is_whole(whole, at) and lands_well(whole, at) }
   } by {
     reads_alike(piece, whole, start, at - start)
-    prove is_whole(piece, at - start) and lands_well(piece, at - start)
     if is_branch_at(piece, at - start) {
       reads_alike(piece, whole, start, target_at(piece, at - start))
     }

@@ -6,8 +6,8 @@ part proofs/interpreter
 import ./format { has_fault, is_boundary, is_program, steps_over }
 import ./instruction { Command, Instruction, Invalid, Label, read }
 import ./meaning {
-  Outcome, Spot, Stack, State, Steps, act_alike, are_compatible, outcomes_are_compatible, exit_of,
-  is_led_to, leads_to, listing_of, instruction_keeps_outcomes, performed, state_after,
+  Outcome, Spot, Stack, State, Steps, act_alike, exit_of, instruction_keeps_outcomes, is_led_to,
+  leads_to, listing_of, outcomes_are_compatible, performed, state_after,
 }
 import ./program
 
@@ -67,7 +67,6 @@ pub fn run(bytes: [u8], max_steps: Size) -> Drawing fails Invalid {
       leads_to(listing_of(bytes), spot, outcome) == leads_to(listing_of(bytes), start, outcome)
     }
 
-    invariant steps <= max_steps
     decreases max_steps - steps
 
     if steps == max_steps {
@@ -77,7 +76,6 @@ pub fn run(bytes: [u8], max_steps: Size) -> Drawing fails Invalid {
 
     proof steps_over(bytes, at)
     (instruction, size) = read(bytes, at)
-    prove instruction == listing_of(bytes)[at]
     at += size
     steps += 1
     match machine.step(instruction) {
@@ -89,14 +87,10 @@ pub fn run(bytes: [u8], max_steps: Size) -> Drawing fails Invalid {
 
     spec next = performed(instruction, spot.state, spot.at + size)
     proof instruction_keeps_outcomes(listing_of(bytes), spot, spot.at + size)
-    prove next.state == machine.state(turtle.commands)
-    prove next.at == if ending == :divided_by_zero { -1 } else { at }
     spec spot = next
   }
 
   proof is_led_to(listing_of(bytes), spot, outcome_for(ending, spot.state), Steps { count: 0 })
-  prove identical(turtle.lines, lines_of(spot.state.commands))
-    and leads_to(listing_of(bytes), start, outcome_for(ending, spot.state))
   Drawing { lines: turtle.lines, ending, steps }
 }
 
@@ -222,7 +216,6 @@ fn Turtle.obey(edit self, command: Command) {
   @pose = @pose.after(command)
   if command is :forward(_) and @pose.is_pen_down { @lines.push(Line { from, to: @pose.position }) }
   @commands = proof_only(@commands + [command])
-  prove @commands[..@commands.size - 1] == old @commands
 }
 
 spec fn pose_after(commands: [Command]) -> Pose {

@@ -2,14 +2,11 @@
 
 part proofs/joins
 
-import ./format {
-  ends_at_boundary, is_boundary, is_program, is_start, is_whole, lands_well, lies_at, reads_alike,
-}
+import ./format { is_boundary, is_program, is_start, is_whole, lands_well, lies_at, reads_alike }
 import ./instruction { Instruction }
 import ./meaning {
-  Outcome, Spot, State, Steps, act_alike, is_followed, is_led_to, leads_to, likeness_carries,
-  acts_like_itself, listing_of, operands_read_alike, shows, shows_after, step, step_keeps_outcomes,
-  target_is_only_a_place,
+  Outcome, Spot, State, Steps, act_alike, is_followed, is_led_to, leads_to, listing_of,
+  operands_read_alike, shows, shows_after, step, step_keeps_outcomes,
 }
 import ./moves { is_closed }
 
@@ -22,7 +19,7 @@ pub proof fn joining_is_safe(first: [u8], second: [u8], new_first: [u8], new_sec
   claim act_alike(listing_of(first + second), listing_of(new_first + new_second))
 
   listings_join(first, second)
-  listings_join(new_first, new_second)
+  listings_join(new_first, new_second)  // Both wholes are their halves in a row.
   joined_is_followed(Joined.of(first, second), Joined.of(new_first, new_second))
   joined_is_followed(Joined.of(new_first, new_second), Joined.of(first, second))
 }

@@ -4,8 +4,8 @@ part proofs/moves
 
 import ./instruction { Instruction }
 import ./meaning {
-  Outcome, Spot, State, Steps, act_alike, gap, gap_does_nothing, is_followed, is_led_to, leads_to,
-  shows_after, stays_shown, step, step_keeps_outcomes, target_is_only_a_place,
+  Outcome, Spot, State, Steps, act_alike, gap, is_followed, leads_to, shows_after, step,
+  step_keeps_outcomes,
 }
 
 // Whether `after` is `before` without some of its gaps. `places` says where each spot has gone,

@@ -4,15 +4,15 @@
 part proofs/layout, proofs/packing
 
 import masks { bitmask_x64 }
-import ./blocks { Position, Widths, block_size, has_lane, is_set, lists_bits, positions_in }
+import ./blocks { Position, Widths, block_size, has_lane, is_set, positions_in }
 import ./format {
   is_boundary, is_opcode, is_program, is_whole, lands_well, size_for, steps_over, target_at,
 }
 import ./instruction { branch_size }
-import ./meaning { act_alike, gap, listing_of, operands_read_alike, value_at }
-import ./moves { is_closed, is_moved, moving_is_safe, repaired }
-import ./opcodes
 import ./labels { Labels }
+import ./meaning { act_alike, gap, listing_of, operands_read_alike, value_at }
+import ./moves { is_moved, moving_is_safe, repaired }
+import ./opcodes
 import ./sheet { Sheet, lands_on_label }
 import ./tape { Tape, origin }
 
@@ -79,14 +79,12 @@ simd fn lay_out(
   var layout = List.filled(starts.size, Kept {}), branches = List.filled(starts.size, u64(0))
   var carried: u64 = 0, packed_at: Position = 0
   for block in origin / block_size..starts.size - 1 {
-    invariant is_laid_out(sheet, layout, block) and is_narrowed(sheet, code, 64 * block)
     invariant packed_at == place_of(sheet, 64 * block) and is_overhang(sheet, 64 * block, carried)
     invariant branches.size == starts.size and every at in 0..code.size {
       is_set(branches, at) == (at < 64 * block and is_live_branch(sheet, at))
     }
 
     live = starts[block]
-    prove every k in 0..64 { has_bit(live, k) == sheet.is_live(64 * block + k) }
     row = narrow_block(edit code, block * block_size, live, sheet)
     (bytes, branching) = keep_block(row, live, edit carried, sheet, proof_only(64 * block))
     layout[block] = Kept { bytes, packed_at }
@@ -124,9 +122,7 @@ inline fn narrow_block(
       code[at + k + 4],
     )
 
-    prove opcodes.unlabeled(byte) == sheet.opcode(at + k)
     row[k] = if has_lane(live, k) { opcode } else { byte }
-    prove row[k] == final_byte(sheet, at + k) by { unfold final_byte(sheet, at + k) }
   }
 
   for k in 0..block_size { code[at + k] = row[k] }
@@ -157,12 +153,6 @@ inline fn keep_block(
     one: four | bitmask_x64(k => row[k] <= opcodes.store),
     two: four | bitmask_x64(k => row[k] == opcodes.push16),
     four,
-  }
-
-  prove every k in 0..64 {
-    if has_bit(live, k) { has_width(widths, k, row[k]) }
-  } by {
-    final_opcode_is_right(sheet, at + k)
   }
 
   opcodes_kept = live & bitmask_x64(k => row[k] != opcodes.nothing)
@@ -243,22 +233,17 @@ simd fn close_holes(edit code: [u8], layout: [Kept], sheet: ProofOnly<Sheet>) {
   claim terminates
 
   for block in origin / block_size..layout.size - 1 {
-    invariant is_closed_up_to(sheet, old code, code, 64 * block)
-
     Kept { bytes, packed_at } = layout[block]
 
     // One test here saves a guard on each write.
     if packed_at > block * block_size { panic("packing only moves bytes back") }
     var to: Size = packed_at
     for group in 0..8 {
-      invariant to <= 64 * block + 8 * group
       invariant to == place_of(sheet, 64 * block + 8 * group)
-      invariant is_closed_up_to(sheet, old code, code, 64 * block + 8 * group)
 
       spec earlier = code
       kept = u8.wrap(bytes >> (8 * group))
       gather(edit code, block * block_size + 8 * group, to, kept)
-      proof group_is_kept(sheet, 64 * block, bytes, group)
       proof closes_one_more(sheet, old code, earlier, code, 64 * block + 8 * group, kept)
       to += kept.count_ones()
     }

@@ -6,9 +6,9 @@
 
 import parallel
 import ./blocks { block_size, has_position, positions_in }
+import ./labels { written_target }
 import ./opcodes
 import ./scanner { scan }
-import ./labels { written_target }
 
 // Returns the bounds of the pieces, from 0 to the program's size. There's at most one cut in each
 // stretch. They're only proposals, since each stretch is decoded from a guess at where it starts.

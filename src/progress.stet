@@ -10,9 +10,7 @@ import ./edits {
 }
 import ./format { is_opcode, size_for, target_at }
 import ./instruction { Instruction, Label }
-import ./meaning {
-  act_alike, acts_like_itself, gap, instruction_for, is_gap, likeness_carries, operands_read_alike,
-}
+import ./meaning { act_alike, gap, instruction_for, is_gap, operands_read_alike }
 import ./opcodes {
   is_conditional, is_operator, is_unary, is_zero, jump, jump_if_zero, load, nothing, opposite,
   push16,
@@ -51,15 +49,13 @@ spec fn item_weight(item: Instruction) -> Int {
 pub proof fn follows_itself(sheet: Sheet) {
   require sheet.is_sound()
 
-  claim follows(sheet, sheet) by { acts_like_itself(sheet.listing()) }
+  claim follows(sheet, sheet)
 }
 
 pub proof fn follows_on(first: Sheet, second: Sheet, third: Sheet) {
   require follows(first, second), follows(second, third)
 
-  claim follows(first, third) by {
-    likeness_carries(first.listing(), second.listing(), third.listing())
-  }
+  claim follows(first, third)
 }
 
 // Whether only a stretch has changed, and it has whole instructions, the same labels and no new
@@ -95,20 +91,7 @@ pub proof fn editing_is_sound(before: Sheet, after: Sheet, from: Int, to: Int) {
   claim after.is_sound() and differ_only_in(before.listing(), after.listing(), from, to)
 
   prove every at in 0..before.end() { from <= at < to or is_untouched(before, after, at) } by {
-    if before.has(at) {
-      prove before.is_whole(at)
-      stays_untouched(before, after, at)
-    }
-  }
-
-  prove every at in 0..before.end() {
-    if after.item(at).target() is some(target) { before.item(at).target() == target }
-  } by {
-    prove if from <= at < to {
-      is_fair_edit(before, after, at)
-    } else {
-      is_untouched(before, after, at)
-    }
+    if before.has(at) { stays_untouched(before, after, at) }
   }
 
   prove every label in 0..before.end() + 1 {
@@ -116,9 +99,6 @@ pub proof fn editing_is_sound(before: Sheet, after: Sheet, from: Int, to: Int) {
   } by {
     no_branch_is_added(before.listing(), after.listing(), label, before.end())
   }
-
-  prove after.has_true_labels()
-  prove after.has_whole_instructions()
 }
 
 pub spec fn is_replaced(before: Sheet, after: Sheet, at: Int, item: Instruction) -> Bool {
@@ -259,7 +239,6 @@ pub proof fn merging_improves(before: Sheet, after: Sheet, label: Int, next: Int
     merging_redirects(before, after, at, u32(label), u32(other))
   }
 
-  prove is_redirected(before.listing(), after.listing(), u32(label), u32(other))
   prove every at in 0..before.end() + 1 { after.spare_count(at) >= 0 } by {
     redirecting_moves_counts(
       before.listing(),
@@ -346,7 +325,6 @@ pub proof fn pair_improves(before: Sheet, after: Sheet, first: Int, last: Int, e
   skips_gap(was, last, end, end)
   skips_gap(now, first, last, end)
   skips_gap(now, last, end, end)
-  prove instructions_in(was, first, end) == [was[first], was[last]]
   rule_improves(before, after, first, end)
 }
 

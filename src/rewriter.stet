@@ -7,23 +7,21 @@ part proofs/rewriter
 
 import ./bit_tree { BitTree }
 import ./constants { can_fold, fold, fold_unary, push_for, pushed_at, replace_push }
-import ./edits { is_rule }
 import ./format { size_for }
-import ./meaning { gap, instruction_for, operands_read_alike }
+import ./labels { Labels }
+import ./meaning { gap, operands_read_alike }
 import ./opcodes { is_conditional, is_labeled, is_push, opposite, unlabeled }
 import ./progress {
-  are_joined, are_neighbors, are_sound, can_become, can_merge, dropping_unreached_is_rule,
-  exchanging_is_rule, folding_is_rule, unary_folding_is_rule, testing_is_rule, hopping_is_rule,
-  going_nowhere_is_rule, changed, changing, changing_is_sound, discarding, discarding_is_sound,
-  is_replaced, loses_branch, editing_is_sound, follows, follows_itself, follows_on, forgetting,
-  forgetting_is_sound, improves, is_same_outside, merging, merging_improves, pair_improves,
-  single_improves, triple_improves, without_label,
+  are_joined, are_neighbors, are_sound, can_become, can_merge, changed, changing, changing_is_sound,
+  discarding, discarding_is_sound, dropping_unreached_is_rule, editing_is_sound, exchanging_is_rule,
+  folding_is_rule, follows, follows_on, forgetting, forgetting_is_sound, going_nowhere_is_rule,
+  hopping_is_rule, improves, is_replaced, is_same_outside, loses_branch, merging, merging_improves,
+  pair_improves, single_improves, testing_is_rule, triple_improves, unary_folding_is_rule,
+  without_label,
 }
 import ./roles { might_end_rule, might_fill_rule }
 import ./sheet { Sheet, lands_on_label }
 import ./stops { find_stops }
-import ./instruction { Instruction }
-import ./labels { Labels }
 import ./tape { Tape, origin }
 
 pub fn rewrite(take tape: Tape) -> Tape {
@@ -62,7 +60,6 @@ simd fn Rewriter.slide(edit self) {
   claim terminates
   claim follows((old self).sheet(), @sheet())
 
-  proof follows_itself(@sheet())
   while @pending.after(@settled) is some(last) {
     invariant follows((old self).sheet(), @sheet())
     decreases (progress.weight(@sheet()), @code.size - @settled)
@@ -363,7 +360,6 @@ inline fn Rewriter.fold_into(edit self, push: Size, value: i32, last: Size) {
 
   @discard(last)
   spec earlier = @sheet()
-  prove push + 5 <= @code.size
   replace_push(edit @code, push, value)
   proof editing_is_sound(earlier, @sheet(), push, last + 1)
   @revisit_after(last)
@@ -387,7 +383,6 @@ fn Rewriter.exchange(edit self, first: Size, second: Size) {
   @code[first] ^= label_bit
   prove @code[first] == was.opcode(first)
   transpose(edit @code, first, first_size, second, second_size)
-  prove @code[first] == was.opcode(second)
   @code[first] ^= label_bit
   prove @code[first] == was.byte(first) - was.opcode(first) + was.byte(second)
   @starts.remove(second)
@@ -538,7 +533,6 @@ inline fn Rewriter.remove_label(edit self, label: Size) {
 
   @code[label] = @opcode(label)
   if @code[label] == opcodes.nothing { @starts.remove(label) }
-  prove @sheet() == without_label(was, label)
   before = @previous(label)
   if @opcode(before) == opcodes.jump { @revisit(before) } else { @revisit_after(before) }
 }

@@ -95,8 +95,6 @@ inline fn classify(code: [u8], at: Size) -> Classified {
   var row = [u8(0); block_size], known = [u8(0); block_size]
   for k in 0..block_size { row[k] = code[at + k] }
   for k in 0..block_size { known[k] = known_opcodes[Int(min(row[k], 63))] }
-  proof table_is_right()
-  prove every k in 0..64 { row[k] == code[at + k] }
   prove every k in 0..64 { (known[k] != 0) == (row[k] < 64 and is_opcode(row[k])) }
 
   branches = bitmask_x64(k => opcodes.is_branch(row[k]))
@@ -136,18 +134,11 @@ inline fn find_starts(widths: GroupWidths, edit carried: u64) -> Group {
   var starts = [~u64(0); group_size]
   spec var passes = 0
   loop {
-    invariant 0 <= passes <= 512
-    invariant is_settled(widths, starts, carried, passes)
     decreases 512 - passes
 
     spec guess = starts
     var operands = [u64(0); group_size], overhangs = [u64(0); group_size], changed: u64 = 0
     for i in 0..group_size {
-      invariant every j in 0..i {
-        operands[j] == widths.of_block(j).operands(guess[j])
-          and overhangs[j] == carry_into(widths, guess, carried, j + 1)
-      }
-
       operands[i] = widths.of_block(i).operands(starts[i])
       overhangs[i] = widths.of_block(i).overhang(starts[i])
     }
@@ -165,14 +156,12 @@ inline fn find_starts(widths: GroupWidths, edit carried: u64) -> Group {
       invariant (changed == 0) == every j in 0..i { starts[j] == guess[j] }
 
       better = ~(operands[i] | (if i == 0 { carried } else { from_before[i] }))
-      prove better == next_guess(widths, guess, carried, i)
       prove (changed | (better ^ starts[i]) == 0) == (changed == 0 and better == starts[i]) by bits
       changed |= better ^ starts[i]
       starts[i] = better
     }
 
     if changed == 0 {
-      prove starts == guess
       carried = from_before[0]
       return starts
     }

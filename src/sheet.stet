@@ -5,8 +5,8 @@ part proofs/sheet
 import ./blocks { is_set }
 import ./format { is_opcode, size_for, target_at }
 import ./instruction { Instruction }
-import ./labels { Labels, Landings }
-import ./meaning { act_alike, byte_at, gap, instruction_for, value_at }
+import ./labels { Landings }
+import ./meaning { byte_at, gap, instruction_for, value_at }
 import ./opcodes { forward, labeled, nothing }
 import ./tape { origin }
 

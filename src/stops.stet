@@ -39,9 +39,7 @@ pub simd fn find_stops(code: [u8], starts: [u64], sheet: ProofOnly<Sheet>) -> Li
     if starts[block] != 0 {
       stops[block] =
         stops_in(code, block * block_size, starts[block], edit followers, proof_only(view))
-    } else {
-      proof empty_block_changes_nothing(view)
-    }
+    } else {}
   }
 
   stops
@@ -136,7 +134,6 @@ inline fn Masks.of(code: [u8], at: Size, live: u64, block: ProofOnly<Block>) -> 
   push = live & bitmask_x64(k => opcodes.is_push(row[k]))
   load = live & bitmask_x64(k => row[k] == opcodes.load)
   jump = live & bitmask_x64(k => row[k] == opcodes.jump)
-  prove every k in 0..64 { has_bit(load <<% 2, k) == has_bit(load, k - 2) } by bits
   Masks {
     push,
     load,
@@ -201,8 +198,6 @@ inline fn stops_among(here: Masks, after: After, block: ProofOnly<Block>) -> u64
   found |= after.load & here.store & ~here.other_variable
   prove every k in 0..64 {
     if has_bit(block.live, k) and is_plain_stop(block.sheet, block.at + k) { has_bit(found, k) }
-  } by {
-    unfold is_plain_stop(block.sheet, block.at + k)
   }
 
   at_branches =
@@ -232,10 +227,6 @@ inline fn follow(
 
   claim tracks(follower, block.sheet, kind, block.sheet.previous(block.at + 64)) by {
     finds_previous(block, 64)
-  }
-
-  prove every k in 0..64 {
-    if has_bit(mask, k) { has_bit(live, k) }
   }
 
   prove mask & ~live == 0 by bits

@@ -11,15 +11,14 @@ import ./constants { can_fold, fold, fold_unary, push_for, pushed_at, replace_pu
 import ./edits { is_rule }
 import ./format { size_for, target_at }
 import ./instruction { Instruction, branch_size }
+import ./labels { Labels, Landings, written_target }
 import ./meaning { gap, operands_read_alike, value_at }
 import ./opcodes { is_push, opposite, unlabeled }
-import ./labels { Labels, Landings, written_target }
 import ./progress {
-  can_become, changing, changing_is_sound, are_joined, are_neighbors, are_sound, folding_is_rule,
-  is_same_outside, triple_improves, unary_folding_is_rule, changed, discarding, discarding_is_sound,
-  testing_is_rule, editing_is_sound, follows, follows_itself, follows_on, forgetting,
+  are_joined, are_sound, changing, changing_is_sound, discarding, discarding_is_sound,
+  editing_is_sound, folding_is_rule, follows, follows_itself, follows_on, forgetting,
   forgetting_is_sound, going_nowhere_is_rule, hopping_is_rule, improves, is_replaced, loses_branch,
-  pair_improves, single_improves,
+  pair_improves, single_improves, testing_is_rule, triple_improves, unary_folding_is_rule,
 }
 import ./sheet { Sheet, bits_of, lands_on_label }
 import ./tape { Tape, are_short, is_short, origin }
@@ -37,7 +36,6 @@ pub fn sweep(edit tape: Tape) {
   spec cancelled = tape.sheet()
   fold_arithmetic(edit tape.code, edit tape.starts, tape.labels.landings)
   proof follows_on((old tape).sheet(), hopped, cancelled)
-  proof follows_on((old tape).sheet(), cancelled, tape.sheet())
 }
 
 // Removes each jump to the next instruction, and makes one branch of each branch over a jump. Which
@@ -60,7 +58,6 @@ simd fn remove_hops(
   claim terminates
 
   spec var done = Int(origin)
-  proof follows_itself(was)
   for i, branch in short_branches {
     spec sheet = Sheet.of(code, starts, labels.landings)
 
@@ -123,15 +120,12 @@ simd fn cancel_pairs(edit code: [u8], edit starts: [u64], landings: ProofOnly<La
   claim terminates
 
   var carried: u64 = 0
-  proof follows_itself(was)
   for block in origin / block_size..starts.size - 1 {
     spec sheet = carrying(code, starts, landings, block, carried)
 
     invariant follows(was, sheet) and is_tight_from(sheet, 64 * block)
 
-    spec earlier = carrying(code, starts, landings, block, carried)
     cancel_block(edit code, edit starts, landings, block, edit carried)
-    proof follows_on(was, earlier, carrying(code, starts, landings, block + 1, carried))
   }
 
   proof nothing_is_left_to_carry(code, starts, landings, carried)
@@ -155,7 +149,6 @@ inline fn cancel_block(
 
   at = block * block_size
   live = starts[block] & ~carried
-  prove every k in 0..64 { has_bit(live, k) == was.is_live(at + k) }
   pairs = find_pairs(code, at, live)
   starts[block] = pairs.starts_left(live)
   carried = pairs.overhang()
@@ -210,9 +203,6 @@ inline fn mark_pairs(edit code: [u8], at: Size, pairs: Pairs) {
 
   var row = [u8(0); block_size]
   for k in 0..block_size {
-    invariant every j in 0..k { row[j] == pairs.byte_left(j, code[at + j], 64) }
-
-    prove has_lane(pairs.tests <<% 1, k) == has_bit(pairs.tests, k - 1) by bits
     row[k] = code[at + k]
     row[k] = if has_lane(pairs.tests <<% 1, k) { opposite(row[k]) } else { row[k] }
     row[k] = if has_lane(pairs.labeled, k) { opcodes.labeled | opcodes.nothing } else { row[k] }
@@ -306,14 +296,11 @@ inline fn fold_lanes(edit near: [u8], edit live: NearStarts, lanes: u64, frame: 
   claim terminates
 
   var left = lanes
-  proof follows_itself(frame.sheet)
   while left != 0 {
     invariant follows(frame.sheet, frame.filled(near, live)) and are_arithmetic(near, live, left)
     decreases left
 
-    spec earlier = frame.filled(near, live)
     fold_at(edit near, edit live, first_set_bit(left), frame)
-    proof follows_on(frame.sheet, earlier, frame.filled(near, live))
     left = clear_first_set_bit(left)
   }
 }
@@ -329,11 +316,9 @@ inline fn fold_at(edit near: [u8], edit live: NearStarts, lane: Lane64, frame: P
   claim never panics
   claim terminates
 
-  proof follows_itself(was)
   recent = live.before(lane)
   if recent == 0 { return }
   second = lane + last_set_bit(recent)
-  prove live.are_neighbors(second, block_size + lane)
   if opcodes.is_unary(near[block_size + lane]) {
     return fold_one(edit near, edit live, second, lane, frame)
   }
@@ -359,7 +344,6 @@ inline fn fold_one(
   claim never panics
   claim terminates
 
-  proof follows_itself(was)
   if not is_push(unlabeled(near[push])) { return }
   proof push_is_framed(frame, near, live, push)
   value = fold_unary(near[block_size + lane], pushed_at(near, push)) else return

@@ -5,13 +5,13 @@ part proofs/tape
 
 import ./blocks { Position, block_size, has_position, is_set, lists_bits, positions_in }
 import ./format {
-  ends_at_boundary, is_boundary, is_branch_at, is_opcode, is_program, is_start, is_whole,
-  lands_well, lies_at, owner_of, reads_alike, size_for, steps_over, target_at,
+  is_boundary, is_branch_at, is_opcode, is_program, is_start, is_whole, lands_well, lies_at,
+  reads_alike, size_for, steps_over, target_at,
 }
 import ./instruction { Instruction, branch_size, max_program_size }
-import ./labels { Labels, Landings, written_target }
+import ./labels { Labels, written_target }
 import ./meaning { act_alike, listing_of, operands_read_alike }
-import ./moves { moving_is_safe, is_closed, repaired }
+import ./moves { moving_is_safe, repaired }
 import ./opcodes
 import ./scanner { Scan, are_known, is_scanned, scan }
 import ./sheet { Sheet, branches_to, goes_to }
@@ -87,7 +87,6 @@ pub fn Tape.of(bytes: [u8]) -> Tape? {
   (labels, short_branches) = try label_targets(edit code, end, starts, positions)
   proof {
     sheet = Sheet.of(code, starts, labels.landings)
-    prove is_decoded(bytes, plain, found, sheet)
     decoded_sheet_is_right(bytes, plain, found, sheet)
     prove every branch in short_branches { is_short(sheet, branch) } by {
       decoded_spot_is_right(bytes, plain, found, sheet, branch)
@@ -146,9 +145,7 @@ simd fn label_targets(
   cells[end] = 1
   var short_count: Size = 0
   for i in 0..branches.size {
-    invariant short_count <= i and branches.size == (old branches).size and cells.size == end + 1
     invariant every j in i..branches.size { branches[j] == (old branches)[j] }
-    invariant every j in 0..i { lands_on_tape(old code, starts, end, (old branches)[j]) }
     invariant every at in 0..code.size { is_set(starts, at) or code[at] == (old code)[at] }
     invariant cells.sum() == i + 1
     invariant is_counted(old code, code, (old branches)[..i], cells.map(cell => Int(cell)))

@@ -25,12 +25,6 @@ proof fn runs_as_three(code: [Instruction], state: State, end: Int) {
 
   claim run_all(code, state, end)
     == run_three(code.get(0) else gap, code.get(1) else gap, code.get(2) else gap, state, end)
-
-  next = state_after(code.get(0) else gap, state)
-  gap_does_nothing(state)
-  gap_does_nothing(next)
-  gap_does_nothing(state_after(code.get(1) else gap, next))
-  unfold run_all(code, state, end) 4
 }
 
 proof fn rule_runs_alike(taken: [Instruction], made: [Instruction], end: Label, state: State) {
@@ -38,7 +32,6 @@ proof fn rule_runs_alike(taken: [Instruction], made: [Instruction], end: Label, 
 
   claim run_all(taken, state, end) == run_all(made, state, end)
 
-  runs_as_three(taken, state, end)
   runs_as_three(made, state, end)
   label = Instruction.label(end)
   window_runs_alike(
@@ -87,15 +80,11 @@ proof fn stretch_keeps_outcomes(
 
   (item, next, rest) =
     (listing[spot.at], step(listing, spot), instructions_in(listing, spot.at + 1, to))
-  gap_does_nothing(spot.state)
   step_keeps_outcomes(listing, spot, outcome)
   if shows_after(listing, spot, outcome, steps) { stays_shown(listing, spot, outcome, steps) }
   prove ([item] + rest)[1..] == rest
   if exit_of(item, spot.state) == :onward and next.at < to {
-    prove exit == run_all(rest, next.state, to)
     stretch_keeps_outcomes(listing, next, to, outcome, steps)
-  } else {
-    prove exit == next
   }
 }
 
@@ -135,16 +124,14 @@ proof fn patched_run_is_alike(
   claim if shows_after(before, spot, outcome, steps) { leads_to(after, spot, outcome) }
 
   if not shows_after(before, spot, outcome, steps) { return }
-  if steps <= 0 {
-    is_led_to(after, spot, outcome, Steps { count: 0 })
-  } else if spot.at == from {
+  if steps <= 0 { return }
+  if spot.at == from {
     stretch_keeps_outcomes(before, spot, to, outcome, steps)
     stretch_keeps_outcomes(after, spot, to, outcome, steps)
     exit = run_all(instructions_in(before, from, to), spot.state, to)
     patched_run_is_alike(before, after, from, to, exit, outcome, steps - 1)
   } else {
     step_keeps_outcomes(after, spot, outcome)
-    prove step(after, spot) == step(before, spot)
     patched_run_is_alike(before, after, from, to, step(before, spot), outcome, steps - 1)
   }
 }
@@ -169,7 +156,6 @@ proof fn passes_on(
   gap_keeps_outcomes(listing, label, next, state, outcome, steps)
   if next == other { return }
   spot = Spot { at: next, state }
-  prove step(listing, spot) == Spot { at: other, state }
   step_keeps_outcomes(listing, spot, outcome)
   if shows_after(listing, spot, outcome, steps) { stays_shown(listing, spot, outcome, steps) }
 }
@@ -192,17 +178,13 @@ proof fn threaded_run_is_alike(
 
   if steps <= 0 {
     if not shows_after(before, spot, outcome, steps) { return }
-    is_led_to(before, spot, outcome, Steps { count: 0 })
-    is_led_to(after, spot, outcome, Steps { count: 0 })
     return
   }
 
   (slow, quick) = (step(before, spot), step(after, spot))
   step_keeps_outcomes(before, spot, outcome)
-  step_keeps_outcomes(after, spot, outcome)
   threaded_run_is_alike(before, after, label, next, other, quick, outcome, steps - 1)
   if slow == quick { return }
   target_is_only_a_place(before[spot.at], other, spot.state)
-  prove slow.at == label and quick == Spot { at: other, state: slow.state }
   passes_on(before, label, next, other, slow.state, outcome, steps - 1)
 }

@@ -85,9 +85,6 @@ proof fn frame_fits(frame: Frame, code: [u8], starts: [u64], block: Int, live: N
 
   spec filled = frame.filled(code[frame.start..frame.start + 192], live)
   claim filled == Sheet.of(code, starts, frame.sheet.landings)
-
-  prove every at in 0..code.size { filled.live[at] == is_set(starts, at) }
-  prove filled.code == code and filled.live == bits_of(starts)
 }
 
 proof fn push_is_framed(frame: Frame, near: [u8], live: NearStarts, push: Int) {
@@ -101,9 +98,6 @@ proof fn push_is_framed(frame: Frame, near: [u8], live: NearStarts, push: Int) {
     and sheet.has(at)
     and sheet.is_whole(at)
   claim sheet.item(at) == :push(value_at(near, push, near[push] & 3))
-
-  prove sheet.has(at) and sheet.is_whole(at) and sheet.opcode(at) == near[push] & 3
-  operands_read_alike(sheet.code, at, near, push, sheet.opcode(at))
 }
 
 // Whether all from `push` to `last` has become one push, with this opcode and value.
@@ -161,9 +155,7 @@ proof fn folding_is_sound(
   }
 
   operands_read_alike(after.code, from, near, push, opcode)
-  prove is_same_outside(before, after, from, to)
   prove after.is_hole(from + 1, to) and after.is_live(from)
-  prove after.opcode(from) == opcode and after.is_label(from) == before.is_label(from)
   editing_is_sound(before, after, from, to)
 }
 
@@ -188,7 +180,6 @@ proof fn unary_fold_follows(
   claim follows(before, after) and is_same_after(old_near, old_live, near, live, last - 64)
 
   start = frame.start
-  prove are_joined(before, start + push, start + last)
   unary_folding_is_rule(before, start + push, start + last, value)
   folding_is_sound(frame, old_near, old_live, near, live, push, last, push_for(value), value)
   pair_improves(before, after, start + push, start + last, start + last + 1)

@@ -33,7 +33,6 @@ proof fn short_branch_may_stay(sheet: Sheet, branch: Int) {
     and sheet.is_label(target)
     and sheet.landings.counts[target] > 0
 
-  follows_itself(sheet)
   lands_on_label(sheet, branch)
 }
 
@@ -126,12 +125,10 @@ proof fn hop_leaves_the_rest(before: Sheet, after: Sheet, branch: Int) {
     prove is_tight_at(before, at)
   }
 
-  prove after.is_intact_from(branch + 1)
   prove every at in branch + 1..before.end() {
     if is_short(before, at) { is_short(after, at) }
   } by {
     prove before.is_whole(at)
-    operands_read_alike(before.code, at, after.code, at, opcodes.jump)
   }
 }
 
@@ -141,8 +138,4 @@ proof fn flips_one_bit(starts: [u64], at: Int, is_flipped: Bool) {
   spec word = starts[at / 64] ^ (u64(Int(is_flipped)) <<% (at % 64))
   claim bits_of(starts.with_item_at(at / 64, word))
     == bits_of(starts).with_item_at(at, is_set(starts, at) != is_flipped)
-
-  prove every k in 0..64 {
-    has_bit(word, k) == (has_bit(starts[at / 64], k) != (is_flipped and k == at % 64))
-  }
 }

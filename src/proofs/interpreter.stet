@@ -7,11 +7,7 @@ proof fn lines_only_grow(commands: [Command], later: [Command]) {
   spec lines = lines_of(commands)
   claim lines.size <= lines_of(later).size and identical(lines_of(later)[..lines.size], lines)
 
-  if commands.size < later.size {
-    lines_only_grow(commands, later[..later.size - 1])
-  } else {
-    prove commands == later
-  }
+  if commands.size < later.size { lines_only_grow(commands, later[..later.size - 1]) }
 }
 
 pub proof fn drawings_agree(first: [Instruction], second: [Instruction], a: Drawing, b: Drawing) {
@@ -19,7 +15,6 @@ pub proof fn drawings_agree(first: [Instruction], second: [Instruction], a: Draw
 
   claim a.agrees_with(b) and b.agrees_with(a)
 
-  prove b.is_by(first)
   prove every x: State {
     every y: State {
       if a.is_at(first, x) and b.is_at(first, y) { a.agrees_with(b) and b.agrees_with(a) }
@@ -27,6 +22,5 @@ pub proof fn drawings_agree(first: [Instruction], second: [Instruction], a: Draw
   } by {
     outcomes_are_compatible(first, first_spot(), outcome_for(a.ending, x), outcome_for(b.ending, y))
     if x.commands.is_prefix_of(y.commands) { lines_only_grow(x.commands, y.commands) }
-    if y.commands.is_prefix_of(x.commands) { lines_only_grow(y.commands, x.commands) }
   }
 }

@@ -47,26 +47,13 @@ proof fn listings_join(first: [u8], second: [u8]) {
 
   claim Joined.of(first, second).is_sound()
 
-  ends_at_boundary(first)
   reads_alike(first, first + second, 0, first.size)
-  listing_is_part(first, first + second, 0)
   listing_is_part(second, first + second, first.size)
 }
 
 // A spot of a part, as a spot of the whole.
 spec fn in_whole(spot: Spot, start: Int) -> Spot {
   if spot.at < 0 { spot } else { Spot { ..spot, at: start + spot.at } }
-}
-
-proof fn steps_alike(piece: [Instruction], whole: [Instruction], start: Int, spot: Spot) {
-  require is_part(piece, whole, start), -1 <= spot.at < piece.size
-
-  claim step(whole, in_whole(spot, start)) == in_whole(step(piece, spot), start)
-  claim -1 <= step(piece, spot).at <= piece.size
-
-  if piece.get(spot.at) is some(item) {
-    target_is_only_a_place(item, u32.wrap((item.target() else 0) + start), spot.state)
-  }
 }
 
 proof fn second_runs_alike(joined: Joined, spot: Spot, outcome: Outcome, steps: Int) {
@@ -78,9 +65,6 @@ proof fn second_runs_alike(joined: Joined, spot: Spot, outcome: Outcome, steps: 
     == shows_after(joined.second, spot, outcome, steps)
 
   if steps <= 0 { return }
-  if spot.at < joined.second.size {
-    steps_alike(joined.second, joined.whole, joined.first.size, spot)
-  }
 
   second_runs_alike(joined, step(joined.second, spot), outcome, steps - 1)
 }
@@ -129,7 +113,6 @@ proof fn first_runs_alike(joined: Joined, spot: Spot, outcome: Outcome, steps: I
 
   shows_at_last(joined.first, spot, outcome, steps)
   if steps <= 0 or spot.at == joined.first.size { return }
-  steps_alike(joined.first, joined.whole, 0, spot)
   step_keeps_outcomes(joined.whole, spot, outcome)
   first_runs_alike(joined, step(joined.first, spot), outcome, steps - 1)
 }
@@ -179,11 +162,9 @@ proof fn joined_run_is_alike(
   if not shows_after(before.whole, start, outcome, steps.count) { return }
   last = spot_after(before.first, start, steps.count)
   seen = if last.at == before.first.size { Outcome.finishes(last.state) } else { outcome }
-  is_led_to(before.whole, start, outcome, steps)
   first_runs_alike(before, start, outcome, steps.count)
   shows_at_last(before.whole, start, outcome, steps.count)
   shows_at_last(before.first, start, seen, steps.count)
-  is_led_to(before.first, start, seen, steps)
   second_leads_alike(before, last.state, outcome)
   whole_follows_first(after, start, seen, outcome)
 }

@@ -25,9 +25,6 @@ proof fn final_opcode_is_right(sheet: Sheet, at: Int) {
         or (0 < now < was <= opcodes.push32
           and value_at(sheet.code, at, now) == value_at(sheet.code, at, was)))
   }
-
-  if sheet.has(at) { prove sheet.is_whole(at) }
-  unfold final_byte(sheet, at)
 }
 
 spec fn is_narrowed(sheet: Sheet, code: [u8], end: Int) -> Bool {
@@ -110,14 +107,10 @@ proof fn operands_are_kept(
 
   prove every k in 0..64 {
     (widths.is_operand(live, k) or has_bit(carried, k)) == is_covered(sheet, at + k, at + k)
-  } by {
-    cases min(k, 4)
   }
 
   prove every k in 0..64 {
     widths.is_operand(live, 64 + k) == is_covered(sheet, at + 64, at + 64 + k)
-  } by {
-    cases min(k, 4)
   }
 }
 

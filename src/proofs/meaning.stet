@@ -2,17 +2,9 @@ part of meaning
 
 pub proof fn top_goes_back(stack: Stack) { claim stack.popped().pushed(stack.top()) == stack }
 
-pub proof fn gap_does_nothing(state: State) {
-  claim state_after(gap, state) == state and exit_of(gap, state) == :onward
-}
-
 pub proof fn target_is_only_a_place(instruction: Instruction, target: u32, state: State) {
   claim state_after(instruction.with_target(target), state) == state_after(instruction, state)
   claim exit_of(instruction.with_target(target), state) == exit_of(instruction, state)
-}
-
-proof fn commands_only_grow(instruction: Instruction, state: State) {
-  claim state.commands.is_prefix_of(state_after(instruction, state).commands)
 }
 
 // What a run has shown, it goes on showing.
@@ -24,8 +16,6 @@ pub proof fn stays_shown(listing: [Instruction], spot: Spot, outcome: Outcome, s
 
   if steps > 0 {
     stays_shown(listing, step(listing, spot), outcome, steps - 1)
-  } else if 0 <= spot.at < listing.size {
-    commands_only_grow(listing[spot.at], spot.state)
   }
 }
 
@@ -84,7 +74,6 @@ pub proof fn gap_keeps_outcomes(
 
   if from == to { return }
   spot = Spot { at: from, state }
-  gap_does_nothing(state)
   step_keeps_outcomes(listing, spot, outcome)
   if shows_after(listing, spot, outcome, steps) { stays_shown(listing, spot, outcome, steps) }
   gap_keeps_outcomes(listing, from + 1, to, state, outcome, steps)
@@ -156,8 +145,6 @@ proof fn both_are_shown(
   claim are_compatible(a, b)
 
   if a_steps <= 0 and b_steps <= 0 { return }
-  stays_shown(listing, spot, a, a_steps)
-  stays_shown(listing, spot, b, b_steps)
   both_are_shown(listing, step(listing, spot), a, b, a_steps - 1, b_steps - 1)
 }
 

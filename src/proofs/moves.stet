@@ -21,21 +21,10 @@ proof fn moved_run_is_alike(
 
   next = step(before, spot)
   step_keeps_outcomes(before, spot, outcome)
-  step_keeps_outcomes(after, moved, outcome)
   if 0 <= spot.at < before.size and places[spot.at + 1] == places[spot.at] {
-    gap_does_nothing(spot.state)
-    prove next.at == spot.at + 1 and moved_spot(next, places) == moved
-    if shows_after(before, spot, outcome, steps) { stays_shown(before, spot, outcome, steps) }
     moved_run_is_alike(before, after, places, next, outcome, steps)
   } else if steps > 0 {
-    if before.get(spot.at) is some(item) {
-      target_is_only_a_place(item, u32.wrap(places[item.target() else 0]), spot.state)
-    }
-
     prove step(after, moved) == moved_spot(next, places)
     moved_run_is_alike(before, after, places, next, outcome, steps - 1)
-  } else if shows_after(before, spot, outcome, steps) {
-    is_led_to(before, spot, outcome, Steps { count: 0 })
-    is_led_to(after, moved, outcome, Steps { count: 0 })
   }
 }

@@ -35,16 +35,6 @@ proof fn narrowing_keeps_operands(sheet: Sheet, code: [u8]) {
   require sheet.is_sound(), is_narrowed(sheet, code, code.size - 64)
 
   claim is_repaired(sheet, code, 0)
-
-  prove every at in origin..sheet.end() { sheet.is_live(at) or code[at] == sheet.byte(at) } by {
-    final_opcode_is_right(sheet, at)
-  }
-
-  prove every at in origin..sheet.end() {
-    if sheet.is_live(at) { is_repaired_at(sheet, code, 0, at) }
-  } by {
-    prove sheet.is_whole(at)
-  }
 }
 
 proof fn repairs_one_more(sheet: Sheet, before: [u8], after: [u8], done: Int, branch: Int) {
@@ -60,15 +50,6 @@ proof fn repairs_one_more(sheet: Sheet, before: [u8], after: [u8], done: Int, br
   claim is_repaired(sheet, after, branch + 1)
 
   prove sheet.is_whole(branch)
-  prove every at in origin..sheet.end() {
-    if sheet.is_live(at) { is_repaired_at(sheet, after, branch + 1, at) }
-  } by {
-    prove sheet.is_whole(at) and is_repaired_at(sheet, before, done, at)
-    if at != branch {
-      prove sheet.past(at) <= branch or branch + 5 <= at
-      operands_read_alike(before, at, after, at, sheet.opcode(at))
-    }
-  }
 }
 
 // Whether each byte that's kept, up to `end`, is in its place.
@@ -128,16 +109,6 @@ fn is_row_right(kept: u8, row: [Bit; 16]) -> Bool {
   }
 }
 
-proof fn group_is_kept(sheet: Sheet, at: Int, bytes: u64, group: Int) {
-  require are_kept(sheet, at, bytes), 0 <= group < 8
-
-  claim every k in 0..8 {
-    has_bit(u8.wrap(bytes >> (8 * group)), k) == is_kept(sheet, at + 8 * group + k)
-  } by {
-    prove has_bit(u8.wrap(bytes >> (8 * group)), k) == has_bit(bytes, 8 * group + k) by bits
-  }
-}
-
 proof fn places_are_in_order(sheet: Sheet, at: Int, later: Int) {
   require origin <= at <= later
   decreases later - at
@@ -162,7 +133,6 @@ proof fn closes_one_more(
   claim is_closed_up_to(sheet, loose, after, from + 8)
   claim place_of(sheet, from + 8) == place_of(sheet, from) + kept.count_ones()
 
-  counts_places(sheet, from, kept, 8)
   prove every at in origin..from + 8 {
     if is_kept(sheet, at) { after[place_of(sheet, at)] == loose[at] }
   } by {
@@ -170,8 +140,6 @@ proof fn closes_one_more(
       places_are_in_order(sheet, at, from)
     } else {
       counts_places(sheet, from, kept, at - from)
-      prove has_bit(kept, at - from)
-        and place_of(sheet, at) == place_of(sheet, from) + rank_of(kept, at - from)
     }
   }
 }
@@ -195,10 +163,7 @@ spec fn is_packed(sheet: Sheet, loose: [u8], packed: [u8]) -> Bool {
 proof fn start_is_not_covered(sheet: Sheet, at: Int) {
   require sheet.is_sound(), sheet.is_live(at)
 
-  claim every from in at - 4..at { not covers(sheet, from, at) } by {
-    final_opcode_is_right(sheet, from)
-    if sheet.has(from) { prove sheet.is_whole(from) }
-  }
+  claim every from in at - 4..at { not covers(sheet, from, at) }
 }
 
 proof fn operand_stays_together(sheet: Sheet, from: Int, at: Int) {
@@ -210,7 +175,6 @@ proof fn operand_stays_together(sheet: Sheet, from: Int, at: Int) {
 
   if at == from { return }
   operand_stays_together(sheet, from, at - 1)
-  prove is_kept(sheet, at - 1)
 }
 
 proof fn instruction_is_copied(sheet: Sheet, loose: [u8], packed: [u8], from: Int) {
@@ -222,14 +186,7 @@ proof fn instruction_is_copied(sheet: Sheet, loose: [u8], packed: [u8], from: In
   claim packed[place] == final_byte(sheet, from)
   claim every at in from..from + size { loose[at] == packed[at - from + place] }
 
-  final_opcode_is_right(sheet, from)
-  prove sheet.is_whole(from) and is_repaired_at(sheet, loose, loose.size, from)
   operand_stays_together(sheet, from, from + size)
-  places_are_in_order(sheet, from + size, sheet.end())
-  prove every at in from..from + size { loose[at] == packed[at - from + place] } by {
-    operand_stays_together(sheet, from, at)
-    prove is_kept(sheet, at)
-  }
 }
 
 // The start of the instruction that a kept byte belongs to.
@@ -261,8 +218,6 @@ proof fn gets_a_boundary(sheet: Sheet, loose: [u8], packed: [u8], at: Int) {
   }
 
   from = start_of(sheet, at - 1)
-  final_opcode_is_right(sheet, from)
-  prove sheet.has(from) and at == from + size_for(final_byte(sheet, from))
   start_is_not_covered(sheet, from)
   gets_a_boundary(sheet, loose, packed, from)
   instruction_is_copied(sheet, loose, packed, from)
@@ -279,10 +234,8 @@ proof fn operand_gets_no_boundary(sheet: Sheet, loose: [u8], packed: [u8], at: I
 
   from = start_of(sheet, at)
   final_opcode_is_right(sheet, from)
-  if sheet.is_live(at) { start_is_not_covered(sheet, at) }
   start_is_not_covered(sheet, from)
   gets_a_boundary(sheet, loose, packed, from)
-  instruction_is_copied(sheet, loose, packed, from)
   operand_stays_together(sheet, from, at)
   steps_over(packed, place_of(sheet, from))
 }
@@ -304,9 +257,6 @@ proof fn instruction_reads_back(sheet: Sheet, loose: [u8], packed: [u8], at: Int
     lands_on_label(sheet, at)
     start_is_not_covered(sheet, sheet.target(at))
     gets_a_boundary(sheet, loose, packed, sheet.target(at))
-    prove target_at(packed, place) == place_of(sheet, sheet.target(at))
-  } else {
-    operands_read_alike(loose, at, sheet.code, at, sheet.opcode(at))
   }
 }
 
@@ -323,14 +273,10 @@ proof fn spot_is_placed(sheet: Sheet, loose: [u8], packed: [u8], at: Int) {
 
   claim is_placed(sheet, packed, at)
 
-  places_are_in_order(sheet, at, sheet.end())
-  unfold is_kept(sheet, at)
   if is_kept_opcode(sheet, at) {
     instruction_reads_back(sheet, loose, packed, at)
   } else if is_kept(sheet, at) {
     operand_gets_no_boundary(sheet, loose, packed, at)
-  } else {
-    final_opcode_is_right(sheet, at)
   }
 }
 
@@ -357,18 +303,7 @@ proof fn packing_is_safe(sheet: Sheet, loose: [u8], packed: [u8]) {
     spot_is_placed(sheet, loose, packed, source_of(sheet, place, end))
   }
 
-  prove every at in origin..end + 1 { place_of(sheet, at) <= packed.size } by {
-    places_are_in_order(sheet, at, end)
-  }
-
-  prove every at in 0..end { (sheet.item(at).target() else 0) <= end } by {
-    lands_on_label(sheet, at)
-  }
-
-  prove is_closed(sheet.listing())
-  prove every at in origin..end { is_placed(sheet, packed, at) } by {
-    spot_is_placed(sheet, loose, packed, at)
-  }
+  prove every at in origin..end { is_placed(sheet, packed, at) }
 
   moving_is_safe(sheet.listing(), listing_of(packed), places_of(sheet))
 }

@@ -47,9 +47,6 @@ proof fn nothing_is_left_to_carry(code: [u8], starts: [u64], landings: Landings,
   require sheet.is_padded()
 
   claim sheet == Sheet.of(code, starts, landings)
-
-  prove every at in 0..code.size { sheet.live[at] == is_set(starts, at) }
-  prove sheet.live == bits_of(starts)
 }
 
 spec fn cancelling(sheet: Sheet, at: Int, pairs: Pairs, done: Int) -> Sheet {
@@ -96,11 +93,7 @@ proof fn block_is_cancelled(
   spec actual = carrying(code, starts, landings, block + 1, pairs.overhang())
   claim actual == expected
 
-  prove every spot in 0..actual.live.size { actual.live[spot] == expected.live[spot] } by {
-    cases spot / 64 == block, spot / 64 == block + 1
-  }
-
-  prove actual.live == expected.live and actual.code == expected.code
+  prove every spot in 0..actual.live.size { actual.live[spot] == expected.live[spot] }
 }
 
 proof fn cancelling_follows(sheet: Sheet, at: Int, live: u64, pairs: Pairs, done: Int) {
@@ -114,20 +107,17 @@ proof fn cancelling_follows(sheet: Sheet, at: Int, live: u64, pairs: Pairs, done
 
   if done == 0 {
     prove after.code == sheet.code and after.live == sheet.live
-    follows_itself(sheet)
     return
   }
 
   (lane, before) = (done - 1, cancelling(sheet, at, pairs, done - 1))
   cancelling_follows(sheet, at, live, pairs, lane)
-  prove pairs.is_right(sheet.code, at, live, lane)
   if pairs.has_first(lane) {
     lane_has_pair(sheet, at, live, pairs, lane)
     pair_may_go(before, after, at + lane)
     follows_on(sheet, before, after)
   } else {
     prove after.code == before.code and after.live == before.live
-    prove after == before
   }
 }
 
@@ -167,19 +157,12 @@ proof fn lane_has_pair(sheet: Sheet, at: Int, live: u64, pairs: Pairs, lane: Int
   claim is_pair(before, first) and after == without_pair(before, first)
 
   prove pairs.is_right(sheet.code, at, live, lane) and is_pair(sheet, first)
-  prove lane < 1 or pairs.is_right(sheet.code, at, live, lane - 1)
-  prove lane < 2 or pairs.is_right(sheet.code, at, live, lane - 2)
-  prove lane < 3 or pairs.is_right(sheet.code, at, live, lane - 3)
   prove not pairs.has_second(lane, lane) and not has_bit(pairs.tests, lane - 1)
   prove every spot in first..first + 4 { before.code[spot] == sheet.code[spot] }
   prove is_pair(before, first)
   prove has_bit(pairs.tests, lane) == (sheet.opcode(first) == opcodes.is_zero)
   prove has_bit(pairs.after_two, lane) == (sheet.past(first) == first + 2)
-  prove has_bit(pairs.after_three, lane) == (sheet.past(first) == first + 3)
-  prove has_bit(pairs.after_one, lane)
-    == (sheet.past(first) == first + 1 and not has_bit(pairs.tests, lane))
   prove after.live == without_pair(before, first).live
-  prove after.code == without_pair(before, first).code
 }
 
 proof fn pair_is_rule(sheet: Sheet, first: Int) {

@@ -17,8 +17,6 @@ proof fn stays_untouched(before: Sheet, after: Sheet, at: Int) {
   }
 
   claim is_untouched(before, after, at)
-
-  operands_read_alike(before.code, at, after.code, at, before.opcode(at))
 }
 
 proof fn no_branch_is_added(before: [Instruction], after: [Instruction], label: Int, size: Int) {
@@ -80,7 +78,6 @@ proof fn redirecting_moves_counts(
 
   if size == 0 { return }
   redirecting_moves_counts(before, after, label, other, at, size - 1)
-  prove item_weight(after[size - 1]) == item_weight(before[size - 1])
 }
 
 proof fn skips_gap(listing: [Instruction], at: Int, next: Int, end: Int) {
@@ -102,9 +99,7 @@ proof fn skips_gaps(listing: [Instruction], first: Int, second: Int, last: Int) 
   claim instructions_in(listing, first, last + 1)
     == without_gap(listing[first]) + without_gap(listing[second]) + without_gap(listing[last])
 
-  skips_gap(listing, first, second, last + 1)
   skips_gap(listing, second, last, last + 1)
-  skips_gap(listing, last, last + 1, last + 1)
 }
 
 proof fn gaps_weigh_nothing(listing: [Instruction], from: Int, to: Int) {
@@ -115,7 +110,6 @@ proof fn gaps_weigh_nothing(listing: [Instruction], from: Int, to: Int) {
 
   if from == to { return }
   gaps_weigh_nothing(listing, from + 1, to)
-  prove listing[from..to] == [listing[from]] + listing[from + 1..to]
 }
 
 proof fn rule_lightens(taken: [Instruction], made: [Instruction], next: Label) {
@@ -148,12 +142,11 @@ proof fn rule_improves(before: Sheet, after: Sheet, from: Int, to: Int) {
   claim improves(before, after)
 
   only_labels_are_entered(before, from, to)
-  only_labels_are_entered(after, from, to)
+  only_labels_are_entered(after, from, to)  // The rule has added no way in, either.
   rewriting_is_safe(was, now, from, to)
   rule_lightens(instructions_in(was, from, to), instructions_in(now, from, to), u32(to))
   gaps_weigh_nothing(was, from, to)
   gaps_weigh_nothing(now, from, to)
-  prove was[..from] == now[..from] and was[to..] == now[to..]
   prove weight_of(was) == weight_of(was[..from]) + weight_of(was[from..to]) + weight_of(was[to..])
   prove weight_of(now) == weight_of(now[..from]) + weight_of(now[from..to]) + weight_of(now[to..])
 }

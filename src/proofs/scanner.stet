@@ -23,8 +23,6 @@ proof fn operand_has_owner(code: [u8], at: Int, k: Int) {
       or covers(code, at - 2, at + k)
       or covers(code, at - 3, at + k)
       or covers(code, at - 4, at + k))
-
-  unfold operand_left(code, at) 5
 }
 
 // Whether a mask has just the rest of the operand that a position is in.
@@ -109,11 +107,6 @@ proof fn guess_looks_back(
   }
 
   if i > 0 and count >= 0 { same_bits(a[i - 1], b[i - 1]) }
-  prove every k in 0..64 {
-    if k <= count {
-      has_bit(widths.of_block(i).operands(a[i]), k) == has_bit(widths.of_block(i).operands(b[i]), k)
-    }
-  }
 }
 
 proof fn same_bits(a: u64, b: u64) {
@@ -149,12 +142,6 @@ proof fn block_is_right(
   } by {
     operand_has_owner(code, at + 64, k)
   }
-
-  prove every spot in at..at + 64 {
-    has_bit(unknown & starts, spot - at) == (is_start(code, spot) and not is_opcode(code[spot]))
-  }
-
-  if are_known(code, at + 64) { same_bits(unknown & starts, 0) }
 }
 
 proof fn lanes_are_right(
@@ -179,7 +166,6 @@ proof fn lanes_are_right(
   operand_has_owner(code, at, lane)
   operand_has_owner(code, at + lane, 0)
   prove has_bit(starts, lane) == not (widths.is_operand(starts, lane) or has_bit(carried, lane))
-  prove has_bit(starts, lane) == is_start(code, at + lane) by { cases min(lane, 4) }
 }
 
 proof fn scans_block(
@@ -205,8 +191,4 @@ proof fn scans_block(
     branches.with_item_at(block, branching),
     64 * (block + 1),
   )
-}
-
-proof fn table_is_right() {
-  claim every byte in 0..64 { (known_opcodes[byte] != 0) == is_opcode(u8(byte)) }
 }

@@ -61,9 +61,7 @@ proof fn every_rule_has_stop(sheet: Sheet, last: Int) {
 
   before = sheet.previous(last)
   unfold needs_stop(sheet, last)
-  unfold is_stop(sheet, stop)
   if sheet.has(before) { prove sheet.is_whole(before) }
-  if sheet.has(last - 2) { prove sheet.is_whole(last - 2) }
   low_byte_comes_first(sheet.code, before, sheet.opcode(before))
 }
 
@@ -110,18 +108,6 @@ proof fn finds_previous(block: Block, k: Int) {
     before == block.sheet.previous(block.at)
   } else {
     has_bit(block.live, before - block.at)
-  }
-}
-
-proof fn empty_block_changes_nothing(block: Block) {
-  require block.is_true(), block.live == 0
-
-  claim block.sheet.previous(block.at + 64) == block.sheet.previous(block.at) by {
-    finds_previous(block, 64)
-  }
-
-  claim every at in block.at..block.at + 64 { not block.sheet.is_live(at) } by {
-    prove not has_bit(block.live, at - block.at)
   }
 }
 

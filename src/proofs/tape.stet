@@ -27,10 +27,8 @@ proof fn padding_hides_no_fault(bytes: [u8], code: [u8]) {
   claim are_whole(bytes) == (are_known(code, code.size) and is_start(code, origin + bytes.size))
 
   end = origin + bytes.size
-  padding_is_boundaries(code, 0, origin)
   reads_alike(bytes, code, origin, bytes.size)
   if are_whole(bytes) {
-    prove owner_of(bytes, bytes.size) == bytes.size
     prove every at in origin..end {
       if is_start(code, at) { is_opcode(code[at]) }
     } by {
@@ -41,7 +39,6 @@ proof fn padding_hides_no_fault(bytes: [u8], code: [u8]) {
       if is_boundary(bytes, at) { is_whole(bytes, at) }
     } by {
       reads_alike(bytes, code, origin, at)
-      steps_over(code, origin + at)
     }
   }
 }
@@ -78,7 +75,6 @@ proof fn branches_are_found(
       and is_branch_at(bytes, branch - origin)
       and size_for(code[branch]) == 5
   } by {
-    prove origin <= branch < end
     reads_alike(bytes, code, origin, branch - origin)
   }
 
@@ -88,33 +84,21 @@ proof fn branches_are_found(
     steps_over(code, branch)
   }
 
-  prove every j in 0..branches.size {
-    every i in 0..j { branches[i] + 5 <= branches[j] }
-  } by {
-    prove is_set(starts, branches[j])
-  }
-
   prove every at in 0..bytes.size {
     if is_branch_at(bytes, at) {
       lands_well(bytes, at) == lands_on_tape(code, starts, end, origin + at)
     }
   } by {
-    reads_alike(bytes, code, origin, at)
     if 0 <= target_at(bytes, at) <= bytes.size {
       reads_alike(bytes, code, origin, target_at(bytes, at))
     }
   }
 
-  if is_program(bytes) {
-    prove every branch in branches { lands_on_tape(code, starts, end, branch) } by {
-      prove lands_well(bytes, branch - origin)
-    }
-  } else if every branch in branches { lands_on_tape(code, starts, end, branch) } {
+  if every branch in branches { lands_on_tape(code, starts, end, branch) } {
     prove every at in 0..bytes.size {
       if is_boundary(bytes, at) { lands_well(bytes, at) }
     } by {
       reads_alike(bytes, code, origin, at)
-      prove is_set(masks, origin + at)
     }
   }
 }
@@ -209,7 +193,6 @@ proof fn only_starts_are_labeled(bytes: [u8], plain: [u8], branches: [Position],
   padding_is_boundaries(plain, 0, origin)
   padding_hides_no_fault(bytes, plain)
   padding_is_boundaries(plain, sheet.end(), plain.size)
-  prove every at in 0..sheet.end() { sheet.has(at) or count_to(plain, branches, at) == 0 }
 }
 
 proof fn decoded_spot_is_right(
@@ -231,7 +214,6 @@ proof fn decoded_spot_is_right(
 
   claim listing_of(bytes)[at - origin] == repaired(sheet.item(at), unpadded_places(sheet.end()))
 
-  padding_is_boundaries(plain, 0, origin)
   reads_alike(bytes, plain, origin, at - origin)
   if not sheet.is_live(at) { return }
   only_starts_are_labeled(bytes, plain, branches, sheet)
@@ -239,7 +221,6 @@ proof fn decoded_spot_is_right(
   prove is_whole(bytes, at - origin) and lands_well(bytes, at - origin)
   prove sheet.opcode(at) == plain[at]
   prove sheet.is_hole(at + 1, sheet.past(at))
-  prove every spot in at + 1..sheet.past(at) { sheet.code[spot] == bytes[spot - origin] }
   operands_read_alike(sheet.code, at, bytes, at - origin, plain[at])
 }
 
@@ -292,25 +273,15 @@ proof fn decoded_sheet_is_right(bytes: [u8], plain: [u8], branches: [Position], 
     decoded_spot_is_right(bytes, plain, branches, sheet, at)
   }
 
-  prove every at in origin..end {
-    if listing[at].target() is some(target) {
-      target == target_at(plain, at) and any i in 0..branches.size { branches[i] == at }
-    }
-  } by {
-    decoded_spot_is_right(bytes, plain, branches, sheet, at)
-  }
-
   prove every label in 0..end + 1 { sheet.spare_count(label) >= 0 } by {
     all_branches_are_counted(listing, plain, branches, label, end, branches.size)
   }
 
-  prove sheet.has_true_labels()
   prove every at in origin..end {
     listing_of(bytes)[at - origin] == repaired(listing[at], unpadded_places(end))
   } by {
     decoded_spot_is_right(bytes, plain, branches, sheet, at)
   }
 
-  prove is_closed(listing)
   moving_is_safe(listing, listing_of(bytes), unpadded_places(end))
 }

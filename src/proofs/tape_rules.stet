@@ -77,14 +77,10 @@ pub proof fn exchanging_is_rule(sheet: Sheet, first: Int, second: Int, next: u32
   spec (a, b) = (sheet.item(first), sheet.item(second))
   claim is_rule([a, b, :swap], [b, a], next) and a != gap and b != gap
   claim first + size_for(sheet.opcode(second)) < sheet.past(second) and sheet.is_whole(second)
-
-  prove sheet.is_whole(first)
 }
 
 pub proof fn dropping_unreached_is_rule(sheet: Sheet, first: Int, unreached: Int) {
   require sheet.is_sound(), are_joined(sheet, first, unreached), sheet.opcode(first) == jump
 
   claim is_rule([sheet.item(first), sheet.item(unreached)], [sheet.item(first)], u32(unreached + 1))
-
-  prove sheet.is_whole(unreached)
 }
