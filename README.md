@@ -57,7 +57,9 @@ Callers get the fast tidier, in src/fast.stet, which returns the same bytes. It 
 3. src/rewriter.stet slides the window and steps back as the plain one does, but skips to the few spots where src/stops.stet says that a rule may still apply.
 4. src/packer.stet repairs the offsets, and closes the holes that the rewrites have left.
 
-A program of over 32 KiB is first cut where no branch crosses, by src/pieces.stet, and the pieces are tidied on all the cores. To change a rule, change it in both tidiers. The tests compare them.
+A program of over 32 KiB is first cut where no branch crosses, by src/pieces.stet, and the pieces are tidied on all the cores.
+
+To change a rule, start in src/rules.stet. `stet prove` then refuses it if it's unfaithful or looks past a cut, if src/stops.stet or src/roles.stet would skip it, or if the fast tidier still applies the old one. The tests find a rule that the fast tidier lacks.
 
 It's only a peephole optimiser, so it doesn't track variables, and it keeps an unreachable loop, whose own branch still lands on it.
 
@@ -73,17 +75,30 @@ These times are for an editor's random blocks, on four cores with AVX-512. With 
 A caller that reads the million instructions from a file peaks at about 7 MB. If one loop surrounds them all, they can't be cut, and take 7 ms and 17 MB. A million take about half a second in the worst shape that we've found, a ring of jumps in random order. test/scale.stet times eight shapes.
 
 ## What's proved, and what's tested
-Proved, for every input:
-- Each rule in src/rules.stet leaves the interpreter with the same stack and variables, and goes on to the same place, as the instructions that it replaces. No rule removes a move, a turn, a pen change or a division by zero that they would have reached.
-- None of those rules takes or makes a label, and each saves bytes or instructions without adding either.
-- The fast tidier's arithmetic folds an operator on given numbers just when those rules do, and to the same number. Finding and reading the numbers is only tested.
-- The decoder that `run` and `disassemble` use always ends, and no bytes can make it panic, short of running out of memory.
-- An instruction that `assemble` writes is read back the same by that decoder's reader, and takes the number of bytes that its offsets are worked out from.
+The claims are in tidier.stet and proved.stet. They rest on two short definitions, which a reviewer should read: src/format.stet says which bytes are a program, and src/meaning.stet says what one does. src/proofs/ has only lemmas and the terms that they use. `stet doc FILE --code` prints a file without its proofs.
 
-Only tested:
-- That `tidy` returns the plain tidier's bytes, or its refusal. It has its own decoder, encoder and copy of the rules, so apart from its arithmetic, the proofs above reach it only through this comparison. That's made on thousands of random, crowded and damaged programs, and on one of a million instructions.
-- That whole programs draw the same lines and get no longer or slower, and that a second call changes nothing. This covers the sliding, the threading of jumps and the repair of offsets. Thousands of random programs are run in the interpreter, and compared with a tidier that starts again from the top after each rewrite.
-- That exactly the broken programs are refused, by comparing damaged programs with a separate checker.
-- That tidying ends without a panic, in about linear time.
+### Proved of the calls, for any bytes
+- `tidy`, `run` and `disassemble` refuse exactly the broken programs and those of 2 GiB or more. A refusal names a fault that's really there, at the position that it gives.
+- `tidy` returns a valid program that's no longer.
+- That program gives the turtle the same commands in the same order. Both finish, or both divide by zero, or both run forever. This covers all that `tidy` does: cutting, decoding, rewriting, threading and repairing offsets.
+- So `run` draws the same lines for both, as far as both runs have got. Once one has ended, the other never draws more or ends another way.
+- Those three calls always end, even on an endless loop of jumps, and never panic. That leaves out running out of memory, and for `tidy`, running out of stack in a recursion that's at most five levels deep.
 
-In `tidy`, indexes and counts are checked at run time, wherever the compiler can't show that they're safe.
+`stet add` still counts 5 calls of `panic`, about 110 unproved guards and 7 loops that may not end, since it doesn't use these claims. The claims rule out all that those three calls can reach. The rest are in `assemble` and the plain tidier.
+
+### Proved of the parts
+- Each rule in src/rules.stet leaves the interpreter with the same stack and variables, and goes on to the same place, as the instructions that it replaces. None takes or makes a label, and each saves bytes or instructions without adding either. The proof of `tidy` shows that each of its rewrites is one of those rules, or threads a jump.
+- After each of `tidy`'s rewrites, every branch still lands on a label, even in code that never runs. Packing then sends each one to the new place of that label.
+- Before the window slides, it's given a stop wherever a rule matches. For a rule that begins with a jump, that's only proved where no hole follows the jump, and nothing has been threaded yet.
+- The table that says which windows to look at again misses no rule, apart from the one for unreachable code, which doesn't use it.
+- No rule takes or looks past a move, a turn or a pen change, except to drop one that follows a jump.
+- An instruction that `assemble` writes is read back the same, and takes the number of bytes that its offsets are worked out from.
+
+### Only tested
+- That `tidy` misses no rewrite, so that it returns the plain tidier's bytes and a second call changes nothing. This covers acting on each stop, stepping back, and choosing the cuts. A slip there could only leave a program less tidy. The two are compared on every window of three instructions, with a few operands, on thousands of random, crowded and damaged programs, and on one of a million instructions.
+- That a tidied program is no slower, and that tidying takes about linear time.
+- The plain tidier's own sliding, threading and ending. No caller runs it.
+- The labels and offsets of `assemble` and `disassemble`, and what `assemble` refuses. Its indexes are checked at run time.
+- The geometry of `run`'s lines, and how it counts its steps.
+
+test/limit.stet tries the largest program, and one that's a byte longer. slow/longest_branch.stet tries branches across all of the largest. It needs 7 GB, so run it by hand: `stet build slow/longest_branch.stet -o tmp/longest && tmp/longest`.
