@@ -5,9 +5,9 @@ import tidier
 
 const max_size = (1 << 31) - 1
 
-// push 0x01020304, drop, four times over. Then push 20, push 30, add, swap, swap, forward.
+// push 258, drop, 62 times over. Then push 20, push 30, add, swap, swap, forward.
 const phrase: List<u8> =
-  [u8(0x03), 4, 3, 2, 1, 0x11].repeat(4) + [0x01, 20, 0x01, 30, 0x20, 0x12, 0x12, 0x30]
+  [u8(0x02), 2, 1, 0x11].repeat(62) + [0x01, 20, 0x01, 30, 0x20, 0x12, 0x12, 0x30]
 
 const tidied_phrase: List<u8> = [0x01, 50, 0x30]
 const pen_up: u8 = 0x32
