@@ -13,6 +13,7 @@ type Shape =
   | shuffled_ring
   | branches_into_chain
   | backward_cascade
+  | jumps_into_endless_loops
 
 // Returns about `size` instructions, not counting labels, and how many bytes they should become.
 fn program_of(shape: Shape, size: Size) -> (List<Instruction>, Int) {
@@ -106,7 +107,32 @@ fn program_of(shape: Shape, size: Size) -> (List<Instruction>, Int) {
       code.insert(0, :label(0))
       (code, 0)
     }
+
+    // Many jumps are threaded to the first of a row of jumps that each go to themselves.
+    :jumps_into_endless_loops => {
+      third = u32(size / 3)
+      for label in third..2 * third { code.push(:jump_if_zero(label)) }
+      for label in 0..third { code.extend([:label(label), :jump(label)]) }
+      for label in third..2 * third { code.extend([:label(label), :jump(0)]) }
+      (code, 10 * Int(third) - 4)  // The last conditional branch becomes a drop.
+    }
   }
+}
+
+fn is_tidied_in_time(shape: Shape, size: Size) -> Bool {
+  // The aim is a second for a million. This leaves room for a slow or busy machine.
+  limit = 1s + 5us * size
+  (code, expected_size) = program_of(shape, size)
+  before = tidier.assemble(code)
+  start = Clock.monotonic()
+  after = tidier.tidy(before)
+  time = Clock.monotonic() - start
+  Console.print("{shape}: {before.size} bytes became {after.size} in {time.ms()} ms")
+
+  is_same = tidier.run(before, 10 * size).lines == tidier.run(after, 10 * size).lines
+  if is_same and after.size == expected_size and time <= limit { return true }
+  Log.line("{shape} should draw the same lines in {expected_size} bytes, within {limit}")
+  false
 }
 
 fn main() -> u8 {
@@ -116,20 +142,10 @@ fn main() -> u8 {
     1_000_000
   }
 
-  // The aim is a second for a million. This leaves room for a slow or busy machine.
-  limit = 1s + 5us * size
+  // A smaller program goes first, so that quadratic time fails in seconds.
   var failures = 0
   for shape in Shape.all {
-    (code, expected_size) = program_of(shape, size)
-    before = tidier.assemble(code)
-    start = Clock.monotonic()
-    after = tidier.tidy(before)
-    time = Clock.monotonic() - start
-    Console.print("{shape}: {before.size} bytes became {after.size} in {time.ms()} ms")
-
-    is_same = tidier.run(before, 10 * size).lines == tidier.run(after, 10 * size).lines
-    if not is_same or after.size != expected_size or time > limit {
-      Log.line("{shape} should draw the same lines in {expected_size} bytes, within {limit}")
+    if not (is_tidied_in_time(shape, size / 20) and is_tidied_in_time(shape, size)) {
       failures += 1
     }
   }
