@@ -37,7 +37,7 @@ pub spec fn weight(sheet: Sheet) -> Int { weight_of(sheet.listing()) + sheet.lan
 pub spec fn weight_of(listing: [Instruction]) -> Int {
   opaque
 
-  claim result >= 0
+  claim 0 <= result <= 6 * listing.size
 
   listing.sum(item => item_weight(item))
 }

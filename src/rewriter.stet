@@ -6,6 +6,7 @@
 part proofs/rewriter
 
 import ./bit_tree { BitTree }
+import ./blocks { is_set }
 import ./constants { can_fold, fold, fold_unary, push_for, pushed_at, replace_push }
 import ./format { size_for }
 import ./labels { Labels }
@@ -60,12 +61,16 @@ simd fn Rewriter.slide(edit self) {
   claim terminates
   claim follows((old self).sheet(), @sheet())
 
+  // Each look lowers `looks_left`, so their number is linear in the program's length.
+  claim (old self).looks_left() <= 114 * @code.size
+
   while @pending.after(@settled) is some(last) {
     invariant follows((old self).sheet(), @sheet())
-    decreases (progress.weight(@sheet()), @code.size - @settled)
+    decreases @looks_left()
 
-    spec was = @sheet()
+    spec (was, pending) = (@sheet(), @pending.words)
     @pending.remove(last)
+    proof looks_change_at(pending, was.landings.counts, @pending.words, was.landings.counts, last)
     @settled = last
     if @starts.has(last) { @look_at(last) }
     proof if @sheet() != was { follows_on((old self).sheet(), was, @sheet()) }
@@ -78,6 +83,7 @@ inline fn Rewriter.look_at(edit self, last: Size) {
   claim never panics except ["deep recursion"]
   claim terminates
   claim @is_after(old self)
+  claim @looks_left() <= (old self).looks_left() + Int(not (old self).sheet().is_label(last))
 
   before = @previous(last)
   match @code[last] {
@@ -100,6 +106,7 @@ inline fn Rewriter.at_operator(edit self, before: Size, last: Size) {
   claim never panics except ["deep recursion"]
   claim terminates
   claim @is_after(old self)
+  claim @looks_left() <= (old self).looks_left()
 
   operator = @code[last]
   if is_push(@code[before]) or @code[before] == opcodes.dup {
@@ -134,6 +141,7 @@ inline fn Rewriter.fold_operator(edit self, first: Size, second: Size, last: Siz
   claim never panics except ["deep recursion"]
   claim terminates
   claim @is_after(old self)
+  claim @looks_left() <= (old self).looks_left()
 
   operator = @code[last]
   a = @pushed_at(first)
@@ -158,6 +166,7 @@ inline fn Rewriter.at_unary(edit self, before: Size, last: Size) {
   claim never panics except ["deep recursion"]
   claim terminates
   claim @is_after(old self)
+  claim @looks_left() <= (old self).looks_left()
 
   if is_push(@opcode(before)) {
     value = fold_unary(@code[last], @pushed_at(before)) else return
@@ -177,6 +186,7 @@ inline fn Rewriter.at_store(edit self, before: Size, last: Size) {
   claim never panics except ["deep recursion"]
   claim terminates
   claim @is_after(old self)
+  claim @looks_left() <= (old self).looks_left()
 
   if @opcode(before) == opcodes.load and @code[before + 1] == @code[last + 1] {
     @cancel(before, last)
@@ -191,6 +201,7 @@ inline fn Rewriter.at_swap(edit self, before: Size, last: Size) {
   claim never panics except ["deep recursion"]
   claim terminates
   claim @is_after(old self)
+  claim @looks_left() <= (old self).looks_left()
 
   if @opcode(before) == opcodes.swap {
     @cancel(before, last)
@@ -214,6 +225,7 @@ inline fn Rewriter.swap_early(edit self, first: Size, second: Size, last: Size) 
   claim never panics except ["deep recursion"]
   claim terminates
   claim improves(was, @sheet())
+  claim @looks_left() <= (old self).looks_left()
 
   proof exchanging_is_rule(was, first, second, u32(last + 1))
   @exchange(first, second)
@@ -230,6 +242,7 @@ inline fn Rewriter.at_drop(edit self, before: Size, last: Size) {
   claim never panics except ["deep recursion"]
   claim terminates
   claim @is_after(old self)
+  claim @looks_left() <= (old self).looks_left()
 
   match @opcode(before) {
     opcodes.push8..=opcodes.load | opcodes.dup | opcodes.over => @cancel(before, last)
@@ -255,6 +268,7 @@ inline fn Rewriter.at_conditional(edit self, before: Size, last: Size) {
   claim never panics except ["deep recursion"]
   claim terminates
   claim @is_after(old self)
+  claim @looks_left() <= (old self).looks_left()
 
   proof testing_is_rule(was, before, last)
   if @opcode(before) == opcodes.is_zero {
@@ -278,6 +292,7 @@ inline fn Rewriter.at_label(edit self, before: Size, label: Size) {
   claim never panics except ["deep recursion"]
   claim terminates
   claim @is_after(old self)
+  claim @looks_left() <= (old self).looks_left()
 
   if @opcode(before) == opcodes.nothing { return @merge(before, label, proof_only(label)) }
 
@@ -313,6 +328,7 @@ inline fn Rewriter.at_jump(edit self, before: Size, jump: Size) {
   claim never panics except ["deep recursion"]
   claim terminates
   claim @is_after(old self)
+  claim @looks_left() <= (old self).looks_left() + Int(not was.is_label(jump))
 
   label = if @opcode(before) == opcodes.nothing { before } else { jump }
   if is_labeled(@code[label]) and @target_of(jump) != label {
@@ -324,6 +340,7 @@ inline fn Rewriter.at_jump(edit self, before: Size, jump: Size) {
     invariant @is_after(old self)
       and is_window(@sheet(), jump, unreached)
       and @sheet().opcode(jump) == opcodes.jump
+    invariant @looks_left() + (if @sheet() == was { 0 } else { 2 }) <= (old self).looks_left()
     decreases @code.size - unreached
 
     spec earlier = @sheet()
@@ -357,6 +374,7 @@ inline fn Rewriter.fold_into(edit self, push: Size, value: i32, last: Size) {
   claim terminates
   claim are_sound(was, @sheet())
   claim @sheet().listing() == was.listing().with_item_at(last, gap).with_item_at(push, :push(value))
+  claim @looks_due() <= (old self).looks_due() + 4
 
   @discard(last)
   spec earlier = @sheet()
@@ -429,6 +447,7 @@ inline fn Rewriter.cancel(edit self, first: Size, last: Size) {
   claim terminates
   claim are_sound(was, @sheet())
   claim @sheet().listing() == was.listing().with_item_at(last, gap).with_item_at(first, gap)
+  claim @looks_due() <= (old self).looks_due() + 4
 
   @discard(last)
   @remove(first)
@@ -444,6 +463,7 @@ inline fn Rewriter.shorten(edit self, first: Size, last: Size, opcode: u8) {
   claim are_sound(was, @sheet())
   claim @sheet().listing()
     == was.listing().with_item_at(last, changed(was, last, opcode)).with_item_at(first, gap)
+  claim @looks_due() <= (old self).looks_due() + 10
 
   @change(last, opcode)
   @remove(first)
@@ -456,6 +476,7 @@ inline fn Rewriter.change(edit self, at: Size, opcode: u8) {
   claim never panics except ["deep recursion"]
   claim terminates
   claim is_replaced(was, @sheet(), at, changed(was, at, opcode)) and @sheet().live == was.live
+  claim @looks_due() <= (old self).looks_due() + 6
 
   @set_opcode(at, opcode)
   proof changing_is_sound(was, @sheet(), at, opcode)
@@ -470,6 +491,7 @@ inline fn Rewriter.remove(edit self, at: Size) {
   claim never panics except ["deep recursion"]
   claim terminates
   claim is_replaced(was, @sheet(), at, gap)
+  claim @looks_due() <= (old self).looks_due() + 4
 
   if is_labeled(@code[at]) {
     @set_opcode(at, opcodes.nothing)
@@ -502,9 +524,13 @@ inline fn Rewriter.merge(edit self, label: Size, other: Size, next: ProofOnly<Si
   claim never panics except ["deep recursion"]
   claim terminates
   claim improves(was, @sheet())
+  claim @looks_left() <= (old self).looks_left()
 
   proof merging_improves(was, merging(was, label, other), label, next, other)
   @labels.merge(label, other)
+  proof looks_change_at(
+    @pending.words, was.landings.counts, @pending.words, @labels.landings.counts, label,
+  )
   @remove_label(label)
   @revisit(other)  // A branch just before it may now go nowhere.
 }
@@ -518,8 +544,16 @@ inline fn Rewriter.forget_branch_to(edit self, label: Size) {
   claim @sheet() == forgetting(was, label)
     and @sheet().is_sound()
     and @sheet().listing() == was.listing()
+  claim @looks_due() <= (old self).looks_due() + 5
 
   proof forgetting_is_sound(was, forgetting(was, label), label)
+  proof looks_change_at(
+    @pending.words,
+    was.landings.counts,
+    @pending.words,
+    was.landings.forgetting(label).counts,
+    label,
+  )
   if @labels.forget_branch_to(label) { @remove_label(label) }
 }
 
@@ -530,6 +564,7 @@ inline fn Rewriter.remove_label(edit self, label: Size) {
   claim never panics except ["deep recursion"]
   claim terminates
   claim @sheet() == without_label(was, label)
+  claim @looks_due() <= (old self).looks_due() + 4
 
   @code[label] = @opcode(label)
   if @code[label] == opcodes.nothing { @starts.remove(label) }
@@ -544,6 +579,7 @@ inline fn Rewriter.revisit_after(edit self, at: Size) {
   claim never panics except ["deep recursion"]
   claim terminates
   claim @sheet() == (old self).sheet()
+  claim @looks_due() <= (old self).looks_due() + 4
 
   second = @next(at)
   (first, middle) = (@code[@previous(second)], @code[second])
@@ -554,7 +590,22 @@ inline fn Rewriter.revisit_after(edit self, at: Size) {
 }
 
 inline fn Rewriter.revisit(edit self, last: Size) {
+  spec was = (old self).sheet()
+  proved require was.is_sound() and 0 < last < @code.size
+
+  claim never panics except ["deep recursion"]
+  claim terminates
+  claim @sheet() == was and @settled == min(old @settled, last - 1)
+  claim @looks_due() <= (old self).looks_due() + if was.is_label(last) { 1 } else { 2 }
+
   @pending.add(last)
+  proof looks_change_at(
+    old @pending.words,
+    was.landings.counts,
+    @pending.words,
+    was.landings.counts,
+    last,
+  )
   @settled = min(@settled, last - 1)
 }
 

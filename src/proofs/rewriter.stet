@@ -8,6 +8,48 @@ spec fn Rewriter.is_after(self, earlier: Rewriter) -> Bool {
     or (@sheet() == earlier.sheet() and @settled == earlier.settled)
 }
 
+// The most windows that can still be looked at. Each rewrite lowers the tape's weight, which pays
+// for the few windows that it revisits.
+spec fn Rewriter.looks_left(self) -> Int { @looks_due() + 16 * progress.weight(@sheet()) }
+
+spec fn Rewriter.looks_due(self) -> Int { looks_for(@pending.words, @labels.landings.counts) }
+
+spec fn looks_for(pending: [u64], counts: [Int]) -> Int {
+  opaque
+
+  claim 0 <= result <= 2 * 64 * pending.size
+
+  range_list(0, 64 * pending.size).sum(at => looks_at(pending, counts, at))
+}
+
+// A look that changes nothing may lead to one more, at a label, unless it's at a label itself.
+spec fn looks_at(pending: [u64], counts: [Int], at: Int) -> Int {
+  if not is_set(pending, at) { 0 } else if (counts.get(at) else 0) > 0 { 1 } else { 2 }
+}
+
+proof fn looks_change_at(
+  pending: [u64],
+  counts: [Int],
+  later: [u64],
+  later_counts: [Int],
+  spot: Int,
+) {
+  require pending.size == later.size, 0 <= spot < 64 * pending.size
+  require every at in 0..64 * pending.size {
+    at == spot or looks_at(later, later_counts, at) == looks_at(pending, counts, at)
+  }
+
+  claim looks_for(later, later_counts) - looks_for(pending, counts)
+    == looks_at(later, later_counts, spot) - looks_at(pending, counts, spot)
+
+  sum_differs_at(
+    range_list(0, 64 * pending.size),
+    spot,
+    at => looks_at(pending, counts, at),
+    at => looks_at(later, later_counts, at),
+  )
+}
+
 spec fn is_window(sheet: Sheet, before: Int, last: Int) -> Bool {
   sheet.is_sound() and are_neighbors(sheet, before, last)
 }
