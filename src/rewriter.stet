@@ -360,7 +360,9 @@ inline fn Rewriter.at_jump(edit self, before: Size, jump: Size) {
     unreached = @next(unreached)
   }
 
-  @revisit(unreached)
+  // A jump that still has a label goes to itself, so it's in no rule with the next label. Going on
+  // would walk a whole row of such jumps, each time that the first one is revisited.
+  if not is_labeled(@code[jump]) { @revisit(unreached) }
 }
 
 // Replaces a push with its result, and removes the instruction that worked on it.
