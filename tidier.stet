@@ -55,6 +55,7 @@ pub fn run(bytes: [u8], max_steps: Size) -> Drawing fails Invalid {
   claim succeeds == is_program(bytes)
   claim if fails fault { has_fault(bytes, fault) }
   claim if succeeds { result.is_by(listing_of(bytes)) }
+  claim if succeeds { result.is_run_of(bytes, max_steps) }
   claim never panics
   claim terminates
 

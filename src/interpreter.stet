@@ -7,7 +7,7 @@ import ./format { has_fault, is_boundary, is_program, steps_over }
 import ./instruction { Command, Instruction, Invalid, Label, read }
 import ./meaning {
   Outcome, Spot, Stack, State, Steps, act_alike, exit_of, instruction_keeps_outcomes, is_led_to,
-  leads_to, listing_of, outcomes_are_compatible, performed, state_after,
+  leads_to, listing_of, outcomes_are_compatible, performed, spot_after, state_after,
 }
 import ./program
 
@@ -25,6 +25,24 @@ pub spec fn Drawing.is_by(self, listing: [Instruction]) -> Bool {
 spec fn Drawing.is_at(self, listing: [Instruction], state: State) -> Bool {
   identical(@lines, lines_of(state.commands))
     and leads_to(listing, first_spot(), outcome_for(@ending, state))
+}
+
+// Whether this is all that a program has drawn after exactly `steps` instructions, and it has only
+// run out of steps if it has used every one and has more to do.
+pub spec fn Drawing.is_run_of(self, bytes: [u8], max_steps: Int) -> Bool {
+  spot = spot_after(bytes, first_spot(), @steps)
+  identical(@lines, lines_of(spot.state.commands))
+    and @steps <= max_steps
+    and (@steps == 0 or is_running_after(bytes, @steps - 1))
+    and match @ending {
+      :finished => spot.at == bytes.size
+      :divided_by_zero => spot.at == -1
+      :out_of_steps => @steps == max_steps and is_running_after(bytes, @steps)
+    }
+}
+
+spec fn is_running_after(bytes: [u8], steps: Int) -> Bool {
+  0 <= spot_after(bytes, first_spot(), steps).at < bytes.size
 }
 
 // Whether two runs have drawn the same lines, as far as both have got. If this one has ended, the
@@ -50,7 +68,7 @@ pub fn run(bytes: [u8], max_steps: Size) -> Drawing fails Invalid {
   claim succeeds == is_program(bytes)
   claim if fails fault { has_fault(bytes, fault) }
   claim if succeeds { result.is_by(listing_of(bytes)) }
-  claim if succeeds and result.ending == :out_of_steps { result.steps == max_steps }
+  claim if succeeds { result.is_run_of(bytes, max_steps) }
   claim never panics
   claim terminates
 
@@ -63,6 +81,8 @@ pub fn run(bytes: [u8], max_steps: Size) -> Drawing fails Invalid {
   while at < bytes.size and ending == :finished {
     invariant is_boundary(bytes, at) and spot.at == if ending == :divided_by_zero { -1 } else { at }
     invariant spot.state == machine.state(turtle.commands)
+    invariant spot == spot_after(bytes, start, steps)
+    invariant steps == 0 or is_running_after(bytes, steps - 1)
     invariant every outcome: Outcome {
       leads_to(listing_of(bytes), spot, outcome) == leads_to(listing_of(bytes), start, outcome)
     }

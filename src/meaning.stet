@@ -179,6 +179,16 @@ pub spec fn performed(instruction: Instruction, state: State, next: Int) -> Spot
   Spot { at, state: state_after(instruction, state) }
 }
 
+// Where a run is after a number of instructions. Unlike `step`, this doesn't count the gaps.
+pub spec fn spot_after(bytes: [u8], start: Spot, count: Int) -> Spot {
+  decreases max(count, 0)
+
+  if count <= 0 { return start }
+  spot = spot_after(bytes, start, count - 1)
+  opcode = bytes.get(spot.at) else return spot
+  performed(instruction_at(bytes, spot.at, opcode), spot.state, spot.at + size_for(opcode))
+}
+
 // Something that can be seen of a run. The first covers runs that never end.
 pub spec type Outcome =
   | begins_with(List<Command>)
