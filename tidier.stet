@@ -71,6 +71,8 @@ pub fn assemble(instructions: [Instruction]) -> List<u8> fails Unassembled {
 pub fn disassemble(bytes: [u8]) -> List<Instruction> fails Invalid {
   claim succeeds == is_program(bytes)
   claim if fails fault { has_fault(bytes, fault) }
+  claim never panics
+  claim terminates
 
   program.decode(bytes).instructions
 }
