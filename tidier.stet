@@ -7,7 +7,7 @@ import ./src/format { has_fault, is_program }
 import ./src/instruction
 import ./src/interpreter
 import ./src/meaning { act_alike, listing_of }
-import ./src/program { Program }
+import ./src/program { Program, can_assemble, is_reason_for }
 import ./src/slider
 
 pub type Instruction = instruction.Instruction
@@ -64,6 +64,9 @@ pub fn run(bytes: [u8], max_steps: Size) -> Drawing fails Invalid {
 
 // Returns the bytes of a program. Its labels can be any numbers.
 pub fn assemble(instructions: [Instruction]) -> List<u8> fails Unassembled {
+  claim succeeds == can_assemble(instructions)
+  claim if fails reason { is_reason_for(instructions, reason) }
+
   Program.of(instructions).encode()
 }
 

@@ -147,19 +147,48 @@ pub Unassembled is Shown {
   }
 }
 
+pub spec fn can_assemble(code: [Instruction]) -> Bool {
+  not is_reason_for(code, :too_large) and every at, item in code {
+    (item is not :label(_) or not code[..at].has(item))
+      and (item.target() is not some(label) or code.has(:label(label)))
+  }
+}
+
+// Whether a refusal tells the truth about what's wrong.
+pub spec fn is_reason_for(code: [Instruction], reason: Unassembled) -> Bool {
+  match reason {
+    :missing_label(label) =>
+      code.any(each => each.target() == label) and not code.has(:label(label))
+    :repeated_label(label) => any at, item in code {
+      item == :label(label) and code[..at].has(item)
+    }
+    :too_large => code.sum(each => each.byte_size()) >= 1 << 31
+  }
+}
+
 // Checks a caller's instructions, whose labels can be any numbers, and renumbers the labels.
 pub fn Program.of(instructions: [Instruction]) -> Program fails Unassembled {
+  claim succeeds == can_assemble(instructions)
+  claim if fails reason { is_reason_for(instructions, reason) }
+
   if instructions.sum(each => each.byte_size()) > max_program_size { fail :too_large }
 
   var numbers = Map<Label, Label>()
-  for instruction in instructions {
+  for at, instruction in instructions {
+    invariant every label: Label { numbers.has(label) == instructions[..at].has(:label(label)) }
+
     :label(label) = instruction else continue
     if numbers.has(label) { fail :repeated_label(label) }
     numbers[label] = u32(numbers.size)
   }
 
   var renumbered = copy instructions
-  for edit instruction in renumbered {
+  for at, edit instruction in renumbered {
+    invariant renumbered.size == instructions.size and renumbered[at..] == instructions[at..]
+    invariant every earlier in 0..at {
+      instructions[earlier].target() is not some(label) or numbers.has(label)
+    }
+
     if instruction is :label(label) {
       instruction = :label(numbers[label])
     } else if instruction.target() is some(label) {
