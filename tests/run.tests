@@ -26,6 +26,16 @@ test "a loop draws a square, clockwise" {
   expect drawing.ending == :finished and drawing.steps == 33
 }
 
+test "a line has the right direction and length after any turns" (first: i32, distance: i16) {
+  for degrees in 0..360 {
+    turns: List<Instruction> = [:push(first), :turn, :push(i32(degrees)), :turn]
+    to = drawing_of(turns + [Instruction.push(distance), :forward]).lines[0].to
+    angle = F64((Int(first) + degrees) % 360).to_radians()
+    expect (to.x - F64(distance) * angle.sin()).abs() < 1e-9
+    expect (to.y - F64(distance) * angle.cos()).abs() < 1e-9
+  }
+}
+
 test "a turtle moves without drawing while its pen is up" {
   [line] = drawing_of([
     :push(-90),
