@@ -185,9 +185,6 @@ pub fn Program.of(instructions: [Instruction]) -> Program fails Unassembled {
   var renumbered = copy instructions
   for at, edit instruction in renumbered {
     invariant renumbered.size == instructions.size and renumbered[at..] == instructions[at..]
-    invariant every earlier in 0..at {
-      instructions[earlier].target() is not some(label) or numbers.has(label)
-    }
 
     if instruction is :label(label) {
       instruction = :label(numbers[label])

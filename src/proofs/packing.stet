@@ -137,7 +137,7 @@ proof fn closes_one_more(
     if is_kept(sheet, at) { after[place_of(sheet, at)] == loose[at] }
   } by {
     if at < from {
-      places_are_in_order(sheet, at, from)
+      places_are_in_order(sheet, at, from)  // So an earlier byte isn't overwritten.
     } else {
       counts_places(sheet, from, kept, at - from)
     }
@@ -256,7 +256,7 @@ proof fn instruction_reads_back(sheet: Sheet, loose: [u8], packed: [u8], at: Int
   if sheet.is_branch(at) {
     lands_on_label(sheet, at)
     start_is_not_covered(sheet, sheet.target(at))
-    gets_a_boundary(sheet, loose, packed, sheet.target(at))
+    gets_a_boundary(sheet, loose, packed, sheet.target(at))  // So the branch still lands well.
   }
 }
 
