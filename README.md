@@ -61,7 +61,7 @@ A program of over 32 KiB is first cut where no branch crosses, by src/pieces.ste
 
 To change a rule, start in src/rules.stet. `stet prove` then refuses it if it's unfaithful or looks past a cut, if src/stops.stet or src/roles.stet would skip it, or if the fast tidier still applies the old one. The tests find a rule that the fast tidier lacks.
 
-It's only a peephole optimiser, so it doesn't track variables, and it keeps an unreachable loop, whose own branch still lands on it.
+It's only a peephole optimiser, so it doesn't track variables or regroup `x + 1 + 2`, and it keeps an unreachable loop, whose own branch still lands on it.
 
 ## Speed
 These times are for an editor's random blocks, on four cores with AVX-512. With only AVX2 they're about a fifth longer. To measure them, run `stet build bench/main.stet -o tmp/bench && tmp/bench`.
@@ -72,15 +72,16 @@ These times are for an editor's random blocks, on four cores with AVX-512. With 
 | A thousand programs of 50 to 2,000 | 4.6 ms | 63 ms |
 | A program of one block | 0.24 µs | 0.7 µs |
 
-A caller that reads the million instructions from a file peaks at about 7 MB. If one loop surrounds them all, they can't be cut, and take 7 ms and 17 MB. A million take about half a second in the worst shape that we've found, a ring of jumps in random order. test/scale.stet times eight shapes.
+A caller that reads the million instructions from a file peaks at about 7 MB. If one loop surrounds them all, they can't be cut, and take 7 ms and 17 MB. A million take about half a second in the worst shape that we've found, a ring of jumps in random order. test/scale.stet times nine shapes, and test/growth.stet times 1,500 smaller ones that are drawn at random.
 
 ## What's proved, and what's tested
-The claims are in tidier.stet and proved.stet. They rest on two short definitions, which a reviewer should read: src/format.stet says which bytes are a program, and src/meaning.stet says what one does. src/proofs/ has only lemmas and the terms that they use. `stet doc FILE --code` prints a file without its proofs.
+The claims are in tidier.stet and proved.stet. They rest on two short definitions, which a reviewer should read: src/format.stet says which bytes are a program, and src/meaning.stet says what one does. Those about drawings also use the spec functions in src/interpreter.stet. src/proofs/ has only lemmas and the terms that they use. `stet doc FILE --code` prints a file without its proofs.
 
 ### Proved of the calls, for any bytes
 - `tidy`, `run` and `disassemble` refuse exactly the broken programs and those of 2 GiB or more. A refusal names a fault that's really there, at the position that it gives.
 - `tidy` returns a valid program that's no longer.
 - That program gives the turtle the same commands in the same order. Both finish, or both divide by zero, or both run forever. This covers all that `tidy` does: cutting, decoding, rewriting, threading and repairing offsets.
+- `run` performs exactly the steps that it reports, and returns all their lines. It only runs out of steps if it has used all of `max_steps` and has more to do.
 - So `run` draws the same lines for both, as far as both runs have got. Once one has ended, the other never draws more or ends another way.
 - Those three calls always end, even on an endless loop of jumps, and never panic. That leaves out running out of memory, and for `tidy`, running out of stack in a recursion that's at most five levels deep.
 
@@ -89,16 +90,18 @@ The claims are in tidier.stet and proved.stet. They rest on two short definition
 ### Proved of the parts
 - Each rule in src/rules.stet leaves the interpreter with the same stack and variables, and goes on to the same place, as the instructions that it replaces. None takes or makes a label, and each saves bytes or instructions without adding either. The proof of `tidy` shows that each of its rewrites is one of those rules, or threads a jump.
 - After each of `tidy`'s rewrites, every branch still lands on a label, even in code that never runs. Packing then sends each one to the new place of that label.
+- The number of windows that are looked at is linear in the program's length. That's at most 114 for each byte of a tape, which rules out quadratic sliding but isn't a limit on time.
 - Before the window slides, it's given a stop wherever a rule matches. For a rule that begins with a jump, that's only proved where no hole follows the jump, and nothing has been threaded yet.
 - The table that says which windows to look at again misses no rule, apart from the one for unreachable code, which doesn't use it.
 - No rule takes or looks past a move, a turn or a pen change, except to drop one that follows a jump.
+- If it doesn't panic, `assemble` refuses exactly the lists that miss or repeat a label or would take 2 GiB, and its reason is true.
 - An instruction that `assemble` writes is read back the same, and takes the number of bytes that its offsets are worked out from.
 
 ### Only tested
 - That `tidy` misses no rewrite, so that it returns the plain tidier's bytes and a second call changes nothing. This covers acting on each stop, stepping back, and choosing the cuts. A slip there could only leave a program less tidy. The two are compared on every window of three instructions, with a few operands, on thousands of random, crowded and damaged programs, and on one of a million instructions.
-- That a tidied program is no slower, and that tidying takes about linear time.
+- That a tidied program is no slower, and that tidying takes about linear time. The cost of each look, and of the stages before and after the window, isn't proved.
 - The plain tidier's own sliding, threading and ending. No caller runs it.
-- The labels and offsets of `assemble` and `disassemble`, and what `assemble` refuses. Its indexes are checked at run time.
-- The geometry of `run`'s lines, and how it counts its steps.
+- The labels and offsets of `assemble` and `disassemble`. The indexes in `assemble` are checked at run time.
+- The geometry of `run`'s lines, and that lifting the pen stops them.
 
 test/limit.stet tries the largest program, and one that's a byte longer. slow/longest_branch.stet tries branches across all of the largest. It needs 7 GB, so run it by hand: `stet build slow/longest_branch.stet -o tmp/longest && tmp/longest`.
