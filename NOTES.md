@@ -1,12 +1,16 @@
 # Notes
 
-## Open questions
-- SPEC.md doesn't say what makes a program valid beyond its bytes. Here every program that isn't refused is valid: an empty stack gives zeros, so there's no underflow for a rewrite to hide. If the editor's own turtle stops on an empty stack, the tidier would have to refuse programs that can underflow.
-
 ## Rules that must always hold
 1. My tidied program draws exactly the same lines, in the same order, and ends the same way.
 2. Every branch still reaches the equivalent place, and no rewrite swallows a spot that a branch lands on.
 3. Broken bytes are refused and never crash the editor: a truncated or unknown instruction, or a branch into the middle of an instruction or out of the program. Nothing else is refused, short of the format's 2 GiB.
-4. The tidier always finishes, even on an endless loop of jumps, and its work grows about in line with the program's length.
+4. The tidier always finishes, with origins or without, even on an endless loop of jumps, and its work grows about in line with the program's length.
 5. Tidying never makes my program longer or slower.
 6. One call is enough: tidying the result again changes nothing.
+7. The editor never blames the wrong block. Each move, turn, pen change and division by zero in a tidied run has as its origin the very instruction that does it at that point of the original run, even where another looks just the same.
+8. A block that my program would never run never lights up: whatever the tidied program runs has an origin that the original runs too.
+
+## Other rules
+- Every program that isn't refused is valid. The editor's turtle gives zeros on an empty stack, so there's no underflow for a rewrite to hide.
+- Where different rewrites give the same bytes, as with three swaps in a row, the origins from any of them will do. But one program always gets the same origins, however many cores there are.
+- Looking up every position of a million instructions, both ways and in any order, takes a second or so at most.
