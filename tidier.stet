@@ -15,6 +15,7 @@ pub type Label = instruction.Label
 pub type Invalid = instruction.Invalid
 pub type Unassembled = program.Unassembled
 pub type Drawing = interpreter.Drawing
+pub type Trace = interpreter.Trace
 pub type Ending = interpreter.Ending
 pub type Line = interpreter.Line
 pub type Point = interpreter.Point
@@ -59,7 +60,22 @@ pub fn run(bytes: [u8], max_steps: Size) -> Drawing fails Invalid {
   claim never panics
   claim terminates
 
-  interpreter.run(bytes, max_steps)
+  interpreter.run(bytes, max_steps, wants_moves: false).drawing
+}
+
+// The same, with the position of the move that drew each line, and of where the run stopped.
+pub fn run_traced(bytes: [u8], max_steps: Size) -> Trace fails Invalid {
+  claim succeeds == is_program(bytes)
+  claim if fails fault { has_fault(bytes, fault) }
+  claim if succeeds { result.drawing.is_by(listing_of(bytes)) }
+  claim if succeeds {
+    result.drawing.is_run_of(bytes, max_steps) and result.is_of(bytes)
+  }
+
+  claim never panics
+  claim terminates
+
+  interpreter.run(bytes, max_steps, wants_moves: true)
 }
 
 // Returns the bytes of a program. Its labels can be any numbers.

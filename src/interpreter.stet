@@ -16,6 +16,12 @@ pub data Line { from: Point, to: Point }
 pub type Ending = finished | divided_by_zero | out_of_steps
 pub data Drawing { lines: List<Line>, ending: Ending, steps: Size }
 
+pub data Trace {
+  drawing: Drawing,
+  moves: List<Size>,  // For each line, the position of the move that drew it.
+  stopped_at: Size,   // The division by zero, the next instruction to run, or the program's end.
+}
+
 // Whether meaning.stet says that a program draws these lines, and then ends this way or has more to
 // do.
 pub spec fn Drawing.is_by(self, listing: [Instruction]) -> Bool {
@@ -45,6 +51,29 @@ spec fn is_running_after(bytes: [u8], steps: Int) -> Bool {
   0 <= spot_after(bytes, first_spot(), steps).at < bytes.size
 }
 
+// Whether these are the positions that a run has drawn its lines from, and has stopped at.
+pub spec fn Trace.is_of(self, bytes: [u8]) -> Bool {
+  steps_done = @drawing.steps - Int(@drawing.ending == :divided_by_zero)
+  @stopped_at == spot_after(bytes, first_spot(), steps_done).at
+    and @moves.size == @drawing.lines.size
+    and every line, move in @moves { is_drawn_from(bytes, line, move) }
+}
+
+// Whether some step is taken from a position, and draws the line with this index.
+spec fn is_drawn_from(bytes: [u8], line: Int, at: Int) -> Bool {
+  opaque
+
+  any steps: Steps { draws_line(bytes, steps.count, line, at) }
+}
+
+spec fn draws_line(bytes: [u8], steps: Int, line: Int, at: Int) -> Bool {
+  before = spot_after(bytes, first_spot(), steps)
+  after = spot_after(bytes, first_spot(), steps + 1)
+  before.at == at
+    and lines_of(before.state.commands).size == line
+    and lines_of(after.state.commands).size == line + 1
+}
+
 // Whether two runs have drawn the same lines, as far as both have got. If this one has ended, the
 // other has drawn no more, and hasn't ended another way.
 pub spec fn Drawing.agrees_with(self, other: Drawing) -> Bool {
@@ -64,11 +93,13 @@ spec fn outcome_for(ending: Ending, state: State) -> Outcome {
   }
 }
 
-pub fn run(bytes: [u8], max_steps: Size) -> Drawing fails Invalid {
+// It leaves `moves` empty unless they're wanted, which saves a plain run their time and memory.
+pub inline fn run(bytes: [u8], max_steps: Size, wants_moves: Bool) -> Trace fails Invalid {
   claim succeeds == is_program(bytes)
   claim if fails fault { has_fault(bytes, fault) }
-  claim if succeeds { result.is_by(listing_of(bytes)) }
-  claim if succeeds { result.is_run_of(bytes, max_steps) }
+  claim if succeeds { result.drawing.is_by(listing_of(bytes)) }
+  claim if succeeds { result.drawing.is_run_of(bytes, max_steps) }
+  claim if succeeds and wants_moves { result.is_of(bytes) }
   claim never panics
   claim terminates
 
@@ -76,7 +107,7 @@ pub fn run(bytes: [u8], max_steps: Size) -> Drawing fails Invalid {
 
   spec start = first_spot()
   var machine = Machine {}, turtle = Turtle {}, at: Size = 0, steps: Size = 0
-  var ending = Ending.finished
+  var ending = Ending.finished, moves = List<Size>()
   spec var spot = start
   while at < bytes.size and ending == :finished {
     invariant is_boundary(bytes, at) and spot.at == if ending == :divided_by_zero { -1 } else { at }
@@ -96,13 +127,18 @@ pub fn run(bytes: [u8], max_steps: Size) -> Drawing fails Invalid {
 
     proof steps_over(bytes, at)
     (instruction, size) = read(bytes, at)
+    here = at
     at += size
     steps += 1
     match machine.step(instruction) {
       :carry_on => {}
       :go_to(target) => at = target
-      :command(command) => turtle.obey(command)
-      :divided_by_zero => ending = :divided_by_zero
+      :command(command) => {
+        turtle.obey(command)
+        if wants_moves and moves.size < turtle.lines.size { moves.push(here) }
+      }
+
+      :divided_by_zero => (ending, at) = (:divided_by_zero, here)
     }
 
     spec next = performed(instruction, spot.state, spot.at + size)
@@ -111,7 +147,7 @@ pub fn run(bytes: [u8], max_steps: Size) -> Drawing fails Invalid {
   }
 
   proof is_led_to(listing_of(bytes), spot, outcome_for(ending, spot.state), Steps { count: 0 })
-  Drawing { lines: turtle.lines, ending, steps }
+  Trace { drawing: Drawing { lines: turtle.lines, ending, steps }, moves, stopped_at: at }
 }
 
 pub data Machine { stack: List<i32> = [], variables: [i32; 256] = [0; 256] }
