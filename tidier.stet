@@ -7,6 +7,7 @@ import ./src/format { has_fault, is_program }
 import ./src/instruction
 import ./src/interpreter
 import ./src/meaning { act_alike, listing_of }
+import ./src/origins
 import ./src/program { Program, can_assemble, is_reason_for }
 import ./src/slider
 
@@ -14,6 +15,7 @@ pub type Instruction = instruction.Instruction
 pub type Label = instruction.Label
 pub type Invalid = instruction.Invalid
 pub type Unassembled = program.Unassembled
+pub type Tidied = origins.Tidied
 pub type Drawing = interpreter.Drawing
 pub type Trace = interpreter.Trace
 pub type Ending = interpreter.Ending
@@ -50,6 +52,14 @@ fn fast_tidy(bytes: [u8]) -> List<u8> fails Invalid {
 
 // This says what `tidy` has to return.
 fn plain_tidy(bytes: [u8]) -> List<u8> fails Invalid { slider.tidy(program.decode(bytes)).encode() }
+
+// Returns what `tidy` does, with the original instruction that each tidied one stands for.
+pub fn tidy_with_origins(bytes: [u8]) -> Tidied fails Invalid {
+  origins.tidy(bytes) else {
+    _ = program.decode(bytes)  // This fails, and says what's wrong.
+    panic("only broken bytes are refused")
+  }
+}
 
 // Runs a program in the reference interpreter, for at most max_steps instructions.
 pub fn run(bytes: [u8], max_steps: Size) -> Drawing fails Invalid {

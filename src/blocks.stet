@@ -10,6 +10,9 @@ pub const block_size = 64
 // An index into a tape's code.
 pub type Position = u32
 
+// No tape or program is long enough to have this position.
+pub const nowhere: Position = 0xffff_ffff
+
 pub inline fn has_lane(mask: u64, k: Int) -> Bool { (mask >> k) & 1 != 0 }
 
 pub inline fn has_position(block_masks: [u64], at: Size) -> Bool {

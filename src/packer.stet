@@ -4,7 +4,9 @@
 part proofs/layout, proofs/packing
 
 import masks { bitmask_x64 }
-import ./blocks { Position, Widths, block_size, has_lane, is_set, positions_in }
+import ./blocks {
+  Position, Widths, block_size, has_lane, has_position, is_set, nowhere, positions_in,
+}
 import ./format {
   is_boundary, is_opcode, is_program, is_whole, lands_well, size_for, steps_over, target_at,
 }
@@ -46,6 +48,24 @@ pub fn pack(take tape: Tape) -> List<u8> {
 
   proof packing_is_safe(sheet, loose, packed)
   packed
+}
+
+// Returns an origin for each byte that `pack` would return, and for the end. An operand has none.
+pub fn pack_origins(tape: Tape) -> List<Position> {
+  proved require tape.is_sound()
+
+  spec sheet = tape.sheet()
+  var code = copy tape.code
+  (layout, _) = lay_out(edit code, tape.starts, proof_only(sheet))
+  var origins = List<Position>()
+  origins.reserve_exact(packed_position(layout, tape.end, proof_only(sheet)) + 1)
+  for at in origin..tape.end {
+    if not has_lane(layout[at / block_size].bytes, at % block_size) { continue }
+    origins.push(if has_position(tape.starts, at) { tape.origins[at] } else { nowhere })
+  }
+
+  origins.push(tape.origins[tape.end])
+  origins
 }
 
 // Which of a block's bytes are kept, and where the first of them goes.

@@ -6,7 +6,7 @@
 part proofs/rewriter
 
 import ./bit_tree { BitTree }
-import ./blocks { is_set }
+import ./blocks { Position, is_set }
 import ./constants { can_fold, fold, fold_unary, push_for, pushed_at, replace_push }
 import ./format { size_for }
 import ./labels { Labels }
@@ -32,9 +32,16 @@ pub fn rewrite(take tape: Tape) -> Tape {
   claim never panics except ["deep recursion"]
   claim terminates
 
-  Tape { code, end, starts, labels, short_branches } = take tape
+  Tape { code, end, starts, labels, short_branches, origins } = take tape
   stops = find_stops(code, starts, proof_only((old tape).sheet()))
-  var rewriter = Rewriter { code, starts: BitTree(starts), labels, pending: BitTree(stops) }
+  var rewriter = Rewriter {
+    code,
+    starts: BitTree(starts),
+    labels,
+    origins,
+    pending: BitTree(stops),
+  }
+
   rewriter.slide()
   Tape {
     code: rewriter.code,
@@ -42,6 +49,7 @@ pub fn rewrite(take tape: Tape) -> Tape {
     starts: rewriter.starts.words,
     labels: rewriter.labels,
     short_branches,
+    origins: rewriter.origins,
   }
 }
 
@@ -49,6 +57,7 @@ type Rewriter {
   code: List<u8>,
   starts: BitTree,
   labels: Labels,
+  origins: List<Position>,
   pending: BitTree,            // The windows that are still to be looked at.
   settled: Size = origin - 1,  // Nothing is pending up to here.
 }
@@ -300,6 +309,7 @@ inline fn Rewriter.at_label(edit self, before: Size, label: Size) {
     first = @previous(before)
     if is_conditional(@opcode(first)) and @target_of(first) == label {  // A branch over a jump.
       @shorten(first, before, opposite(@opcode(first)))
+      @pass_origin(first, before)
       proof hopping_is_rule(was, first, before)
       proof pair_improves(was, @sheet(), first, before, label)
       proof loses_branch(was, @sheet(), first, before, first)
@@ -382,6 +392,7 @@ inline fn Rewriter.fold_into(edit self, push: Size, value: i32, last: Size) {
   spec earlier = @sheet()
   replace_push(edit @code, push, value)
   proof editing_is_sound(earlier, @sheet(), push, last + 1)
+  @pass_origin(last, push)
   @revisit_after(last)
 }
 
@@ -407,7 +418,16 @@ fn Rewriter.exchange(edit self, first: Size, second: Size) {
   prove @code[first] == was.byte(first) - was.opcode(first) + was.byte(second)
   @starts.remove(second)
   @starts.add(first + second_size)
+  if not @origins.is_empty() {
+    (@origins[first], @origins[first + second_size]) = (@origins[second], @origins[first])
+  }
+
   proof exchanging_is_sound(was, @sheet(), first, second)
+}
+
+// An instruction keeps the origin of its spot, unless a rule gives it that of another.
+inline fn Rewriter.pass_origin(edit self, from: Size, to: Size) {
+  if not @origins.is_empty() { @origins[to] = @origins[from] }
 }
 
 // Puts a later run of bytes where an earlier one starts, and the earlier one just after it.

@@ -24,6 +24,7 @@ import ./sheet { Sheet, bits_of, lands_on_label }
 import ./tape { Tape, are_short, is_short, origin }
 
 pub fn sweep(edit tape: Tape) {
+  proved require tape.origins.is_empty()  // It doesn't keep them up to date.
   proved require tape.is_sound() and tape.is_fresh()
 
   claim tape.is_sound() and follows((old tape).sheet(), tape.sheet())

@@ -28,6 +28,10 @@ pub data Tape {
   starts: List<u64>,  // A mask for each block, of the instructions that haven't been removed.
   labels: Labels,
   short_branches: List<Position>,  // Those that skipped at most a jump's length, when decoded.
+
+  // For each spot, the position of the original instruction that the one there stands for. It's
+  // empty unless origins are wanted.
+  origins: List<Position> = [],
 }
 
 pub spec fn Tape.sheet(self) -> Sheet { Sheet.of(@code, @starts, @labels.landings) }
