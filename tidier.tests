@@ -86,25 +86,31 @@ fn widened(edit rng: Rng, take bytes: List<u8>) -> List<u8> {
   bytes
 }
 
+// With origins there's no sweep, so the window has to find every rewrite by itself.
+fn expect_plain_answer(bytes: [u8], answer: List<u8>?) {
+  expected = plain_tidy(bytes)
+  expect answer == expected and tidy_with_origins(bytes).bytes == expected
+}
+
 test "crowded programs" {
   set_time_limit(120s)
   (max_phrases, count) = each((8, 3000), (30, 2000), (300, 200))
   var rng = random.new(max_phrases)
   for _ in 0..count {
     bytes = crowded_program(edit rng, max_phrases)
-    expect tidy(bytes) == plain_tidy(bytes)
+    expect_plain_answer(bytes, tidy(bytes))
   }
 }
 
 test "a crowded program from any seed" (seed: u64) {
   var rng = random.new(seed)
   bytes = crowded_program(edit rng, 60)
-  expect tidy(bytes) == plain_tidy(bytes)
+  expect_plain_answer(bytes, tidy(bytes))
 }
 
 test "an editor's programs, at their real size" {
   bytes = assemble(naive_program(each(0..10), 2000))
-  expect tidy(bytes) == plain_tidy(bytes)
+  expect_plain_answer(bytes, tidy(bytes))
 }
 
 test "crowded programs in a row, cut into small pieces" {
@@ -124,16 +130,17 @@ test "a damaged program gets the same answer, or the same refusal" {
     bytes[rng.below(bytes.size)] ^= u8(1) << rng.below(8)
     expected = plain_tidy(bytes) catch refusal {
       expect tidy(bytes) fails refusal
+      expect tidy_with_origins(bytes) fails refusal
       continue
     }
 
-    expect tidy(bytes) == expected
+    expect tidy(bytes) == expected and tidy_with_origins(bytes).bytes == expected
   }
 }
 
 test "an editor's program that's long enough to be cut" {
   bytes = assemble(naive_program(1, 50_000))
-  expect tidy(bytes) == plain_tidy(bytes)
+  expect_plain_answer(bytes, tidy(bytes))
 }
 
 // Every instruction, with the operands that a rule might tell apart. It's read from the decoder, so
@@ -175,7 +182,7 @@ test "every window, across two blocks, and where it only forms after another rew
         code.push(c)
         count += 1
         bytes = List.filled(57 + count % 7, u8(0x32)) + assemble(with_labels(code))
-        expect fast.tidy(bytes) == plain_tidy(bytes)
+        expect_plain_answer(bytes, fast.tidy(bytes))
       }
     }
   }
@@ -201,5 +208,5 @@ test "a long program whose cuts are under a branch, or in unreachable code" {
   moves = [Instruction.push(7), Instruction.forward].repeat(8000)
   endless: List<Instruction> = [:label(0xffff_fffe), :jump(0xffff_fffe)]
   bytes = assemble(moves + [first] + body + [last] + endless[..each(0, 2)] + moves)
-  expect tidy(bytes) == plain_tidy(bytes)
+  expect_plain_answer(bytes, tidy(bytes))
 }

@@ -1,8 +1,9 @@
 // The rules of NOTES.md, tried on many programs that nobody chose.
 
 import random { Rng }
-import tidier { Instruction, assemble, disassemble, run, tidy }
+import tidier { Instruction, assemble, disassemble, run, tidy, tidy_with_origins }
 import /bench/editor { naive_program }
+import ./blame { expect_true_origins, starts_of }
 import ./plain { plain_tidy }
 
 const numbers: List<i32> = [
@@ -114,7 +115,30 @@ fn expect_tidied_well(before: [u8]) {
   expect_same_drawing(before, after)
   expect after.size <= before.size
   expect tidy(after) == after
-  expect after == assemble(plain_tidy(disassemble(before)))
+
+  original = disassemble(before)
+  (plain, plain_origins) = plain_tidy(original)
+  expect after == assemble(plain)
+
+  tidied = tidy_with_origins(before)
+  expect tidied.bytes == after
+  expect_true_origins(before, tidied)
+
+  // Each instruction comes from the same one as in the plain tidier.
+  (old_starts, new_starts) = (starts_of(before), starts_of(after))
+  for i, instruction in plain {
+    if instruction is :label(_) { continue }
+    origin = old_starts[instructions_before(original, plain_origins[i])]
+    expect tidied.origin_of(new_starts[instructions_before(plain, i)]) == origin
+  }
+
+  // If nothing changes, each instruction is its own origin.
+  again = tidy_with_origins(after)
+  expect new_starts.all(at => again.origin_of(at) == at)
+}
+
+fn instructions_before(code: [Instruction], index: Int) -> Size {
+  code[..index].count(each => each is not :label(_))
 }
 
 test "random programs" {
