@@ -1,5 +1,5 @@
 // Tests run parallel loops on one thread. This tidies a million of an editor's instructions on all
-// the cores, and compares the result with the plain tidier's.
+// the cores, and compares the result with the plain tidier's and the one with origins.
 
 import tidier
 import /bench/editor { naive_program }
@@ -8,7 +8,8 @@ import /src/slider
 
 fn main() -> u8 {
   bytes = tidier.assemble(naive_program(0, 1_000_000))
-  if tidier.tidy(bytes) == slider.tidy(program.decode(bytes)).encode() { return 0 }
-  Log.line("the fast and plain tidiers disagree")
+  plain = slider.tidy(program.decode(bytes)).encode()
+  if tidier.tidy(bytes) == plain and tidier.tidy_with_origins(bytes).bytes == plain { return 0 }
+  Log.line("the tidiers disagree")
   1
 }

@@ -76,10 +76,14 @@ fn program_of(seed: Int) -> (List<u8>, Size) {
 }
 
 // A busy machine can make any one call slow, so this has several tries.
-fn is_tidied_within(bytes: [u8], limit: Duration) -> Bool {
+fn is_tidied_within(
+  bytes: [u8],
+  limit: Duration,
+  tidy: fn() -> List<u8> fails tidier.Invalid,
+) -> Bool {
   for _ in 0..10 {
     start = Clock.monotonic()
-    tidied = tidier.tidy(bytes)
+    tidied = tidy()
     if Clock.monotonic() - start <= limit and tidied.size <= bytes.size { return true }
   }
 
@@ -90,7 +94,8 @@ fn main() -> u8 {
   for seed in 0..shape_count {
     (bytes, count) = program_of(seed)
     limit = 20ms + time_per_instruction * count
-    if not is_tidied_within(bytes, limit) {
+    if not is_tidied_within(bytes, limit, () => tidier.tidy(bytes))
+        or not is_tidied_within(bytes, limit, () => tidier.tidy_with_origins(bytes).bytes) {
       Log.line("shape {seed} has {count} instructions, and should be tidied within {limit}")
       return 1
     }

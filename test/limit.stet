@@ -18,7 +18,9 @@ fn main() -> u8 {
   bytes[count * phrase.size..].fill(pen_up)
   refusals = [
     refusal_of(() => _ = tidier.tidy(bytes)),
+    refusal_of(() => _ = tidier.tidy_with_origins(bytes)),
     refusal_of(() => _ = tidier.run(bytes, 0)),
+    refusal_of(() => _ = tidier.run_traced(bytes, 0)),
     refusal_of(() => _ = tidier.disassemble(bytes)),
   ]
 

@@ -130,8 +130,35 @@ fn is_tidied_in_time(shape: Shape, size: Size) -> Bool {
   Console.print("{shape}: {before.size} bytes became {after.size} in {time.ms()} ms")
 
   is_same = tidier.run(before, 10 * size).lines == tidier.run(after, 10 * size).lines
-  if is_same and after.size == expected_size and time <= limit { return true }
+  if is_same and after.size == expected_size and time <= limit {
+    return has_origins_in_time(before, after, limit)
+  }
+
   Log.line("{shape} should draw the same lines in {expected_size} bytes, within {limit}")
+  false
+}
+
+// Tidies with origins, and then looks up every position both ways, in a random order.
+fn has_origins_in_time(before: [u8], after: [u8], limit: Duration) -> Bool {
+  var order = List.filled_by(before.size + 1, at => at), rng = random.new(2)
+  rng.shuffle(edit order)
+  start = Clock.monotonic()
+  tidied = tidier.tidy_with_origins(before)
+  middle = Clock.monotonic()
+  origins = order.count(at => tidied.origin_of(at) is not none)
+  positions = order.count(at => tidied.position_of(at) is not none)
+  (tidying, looking) = (middle - start, Clock.monotonic() - middle)
+  Console.print("  {origins} origins in {tidying.ms()} ms, looked up in {looking.ms()} ms")
+
+  count = tidier.disassemble(after).count(each => each is not :label(_)) + 1
+  if tidied.bytes == after
+      and origins == count
+      and positions == count
+      and max(tidying, looking) <= limit {
+    return true
+  }
+
+  Log.line("the same bytes should have {count} origins, found and looked up within {limit}")
   false
 }
 
