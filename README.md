@@ -17,15 +17,45 @@ Add it to a Stet project with `stet add PATH/TO/THIS/FOLDER turtle/tidier`, and 
 | Call | What it returns |
 |-|-|
 | `tidy(bytes)` | A tidier program, which is never longer or slower |
+| `tidy_with_origins(bytes)` | The same program as its `bytes`, with `origin_of(position)` and `position_of(origin)` |
 | `run(bytes, max_steps)` | What the reference interpreter draws: its `lines`, its `steps`, and an `ending` of `:finished`, `:divided_by_zero` or `:out_of_steps` |
+| `run_traced(bytes, max_steps)` | The same as its `drawing`, with the position of each line's move in `moves`, and `stopped_at` |
 | `disassemble(bytes)` | A list of instructions, with a `:label(n)` wherever a branch lands |
 | `assemble(instructions)` | The bytes of such a list. It fails if a label is missing or repeated, or the program is too large |
 
-The first three refuse broken bytes, even where they'd never run, with `:truncated`, `:unknown_opcode`, `:branch_into_middle` or `:branch_outside` and the position of the instruction at fault. A program of 2 GiB or more is `:too_large`, since a branch couldn't cross it.
+All but `assemble` refuse broken bytes, even where they'd never run, with `:truncated`, `:unknown_opcode`, `:branch_into_middle` or `:branch_outside` and the position of the instruction at fault. A program of 2 GiB or more is `:too_large`, since a branch couldn't cross it.
 
-The demo tidies a flower from 84 bytes to 43, lists the result and saves its picture:
+The demo tidies a flower from 84 bytes to 43, lists the result with its origins and saves its picture:
 
     stet build demo/main.stet -o tmp/demo && tmp/demo tmp/flower.svg
+
+## Finding the child's block
+A tidied instruction's *origin* is the position of the original instruction that it stands for. Positions count bytes from 0. This finds the block that divided by zero:
+
+    import turtle/tidier
+
+    fn main() {
+      // 0 push 8, 2 push 1, 4 push 1, 6 subtract, 7 divide, 8 forward
+      naive: List<u8> = [0x01, 8, 0x01, 1, 0x01, 1, 0x21, 0x23, 0x30]
+      tidied = tidier.tidy_with_origins(naive)
+      traced = tidier.run_traced(tidied.bytes, 100)
+      if traced.drawing.ending == :divided_by_zero {
+        origin = tidied.origin_of(traced.stopped_at) else panic("a run stops at an instruction")
+        Console.print("The block that made byte {origin} divided by zero")  // 7
+      }
+    }
+
+`stopped_at` is the instruction that divided by zero, or the next one to run if the steps ran out, or the end if the program finished. In the same way, `origin_of(traced.moves[i])` finds the block that drew line `i`.
+
+To pause at a marked block, `position_of(origin)` goes the other way. It gives none for an instruction that was rewritten away or couldn't be reached. Both lookups take constant time, and give none inside an instruction or outside the program. No two positions have the same origin.
+
+| In the tidied program | Its origin |
+|-|-|
+| An instruction that's kept, moved, threaded or written in fewer bytes | Its own old position |
+| A folded number | The last operator that worked it out |
+| A test for zero that was `push 0, equal` | The `equal` |
+| A conditional branch that's turned round, has taken a jump's target, or has become a jump or a drop | That branch |
+| The end | The original's end |
 
 ## The bytecode
 An instruction is an opcode, and sometimes a little-endian operand. In the table, `b` is the top of the stack and `a` is under it. An instruction pops the numbers that it uses.
@@ -58,6 +88,8 @@ Callers get the fast tidier, in src/fast.stet, which returns the same bytes. It 
 4. src/packer.stet repairs the offsets, and closes the holes that the rewrites have left.
 
 A program of over 32 KiB is first cut where no branch crosses, by src/pieces.stet, and the pieces are tidied on all the cores.
+
+`tidy_with_origins`, in src/origins.stet, leaves out the cutting and the sweep, and keeps an origin for each spot of its one tape. A rewrite leaves an instruction where it lies, so only three of them change an origin: a fold, an exchange of two pushes or loads, and a branch over a jump. It uses one core, so a program always gets the same origins.
 
 To change a rule, start in src/rules.stet. `stet prove` then refuses it if it's unfaithful or looks past a cut, if src/stops.stet or src/roles.stet would skip it, or if the fast tidier still applies the old one. The tests find a rule that the fast tidier lacks.
 

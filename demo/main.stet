@@ -3,7 +3,7 @@
 
 import io
 import markup
-import tidier { Instruction, Line }
+import tidier { Instruction, Line, Tidied }
 
 const flower: List<Instruction> = [
   // repeat 6 × 3
@@ -68,17 +68,32 @@ const flower: List<Instruction> = [
 
 fn main() {
   naive = tidier.assemble(flower)
-  tidied = tidier.tidy(naive)
+  tidied = tidier.tidy_with_origins(naive)
   before = tidier.run(naive, 10_000)
-  after = tidier.run(tidied, 10_000)
-  for instruction in tidier.disassemble(tidied) {
-    Console.print(if instruction is :label(label) { "{label}:" } else { "  {instruction}" })
-  }
-
+  after = tidier.run(tidied.bytes, 10_000)
+  for line in listing(tidied) { Console.print(line) }
   Console.print("Before: {naive.size} bytes, {before.steps} steps, {before.lines.size} lines")
-  Console.print("After: {tidied.size} bytes, {after.steps} steps, {after.lines.size} lines")
+  Console.print("After: {tidied.bytes.size} bytes, {after.steps} steps, {after.lines.size} lines")
   Console.print("Same lines: {before.lines == after.lines}")
   if Env.args() is [file] { io.save("{file}", picture(after.lines).text()) }
+}
+
+// Shows each instruction with its position and its origin.
+fn listing(tidied: Tidied) -> List<Text> {
+  var lines = List<Text>(), at = 0
+  for instruction in tidier.disassemble(tidied.bytes) {
+    if instruction is :label(label) {
+      lines.push("{label}:")
+      continue
+    }
+
+    origin = tidied.origin_of(at) else panic("an instruction starts here")
+    (position, name) = ("{at}".pad_start(4), "{instruction}".pad_end(20))
+    lines.push("{position} {name} from {origin}")
+    at += instruction.byte_size()
+  }
+
+  lines
 }
 
 // An SVG's y grows downward, and the turtle's grows upward.
