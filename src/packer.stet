@@ -52,7 +52,10 @@ pub fn pack(take tape: Tape) -> List<u8> {
 
 // Returns an origin for each byte that `pack` would return, and for the end. An operand has none.
 pub fn pack_origins(tape: Tape) -> List<Position> {
-  proved require tape.is_sound()
+  proved require tape.is_sound() and tape.origins.size == tape.code.size
+
+  claim never panics
+  claim terminates
 
   spec sheet = tape.sheet()
   var code = copy tape.code

@@ -27,8 +27,10 @@ import ./tape { Tape, origin }
 
 pub fn rewrite(take tape: Tape) -> Tape {
   proved require tape.is_sound()
+  proved require tape.origins.size == 0 or tape.origins.size == tape.code.size
 
   claim result.is_sound() and follows((old tape).sheet(), result.sheet())
+  claim result.origins.size == (old tape).origins.size
   claim never panics except ["deep recursion"]
   claim terminates
 
@@ -62,6 +64,7 @@ type Rewriter {
   settled: Size = origin - 1,  // Nothing is pending up to here.
 }
   claim @pending.words.size == @starts.words.size and @settled < 64 * @starts.words.size
+  claim @origins.size == 0 or @origins.size == 64 * @starts.words.size
 
 simd fn Rewriter.slide(edit self) {
   proved require @sheet().is_sound()
