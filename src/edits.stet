@@ -1,14 +1,20 @@
 // The edits that a tidier makes to a listing. None of them changes what the whole program does.
 
-part proofs/edits
+part proofs/edits, proofs/edit_visits
 
+import ./blocks { Position }
 import ./instruction { Instruction, Label }
+import ./lineage {
+  are_among, are_distinct, descends, gap_has_no_visits, is_visit, is_visitable,
+  one_more_step_is_spare, origin_at, visits, visits_no_more, visits_now_or_later, visits_within,
+}
 import ./meaning {
   Outcome, Spot, State, Steps, act_alike, exit_of, gap, gap_keeps_outcomes, is_followed, is_gap,
   leads_to, performed, shows_after, state_after, stays_shown, step, step_keeps_outcomes,
   target_is_only_a_place, top_goes_back,
 }
 import ./rules { Window, rewrite_for }
+import ./runs { Visit }
 
 // Any rule may be applied to a stretch that no branch lands inside.
 pub proof fn rewriting_is_safe(before: [Instruction], after: [Instruction], from: Int, to: Int) {
@@ -32,6 +38,98 @@ pub proof fn rewriting_is_safe(before: [Instruction], after: [Instruction], from
 
   stretch_is_followed(before, after, from, to)
   stretch_is_followed(after, before, from, to)
+}
+
+// A rule's replacement may take the origins of any instructions that would have been run.
+pub proof fn rewriting_descends(
+  before: [Instruction],
+  origins: [Position],
+  after: [Instruction],
+  new_origins: [Position],
+  from: Int,
+  to: Int,
+) {
+  require is_rewritten(before, after, from, to),
+    inherits(before, origins, after, new_origins, from, to)
+
+  claim descends(before, origins, after, new_origins)
+
+  prove every state: State {
+    every visit: Visit {
+      every steps: Steps {
+        if visits_within(after, new_origins, Spot { at: 0, state }, visit, steps.count) {
+          visits(before, origins, Spot { at: 0, state }, visit)
+        }
+      }
+    }
+  } by {
+    rewritten_run_descends(
+      before,
+      origins,
+      after,
+      new_origins,
+      from,
+      to,
+      Spot { at: 0, state },
+      visit,
+      steps.count,
+    )
+  }
+
+  prove visits_no_more(after, new_origins, before, origins)
+  prove are_among(after, new_origins, before, origins)
+  prove if are_distinct(before, origins) { are_distinct(after, new_origins) }
+}
+
+pub spec fn is_rewritten(before: [Instruction], after: [Instruction], from: Int, to: Int) -> Bool {
+  opaque
+
+  differ_only_in(before, after, from, to)
+    and to < 1 << 32
+    and is_unentered(before, from, to)
+    and is_rule(instructions_in(before, from, to), instructions_in(after, from, to), u32(to))
+}
+
+// Whether each instruction of a stretch has the origin of a different one that would have been run
+// there, and no other origin has changed.
+pub spec fn inherits(
+  before: [Instruction],
+  origins: [Position],
+  after: [Instruction],
+  new_origins: [Position],
+  from: Int,
+  to: Int,
+) -> Bool {
+  differ_only_in(before, after, from, to)
+    and (every at in 0..after.size + 1 {
+      from <= at < to or origin_at(new_origins, at) == origin_at(origins, at)
+    })
+    and (every at in from..to {
+      after[at] == gap or is_run_in(before, origins, from, to, origin_at(new_origins, at))
+    })
+    and (not are_distinct(before, origins) or every i in from..to {
+      every j in from..to {
+        i == j
+          or after[i] == gap
+          or after[j] == gap
+          or origin_at(new_origins, i) != origin_at(new_origins, j)
+      }
+    })
+}
+
+// Whether an instruction with an origin is in a stretch, and no branch comes before it there.
+pub spec fn is_run_in(
+  listing: [Instruction],
+  origins: [Position],
+  from: Int,
+  to: Int,
+  origin: Int,
+) -> Bool {
+  0 <= from and to <= listing.size and any at in from..to {
+    listing[at] != gap
+      and origin_at(origins, at) == origin
+      and every earlier in from..at { listing[earlier].target() is none }
+  }
 }
 
 // Whether rules.stet replaces some instructions with others, where they're followed by a label.
@@ -103,6 +201,46 @@ pub proof fn threading_is_safe(
       steps.count,
     )
   }
+}
+
+pub proof fn threading_descends(
+  before: [Instruction],
+  after: [Instruction],
+  origins: [Position],
+  label: Label,
+  next: Int,
+  other: Label,
+) {
+  require is_redirected(before, after, label, other), leads_on(before, label, next, other)
+
+  claim descends(before, origins, after, origins)
+
+  prove every state: State {
+    every visit: Visit {
+      every steps: Steps {
+        if visits_within(after, origins, Spot { at: 0, state }, visit, steps.count) {
+          visits(before, origins, Spot { at: 0, state }, visit)
+        }
+      }
+    }
+  } by {
+    threaded_run_descends(
+      before,
+      after,
+      origins,
+      label,
+      next,
+      other,
+      Spot { at: 0, state },
+      visit,
+      steps.count,
+    )
+  }
+
+  prove visits_no_more(after, origins, before, origins)
+  prove every at in 0..after.size + 1 { is_visitable(after, at) == is_visitable(before, at) }
+  prove are_among(after, origins, before, origins)
+  prove if are_distinct(before, origins) { are_distinct(after, origins) }
 }
 
 pub spec fn is_redirected(

@@ -2,11 +2,17 @@
 
 part proofs/moves
 
+import ./blocks { Position }
 import ./instruction { Instruction }
+import ./lineage {
+  are_among, are_distinct, descends, has_origin, is_visit, is_visitable, one_more_step_is_spare,
+  origin_at, visits, visits_no_more, visits_now_or_later, visits_within,
+}
 import ./meaning {
   Outcome, Spot, State, Steps, act_alike, gap, is_followed, leads_to, shows_after, step,
   step_keeps_outcomes,
 }
+import ./runs { Visit }
 
 // Whether `after` is `before` without some of its gaps. `places` says where each spot has gone,
 // and every branch goes to the new place of its old target.
@@ -50,4 +56,58 @@ pub proof fn moving_is_safe(before: [Instruction], after: [Instruction], places:
   } by {
     moved_run_is_alike(before, after, places, Spot { at: 0, state }, outcome, steps.count)
   }
+}
+
+// Whether each instruction, and the end, has taken its origin along to its new place.
+pub spec fn are_moved(
+  before: [Instruction],
+  origins: [Position],
+  new_origins: [Position],
+  places: [Int],
+) -> Bool {
+  places.size == before.size + 1 and every at in 0..places.size {
+    if is_visitable(before, at) { origin_at(new_origins, places[at]) == origin_at(origins, at) }
+  }
+}
+
+pub proof fn moving_descends(
+  before: [Instruction],
+  origins: [Position],
+  after: [Instruction],
+  new_origins: [Position],
+  places: [Int],
+) {
+  require is_moved(before, after, places), are_moved(before, origins, new_origins, places)
+
+  claim descends(before, origins, after, new_origins)
+    and descends(after, new_origins, before, origins)
+
+  prove every state: State {
+    every visit: Visit {
+      every steps: Steps {
+        start = Spot { at: 0, state }
+        (not visits_within(before, origins, start, visit, steps.count)
+            or visits(after, new_origins, start, visit))
+          and (not visits_within(after, new_origins, start, visit, steps.count)
+            or visits(before, origins, start, visit))
+      }
+    }
+  } by {
+    moved_run_descends(
+      before,
+      origins,
+      after,
+      new_origins,
+      places,
+      Spot { at: 0, state },
+      visit,
+      steps.count,
+    )
+  }
+
+  prove visits_no_more(after, new_origins, before, origins)
+  prove visits_no_more(before, origins, after, new_origins)
+
+  origins_move_forward(before, origins, after, new_origins, places)
+  origins_move_back(before, origins, after, new_origins, places)
 }

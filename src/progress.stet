@@ -3,13 +3,16 @@
 
 part proofs/progress, proofs/tape_rules
 
+import ./blocks { Position }
 import ./constants { can_fold, fold, fold_unary, push_for }
 import ./edits {
-  differ_only_in, instructions_in, is_redirected, is_rule, is_unentered, rewriting_is_safe,
-  threading_is_safe, without_gap,
+  differ_only_in, inherits, instructions_in, is_redirected, is_rewritten, is_rule, is_run_in,
+  is_unentered, rewriting_descends, rewriting_is_safe, threading_descends, threading_is_safe,
+  without_gap,
 }
 import ./format { is_opcode, size_for, target_at }
 import ./instruction { Instruction, Label }
+import ./lineage { are_exchanged, descends, is_passed, origin_at }
 import ./meaning { act_alike, gap, instruction_for, is_gap, operands_read_alike }
 import ./opcodes {
   is_conditional, is_operator, is_unary, is_zero, jump, jump_if_zero, load, nothing, opposite,
@@ -232,6 +235,9 @@ pub proof fn merging_improves(before: Sheet, after: Sheet, label: Int, next: Int
   require after == merging(before, label, other)
 
   claim improves(before, after)
+  claim every origins: List<Position> {
+    descends(before.listing(), origins, after.listing(), origins)
+  }
 
   prove every at in 0..before.end() {
     is_redirected_at(before, after, at, u32(label), u32(other))
@@ -262,6 +268,11 @@ pub proof fn merging_improves(before: Sheet, after: Sheet, label: Int, next: Int
   prove after.has_true_labels()
   prove after.has_whole_instructions()
   threading_is_safe(before.listing(), after.listing(), u32(label), next, u32(other))
+  prove every origins: List<Position> {
+    descends(before.listing(), origins, after.listing(), origins)
+  } by {
+    threading_descends(before.listing(), after.listing(), origins, u32(label), next, u32(other))
+  }
 }
 
 pub spec fn are_neighbors(sheet: Sheet, first: Int, second: Int) -> Bool {
@@ -298,7 +309,12 @@ pub proof fn single_improves(before: Sheet, after: Sheet, only: Int, end: Int) {
   require is_rule([was[only]], without_gap(now[only]), u32(end))
 
   claim improves(before, after)
+  claim every origins: List<Position> { descends(was, origins, now, origins) } by {
+    prove is_run_in(was, origins, only, end, origin_at(origins, only))
+    rewriting_descends(was, origins, now, origins, only, end)
+  }
 
+  rule_takes_instructions([was[only]], without_gap(now[only]), u32(end))
   skips_gap(was, only, end, end)
   skips_gap(now, only, end, end)
   rule_improves(before, after, only, end)
@@ -320,7 +336,23 @@ pub proof fn pair_improves(before: Sheet, after: Sheet, first: Int, last: Int, e
   )
 
   claim improves(before, after)
+  claim every origins: List<Position> {
+    every new_origins: List<Position> {
+      if pair_inherits(was, origins, now, new_origins, first, last) {
+        descends(was, origins, now, new_origins)
+      }
+    }
+  } by {
+    if pair_inherits(was, origins, now, new_origins, first, last) {
+      pair_descends(was, origins, now, new_origins, first, last, end)
+    }
+  }
 
+  rule_takes_instructions(
+    [was[first], was[last]],
+    without_gap(now[first]) + without_gap(now[last]),
+    u32(end),
+  )
   skips_gap(was, first, last, end)
   skips_gap(was, last, end, end)
   skips_gap(now, first, last, end)
@@ -355,9 +387,56 @@ pub proof fn triple_improves(
   )
 
   claim improves(before, after)
+  claim every origins: List<Position> {
+    every new_origins: List<Position> {
+      if triple_inherits(origins, now, new_origins, first, second, moved, last) {
+        descends(was, origins, now, new_origins)
+      }
+    }
+  } by {
+    if triple_inherits(origins, now, new_origins, first, second, moved, last) {
+      triple_descends(was, origins, now, new_origins, first, second, moved, last)
+    }
+  }
 
+  rule_takes_instructions(
+    [was[first], was[second], was[last]],
+    without_gap(now[first]) + without_gap(now[moved]) + without_gap(now[last]),
+    u32(last + 1),
+  )
   skips_gaps(was, first, second, last)
   skips_gaps(now, first, moved, last)
   prove instructions_in(was, first, last + 1) == [was[first], was[second], was[last]]
   rule_improves(before, after, first, last + 1)
+}
+
+// The origins that what's left of a pair may have. What follows a branch may never have been run.
+pub spec fn pair_inherits(
+  was: [Instruction],
+  origins: [Position],
+  now: [Instruction],
+  new_origins: [Position],
+  first: Int,
+  last: Int,
+) -> Bool {
+  is_last_run = was.get(first)?.target() is none
+  (new_origins == origins and (is_last_run or now.get(last) == gap))
+    or (is_passed(origins, new_origins, last, first) and is_last_run and now.get(last) == gap)
+    or (is_passed(origins, new_origins, first, last) and now.get(first) == gap)
+}
+
+pub spec fn triple_inherits(
+  origins: [Position],
+  now: [Instruction],
+  new_origins: [Position],
+  first: Int,
+  second: Int,
+  moved: Int,
+  last: Int,
+) -> Bool {
+  (new_origins == origins and moved == second)
+    or (is_passed(origins, new_origins, last, first)
+      and now.get(moved) == gap
+      and now.get(last) == gap)
+    or (are_exchanged(origins, new_origins, first, second, moved) and now.get(last) == gap)
 }

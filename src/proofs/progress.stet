@@ -139,7 +139,7 @@ proof fn rule_improves(before: Sheet, after: Sheet, from: Int, to: Int) {
   require every at in from + 1..to { not before.is_label(at) }
   require is_rule(instructions_in(was, from, to), instructions_in(now, from, to), u32(to))
 
-  claim improves(before, after)
+  claim improves(before, after) and is_rewritten(was, now, from, to)
 
   only_labels_are_entered(before, from, to)
   only_labels_are_entered(after, from, to)  // The rule has added no way in, either.
@@ -149,4 +149,71 @@ proof fn rule_improves(before: Sheet, after: Sheet, from: Int, to: Int) {
   gaps_weigh_nothing(now, from, to)
   prove weight_of(was) == weight_of(was[..from]) + weight_of(was[from..to]) + weight_of(was[to..])
   prove weight_of(now) == weight_of(now[..from]) + weight_of(now[from..to]) + weight_of(now[to..])
+}
+
+proof fn pair_descends(
+  was: [Instruction],
+  origins: [Position],
+  now: [Instruction],
+  new_origins: [Position],
+  first: Int,
+  last: Int,
+  end: Int,
+) {
+  require is_rewritten(was, now, first, end),
+    pair_inherits(was, origins, now, new_origins, first, last)
+  require 0 <= first < last < end <= was.size,
+    now.size == was.size,
+    was[last] != gap,
+    was[first] != gap
+  require every at in first..end {
+    at == first or at == last or (was[at] == gap and now[at] == gap)
+  }
+
+  claim descends(was, origins, now, new_origins)
+
+  prove is_run_in(was, origins, first, end, origin_at(origins, first))
+  prove if was[first].target() is none {
+    is_run_in(was, origins, first, end, origin_at(origins, last))
+  }
+
+  rewriting_descends(was, origins, now, new_origins, first, end)
+}
+
+proof fn triple_descends(
+  was: [Instruction],
+  origins: [Position],
+  now: [Instruction],
+  new_origins: [Position],
+  first: Int,
+  second: Int,
+  moved: Int,
+  last: Int,
+) {
+  require is_rewritten(was, now, first, last + 1),
+    triple_inherits(origins, now, new_origins, first, second, moved, last)
+  require 0 <= first < second < last < was.size, first < moved < last, now.size == was.size
+  require every at in first..last + 1 {
+    (was[at] != gap) == (at == first or at == second or at == last)
+  }
+
+  require every at in first..last {
+    was[at].target() is none and (at == first or at == moved or now[at] == gap)
+  }
+
+  claim descends(was, origins, now, new_origins)
+
+  prove is_run_in(was, origins, first, last + 1, origin_at(origins, first))
+  prove is_run_in(was, origins, first, last + 1, origin_at(origins, second))
+  prove is_run_in(was, origins, first, last + 1, origin_at(origins, last))
+
+  rewriting_descends(was, origins, now, new_origins, first, last + 1)
+}
+
+// No rule takes a gap, and one that takes three instructions doesn't branch before the last.
+proof fn rule_takes_instructions(taken: [Instruction], made: [Instruction], next: Label) {
+  require is_rule(taken, made, next)
+
+  claim every item in taken { item != gap }
+  claim if taken.size == 3 { taken[0].target() is none and taken[1].target() is none }
 }

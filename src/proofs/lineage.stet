@@ -1,0 +1,228 @@
+part of lineage
+
+pub proof fn descends_from_itself(listing: [Instruction], origins: [Position]) {
+  claim descends(listing, origins, listing, origins)
+}
+
+pub proof fn descent_carries(
+  first: [Instruction],
+  first_origins: [Position],
+  second: [Instruction],
+  second_origins: [Position],
+  third: [Instruction],
+  third_origins: [Position],
+) {
+  require descends(first, first_origins, second, second_origins)
+  require descends(second, second_origins, third, third_origins)
+
+  claim descends(first, first_origins, third, third_origins)
+
+  prove are_among(third, third_origins, first, first_origins)
+  prove visits_no_more(third, third_origins, first, first_origins)
+}
+
+pub proof fn one_more_step_is_spare(
+  listing: [Instruction],
+  origins: [Position],
+  spot: Spot,
+  visit: Visit,
+  steps: Int,
+) {
+  decreases max(steps, 0)
+
+  claim if visits_within(listing, origins, spot, visit, steps - 1) {
+    visits_within(listing, origins, spot, visit, steps)
+  }
+
+  if steps > 0 {
+    one_more_step_is_spare(listing, origins, step(listing, spot), visit, steps - 1)
+  }
+}
+
+proof fn is_visited(
+  listing: [Instruction],
+  origins: [Position],
+  spot: Spot,
+  visit: Visit,
+  steps: Steps,
+) {
+  require visits_within(listing, origins, spot, visit, steps.count)
+
+  claim visits(listing, origins, spot, visit)
+}
+
+pub proof fn visits_now_or_later(
+  listing: [Instruction],
+  origins: [Position],
+  spot: Spot,
+  visit: Visit,
+) {
+  spec next = step(listing, spot)
+  claim visits(listing, origins, spot, visit)
+    == (is_visit(listing, origins, spot, visit) or visits(listing, origins, next, visit))
+
+  if is_visit(listing, origins, spot, visit) {
+    is_visited(listing, origins, spot, visit, Steps { count: 1 })
+    return
+  }
+
+  prove every steps: Steps {
+    if visits_within(listing, origins, spot, visit, steps.count) {
+      visits(listing, origins, next, visit)
+    }
+  } by {
+    is_visited(listing, origins, next, visit, Steps { count: steps.count - 1 })
+  }
+
+  prove every steps: Steps {
+    if visits_within(listing, origins, next, visit, steps.count) {
+      visits(listing, origins, spot, visit)
+    }
+  } by {
+    is_visited(listing, origins, spot, visit, Steps { count: steps.count + 1 })
+  }
+}
+
+pub proof fn gap_has_no_visits(
+  listing: [Instruction],
+  origins: [Position],
+  from: Int,
+  to: Int,
+  state: State,
+  visit: Visit,
+  steps: Int,
+) {
+  require is_gap(listing, from, to)
+  decreases to - from
+
+  spec (spot, past) = (Spot { at: from, state }, Spot { at: to, state })
+  claim visits(listing, origins, spot, visit) == visits(listing, origins, past, visit)
+  claim if visits_within(listing, origins, spot, visit, steps) {
+    visits_within(listing, origins, past, visit, steps)
+  }
+
+  if from == to { return }
+  prove step(listing, spot) == Spot { at: from + 1, state }
+  visits_now_or_later(listing, origins, spot, visit)
+  one_more_step_is_spare(listing, origins, step(listing, spot), visit, steps)
+  gap_has_no_visits(listing, origins, from + 1, to, state, visit, steps)
+}
+
+// A run of the bytes is always at a boundary, and its listing gets there through the gaps.
+proof fn listing_keeps_up(
+  bytes: [u8],
+  origins: [Position],
+  state: State,
+  count: Int,
+  visit: Visit,
+  steps: Int,
+) {
+  require is_program(bytes), count >= 0
+  decreases count
+
+  spec (listing, start) = (listing_of(bytes), Spot { at: 0, state })
+  spec (spot, next) = (spot_after(bytes, start, count), spot_after(bytes, start, count + 1))
+  claim next.at == -1 or is_boundary(bytes, next.at)
+  claim is_visit(listing, origins, spot, visit)
+    == (spot.at >= 0
+      and visit == Visit { ..visit_after(bytes, state, count), at: origin_at(origins, spot.at) })
+  claim if visits(listing, origins, next, visit) or is_visit(listing, origins, spot, visit) {
+    visits(listing, origins, start, visit)
+  }
+
+  claim if visits_within(listing, origins, spot, visit, steps) {
+    is_visit(listing, origins, spot, visit)
+      or visits_within(listing, origins, next, visit, steps - 1)
+  }
+
+  if count > 0 {
+    listing_keeps_up(bytes, origins, state, count - 1, visit, steps)
+  }
+
+  visits_now_or_later(listing, origins, spot, visit)
+  boundaries_are_visitable(bytes, spot.at)
+  if not 0 <= spot.at < bytes.size { return }
+  steps_over(bytes, spot.at)
+  stepped = step(listing, spot)
+  gap_has_no_visits(
+    listing,
+    origins,
+    spot.at + 1,
+    spot.at + size_for(bytes[spot.at]),
+    stepped.state,
+    visit,
+    steps - 1,
+  )
+  prove next == stepped
+    or (stepped.at == spot.at + 1
+      and next == Spot { ..stepped, at: spot.at + size_for(bytes[spot.at]) })
+}
+
+pub proof fn boundaries_are_visitable(bytes: [u8], at: Int) {
+  require is_program(bytes)
+
+  claim is_visitable(listing_of(bytes), at) == is_boundary(bytes, at)
+
+  format.ends_at_boundary(bytes)
+}
+
+proof fn bytes_keep_up(bytes: [u8], state: State, count: Int, visit: Visit, steps: Int) {
+  require is_program(bytes), count >= 0
+
+  spec spot = spot_after(bytes, Spot { at: 0, state }, count)
+
+  require visits_within(listing_of(bytes), own_origins(bytes.size), spot, visit, steps)
+  decreases max(steps, 0)
+
+  claim makes_visit(bytes, state, visit)
+
+  listing_keeps_up(bytes, own_origins(bytes.size), state, count, visit, steps)
+  if is_visit(listing_of(bytes), own_origins(bytes.size), spot, visit) {
+    is_made(bytes, state, Steps { count })
+  } else {
+    bytes_keep_up(bytes, state, count + 1, visit, steps - 1)
+  }
+}
+
+pub proof fn is_made(bytes: [u8], state: State, steps: Steps) {
+  spec visit = visit_after(bytes, state, steps.count)
+
+  require steps.count >= 0, visit.at >= 0
+
+  claim makes_visit(bytes, state, visit)
+}
+
+// This is what descent means for the bytes at both ends.
+pub proof fn visit_is_traced(
+  bytes: [u8],
+  tidied: [u8],
+  origins: [Position],
+  state: State,
+  visit: Visit,
+) {
+  require is_program(bytes), is_program(tidied), makes_visit(tidied, state, visit)
+  require descends(listing_of(bytes), own_origins(bytes.size), listing_of(tidied), origins)
+
+  spec traced = Visit { ..visit, at: origin_at(origins, visit.at) }
+  claim is_boundary(tidied, visit.at) and makes_visit(bytes, state, traced)
+
+  start = Spot { at: 0, state }
+  prove every steps: Steps {
+    if steps.count >= 0 and visit_after(tidied, state, steps.count) == visit {
+      is_visitable(listing_of(tidied), visit.at)
+        and visits(listing_of(tidied), origins, start, traced)
+    }
+  } by {
+    listing_keeps_up(tidied, origins, state, steps.count, traced, 0)
+  }
+
+  boundaries_are_visitable(tidied, visit.at)
+  prove visits(listing_of(bytes), own_origins(bytes.size), start, traced)
+  prove every steps: Steps {
+    if visits_within(listing_of(bytes), own_origins(bytes.size), start, traced, steps.count) {
+      makes_visit(bytes, state, traced)
+    }
+  } by {
+    bytes_keep_up(bytes, state, 0, traced, steps.count)
+  }
+}
