@@ -10,6 +10,7 @@ import ./blocks { Position, is_set }
 import ./constants { can_fold, fold, fold_unary, push_for, pushed_at, replace_push }
 import ./format { size_for }
 import ./labels { Labels }
+import ./lineage { are_exchanged, descends, descends_from_itself, descent_carries, is_passed }
 import ./meaning { gap, operands_read_alike }
 import ./opcodes { is_conditional, is_labeled, is_push, opposite, unlabeled }
 import ./progress {
@@ -31,6 +32,12 @@ pub fn rewrite(take tape: Tape) -> Tape {
 
   claim result.is_sound() and follows((old tape).sheet(), result.sheet())
   claim result.origins.size == (old tape).origins.size
+  claim descends(
+    (old tape).sheet().listing(),
+    (old tape).origins,
+    result.sheet().listing(),
+    result.origins,
+  )
   claim never panics except ["deep recursion"]
   claim terminates
 
@@ -71,21 +78,25 @@ simd fn Rewriter.slide(edit self) {
 
   claim never panics except ["deep recursion"]
   claim terminates
-  claim follows((old self).sheet(), @sheet())
+  claim follows((old self).sheet(), @sheet()) and @descends_from(old self)
 
   // Each look lowers `looks_left`, so their number is linear in the program's length.
   claim (old self).looks_left() <= 114 * @code.size
 
+  proof descends_from_itself(@sheet().listing(), @origins)
   while @pending.after(@settled) is some(last) {
-    invariant follows((old self).sheet(), @sheet())
+    invariant follows((old self).sheet(), @sheet()) and @descends_from(old self)
     decreases @looks_left()
 
-    spec (was, pending) = (@sheet(), @pending.words)
+    spec (earlier, was, pending) = (self, @sheet(), @pending.words)
     @pending.remove(last)
     proof looks_change_at(pending, was.landings.counts, @pending.words, was.landings.counts, last)
     @settled = last
     if @starts.has(last) { @look_at(last) }
-    proof if @sheet() != was { follows_on((old self).sheet(), was, @sheet()) }
+    proof if @sheet() != was {
+      follows_on((old self).sheet(), was, @sheet())
+      descends_on(old self, earlier, self)
+    }
   }
 }
 
@@ -236,7 +247,7 @@ inline fn Rewriter.swap_early(edit self, first: Size, second: Size, last: Size) 
 
   claim never panics except ["deep recursion"]
   claim terminates
-  claim improves(was, @sheet())
+  claim improves(was, @sheet()) and @descends_from(old self)
   claim @looks_left() <= (old self).looks_left()
 
   proof exchanging_is_rule(was, first, second, u32(last + 1))
@@ -356,12 +367,16 @@ inline fn Rewriter.at_jump(edit self, before: Size, jump: Size) {
     invariant @looks_left() + (if @sheet() == was { 0 } else { 2 }) <= (old self).looks_left()
     decreases @code.size - unreached
 
-    spec earlier = @sheet()
+    spec (previous, earlier) = (self, @sheet())
     target = if opcodes.is_branch(@code[unreached]) { some(@target_of(unreached)) } else { none }
     @discard(unreached)
     proof dropping_unreached_is_rule(earlier, jump, unreached)
     proof pair_improves(earlier, @sheet(), jump, unreached, unreached + 1)
-    proof if earlier != was { follows_on(was, earlier, @sheet()) }
+    proof if earlier != was {
+      follows_on(was, earlier, @sheet())
+      descends_on(old self, previous, self)
+    }
+
     if target is some(other) {
       proof loses_branch(earlier, @sheet(), jump, unreached, unreached)
       @forget_branch_to(other)
@@ -389,6 +404,7 @@ inline fn Rewriter.fold_into(edit self, push: Size, value: i32, last: Size) {
   claim terminates
   claim are_sound(was, @sheet())
   claim @sheet().listing() == was.listing().with_item_at(last, gap).with_item_at(push, :push(value))
+  claim is_passed(old @origins, @origins, last, push)
   claim @looks_due() <= (old self).looks_due() + 4
 
   @discard(last)
@@ -408,6 +424,7 @@ fn Rewriter.exchange(edit self, first: Size, second: Size) {
   claim never panics except ["deep recursion"]
   claim terminates
   claim is_exchanged(was, @sheet(), first, second)
+  claim are_exchanged(old @origins, @origins, first, second, first + size_for(was.opcode(second)))
 
   first_size = size_of(@opcode(first))
   second_size = size_of(@opcode(second))
@@ -430,6 +447,8 @@ fn Rewriter.exchange(edit self, first: Size, second: Size) {
 
 // An instruction keeps the origin of its spot, unless a rule gives it that of another.
 inline fn Rewriter.pass_origin(edit self, from: Size, to: Size) {
+  claim is_passed(old @origins, @origins, from, to)
+
   if not @origins.is_empty() { @origins[to] = @origins[from] }
 }
 
@@ -548,7 +567,7 @@ inline fn Rewriter.merge(edit self, label: Size, other: Size, next: ProofOnly<Si
 
   claim never panics except ["deep recursion"]
   claim terminates
-  claim improves(was, @sheet())
+  claim improves(was, @sheet()) and @descends_from(old self)
   claim @looks_left() <= (old self).looks_left()
 
   proof merging_improves(was, merging(was, label, other), label, next, other)

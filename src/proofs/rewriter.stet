@@ -4,8 +4,27 @@ spec fn Rewriter.sheet(self) -> Sheet { Sheet.of(@code, @starts.words, @labels.l
 
 // Either a rule has been applied, or nothing has changed and the window hasn't stepped back.
 spec fn Rewriter.is_after(self, earlier: Rewriter) -> Bool {
-  improves(earlier.sheet(), @sheet())
-    or (@sheet() == earlier.sheet() and @settled == earlier.settled)
+  (improves(earlier.sheet(), @sheet()) and @descends_from(earlier))
+    or (@sheet() == earlier.sheet() and @origins == earlier.origins and @settled == earlier.settled)
+}
+
+spec fn Rewriter.descends_from(self, earlier: Rewriter) -> Bool {
+  descends(earlier.sheet().listing(), earlier.origins, @sheet().listing(), @origins)
+}
+
+proof fn descends_on(first: Rewriter, second: Rewriter, third: Rewriter) {
+  require second.descends_from(first), third.descends_from(second)
+
+  claim third.descends_from(first)
+
+  descent_carries(
+    first.sheet().listing(),
+    first.origins,
+    second.sheet().listing(),
+    second.origins,
+    third.sheet().listing(),
+    third.origins,
+  )
 }
 
 // The most windows that can still be looked at. Each rewrite lowers the tape's weight, which pays
