@@ -55,6 +55,14 @@ fn plain_tidy(bytes: [u8]) -> List<u8> fails Invalid { slider.tidy(program.decod
 
 // Returns what `tidy` does, with the original instruction that each tidied one stands for.
 pub fn tidy_with_origins(bytes: [u8]) -> Tidied fails Invalid {
+  claim succeeds == is_program(bytes)
+  claim if fails fault { has_fault(bytes, fault) }
+  claim if succeeds { is_program(result.bytes) and result.bytes.size <= bytes.size }
+  claim if succeeds { act_alike(listing_of(bytes), listing_of(result.bytes)) }
+  claim if succeeds { result.is_mapped_to(bytes) and result.is_true_to(bytes) }
+  claim never panics except ["deep recursion"]
+  claim terminates
+
   origins.tidy(bytes) else {
     _ = program.decode(bytes)  // This fails, and says what's wrong.
     panic("only broken bytes are refused")

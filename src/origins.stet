@@ -4,10 +4,20 @@
 // The window makes every rewrite here, on one tape. Sweeping and cutting only save time, so the
 // bytes are the same as fast.stet's.
 
+part proofs/origins
+
 import ./blocks { Position, nowhere }
+import ./fast { can_replace }
+import ./format { is_boundary, is_program }
 import ./instruction { max_program_size }
-import ./packer { pack, pack_origins }
+import ./lineage {
+  are_among, are_distinct, boundaries_are_visitable, descends, descent_carries, is_visitable,
+  origin_at, own_origins, visit_is_traced,
+}
+import ./meaning { State, likeness_carries, listing_of }
+import ./packer { pack_with_origins }
 import ./rewriter { rewrite }
+import ./runs { Visit, makes_visit }
 import ./tape { Tape }
 
 pub type Tidied {
@@ -17,34 +27,126 @@ pub type Tidied {
 }
 
 // Returns the origin of the tidied instruction that starts at a position, or of the end.
-pub fn Tidied.origin_of(self, position: Int) -> Size? { look_up(@origins, position) }
+pub fn Tidied.origin_of(self, position: Int) -> Size? {
+  claim never panics
+
+  look_up(@origins, position)
+}
 
 // Returns the tidied position that has an origin, or none if nothing stands for what was there.
-pub fn Tidied.position_of(self, origin: Int) -> Size? { look_up(@positions, origin) }
+pub fn Tidied.position_of(self, origin: Int) -> Size? {
+  claim never panics
+
+  look_up(@positions, origin)
+}
 
 fn look_up(positions: [Position], at: Int) -> Size? {
   found = try positions.get(at)
   if found == nowhere { none } else { found }
 }
 
+// Whether just the tidied instructions and the end have origins, each is an instruction or the end
+// of the original, and the two lookups undo each other. So no two positions have the same origin.
+pub spec fn Tidied.is_mapped_to(self, original: [u8]) -> Bool {
+  @origin_of(@bytes.size) == original.size
+    and (every at: Int { (@origin_of(at) is not none) == is_boundary(@bytes, at) })
+    and (every at: Int {
+      @origin_of(at) is not some(origin)
+        or (is_boundary(original, origin) and @position_of(origin) == at)
+    })
+    and every origin: Int {
+      @position_of(origin) is not some(at) or @origin_of(at) == origin
+    }
+}
+
+// Whether each step of a tidied run has an origin where the original run takes a step too, after
+// just the same commands. Both steps give the same command or none, and both or neither divide by
+// zero.
+pub spec fn Tidied.is_true_to(self, original: [u8]) -> Bool {
+  every state: State {
+    every visit: Visit {
+      if makes_visit(@bytes, state, visit) {
+        is_boundary(@bytes, visit.at)
+          and @origin_of(visit.at) is some(origin)
+          and makes_visit(original, state, Visit { ..visit, at: origin })
+      }
+    }
+  }
+}
+
 // Returns none if the bytes aren't a program.
 pub fn tidy(bytes: [u8]) -> Tidied? {
+  claim (result is not none) == is_program(bytes)
+  claim if result is some(tidied) { can_replace(tidied.bytes, bytes) }
+  claim if result is some(tidied) { tidied.is_mapped_to(bytes) and tidied.is_true_to(bytes) }
+  claim never panics except ["deep recursion"]
+  claim terminates
+
   if bytes.size > max_program_size { return none }
-  (tidied, origins) = try tidy_on_tape(bytes)
-  var positions = List.filled(bytes.size + 1, nowhere)
-  for position, origin in origins {
-    if origin != nowhere { positions[origin] = u32(position) }
+  (packed, origins) = try tidy_on_tape(bytes)
+  proof origins_are_boundaries(bytes, packed, origins)
+  positions = inverse_of(origins, bytes.size + 1)
+  tidied = Tidied { bytes: packed, origins, positions }
+  prove tidied.is_mapped_to(bytes)
+  prove every state: State {
+    every visit: Visit {
+      if makes_visit(tidied.bytes, state, visit) {
+        is_boundary(tidied.bytes, visit.at)
+          and tidied.origin_of(visit.at) is some(origin)
+          and makes_visit(bytes, state, Visit { ..visit, at: origin })
+      }
+    }
+  } by {
+    if makes_visit(tidied.bytes, state, visit) {
+      visit_is_traced(bytes, tidied.bytes, tidied.origins, state, visit)
+    }
   }
 
-  Tidied { bytes: tidied, origins, positions }
+  tidied
 }
 
 fn tidy_on_tape(bytes: [u8]) -> (List<u8>, List<Position>)? {
   require bytes.size <= max_program_size
 
-  var decoded = try Tape.of(bytes)
-  decoded.origins = List.filled_by(decoded.code.size, at => u32(max(at - tape.origin, 0)))
+  claim (result is not none) == is_program(bytes)
+  claim if result is some((packed, origins)) {
+    can_replace(packed, bytes) and are_origins(bytes, packed, origins)
+  }
+
+  claim never panics except ["deep recursion"]
+  claim terminates
+
+  decoded = try Tape.with_origins(bytes)
+  spec (first, first_origins) = (decoded.sheet().listing(), decoded.origins)
   rewritten = rewrite(decoded)
-  origins = pack_origins(rewritten)
-  (pack(rewritten), origins)
+  spec (second, second_origins) = (rewritten.sheet().listing(), rewritten.origins)
+  (packed, origins) = pack_with_origins(rewritten)
+
+  // Each stage does what the one before it did, and from the same origins.
+  proof {
+    (listing, own) = (listing_of(bytes), own_origins(bytes.size))
+    likeness_carries(listing, first, second)
+    likeness_carries(listing, second, listing_of(packed))
+    descent_carries(listing, own, first, first_origins, second, second_origins)
+    descent_carries(listing, own, second, second_origins, listing_of(packed), origins)
+  }
+
+  (packed, origins)
+}
+
+fn inverse_of(origins: [Position], size: Size) -> List<Position> {
+  proved require origins.size <= 1 << 31 and size <= 1 << 31 and can_invert(origins, size)
+
+  claim result.size == size and is_inverse(result, origins)
+  claim never panics
+  claim terminates
+
+  var positions = List.filled(size, nowhere)
+  for position, origin in origins {
+    invariant positions.size == size and is_inverse(positions, origins[..position])
+
+    if origin != nowhere { positions[origin] = u32(position) }
+  }
+
+  positions
 }

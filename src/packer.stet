@@ -10,10 +10,11 @@ import ./blocks {
 import ./format {
   is_boundary, is_opcode, is_program, is_whole, lands_well, size_for, steps_over, target_at,
 }
-import ./instruction { branch_size }
+import ./instruction { Instruction, branch_size }
 import ./labels { Labels }
+import ./lineage { descends, is_visitable }
 import ./meaning { act_alike, gap, listing_of, operands_read_alike, value_at }
-import ./moves { is_moved, moving_is_safe, repaired }
+import ./moves { is_moved, moving_descends, moving_is_safe, place_has_a_spot, spot_for, repaired }
 import ./opcodes
 import ./sheet { Sheet, lands_on_label }
 import ./tape { Tape, origin }
@@ -50,19 +51,45 @@ pub fn pack(take tape: Tape) -> List<u8> {
   packed
 }
 
-// Returns an origin for each byte that `pack` would return, and for the end. An operand has none.
-pub fn pack_origins(tape: Tape) -> List<Position> {
+// Also returns an origin for each packed byte, and for the end. An operand's is `nowhere`.
+pub fn pack_with_origins(take tape: Tape) -> (List<u8>, List<Position>) {
   proved require tape.is_sound() and tape.origins.size == tape.code.size
 
+  spec sheet = (old tape).sheet()
+  spec packed = listing_of(result.0)
+  claim is_program(result.0) and result.0.size <= sheet.end() - origin
+  claim act_alike(sheet.listing(), packed)
+  claim descends(sheet.listing(), (old tape).origins, packed, result.1)
+  claim result.1.size == result.0.size + 1
+    and every at, each in result.1 { is_visitable(packed, at) or each == nowhere }
   claim never panics
   claim terminates
 
+  origins = packed_origins(tape)
+  bytes = pack(tape)
+  proof origins_are_packed((old tape).sheet(), (old tape).origins, listing_of(bytes), origins)
+  (bytes, origins)
+}
+
+fn packed_origins(tape: Tape) -> List<Position> {
+  proved require tape.is_sound() and tape.origins.size == tape.code.size
+
   spec sheet = tape.sheet()
-  var code = copy tape.code
+  claim result.size == place_of(sheet, tape.end) + 1
+    and result[result.size - 1] == tape.origins[tape.end]
+  claim has_origins_up_to(sheet, tape.origins, result, tape.end)
+  claim never panics
+  claim terminates
+
+  var code = copy tape.code  // Laying it out changes its opcodes.
   (layout, _) = lay_out(edit code, tape.starts, proof_only(sheet))
   var origins = List<Position>()
   origins.reserve_exact(packed_position(layout, tape.end, proof_only(sheet)) + 1)
   for at in origin..tape.end {
+    invariant origins.size == place_of(sheet, at)
+      and has_origins_up_to(sheet, tape.origins, origins, at)
+
+    prove has_bit(layout[at / 64].bytes, at % 64) == is_kept(sheet, at)
     if not has_lane(layout[at / block_size].bytes, at % block_size) { continue }
     origins.push(if has_position(tape.starts, at) { tape.origins[at] } else { nowhere })
   }

@@ -10,8 +10,9 @@ import ./format {
 }
 import ./instruction { Instruction, branch_size, max_program_size }
 import ./labels { Labels, written_target }
+import ./lineage { descends, own_origins }
 import ./meaning { act_alike, listing_of, operands_read_alike }
-import ./moves { moving_is_safe, repaired }
+import ./moves { is_moved, moving_descends, moving_is_safe, repaired }
 import ./opcodes
 import ./scanner { Scan, are_known, is_scanned, scan }
 import ./sheet { Sheet, branches_to, goes_to }
@@ -75,6 +76,11 @@ pub fn Tape.of(bytes: [u8]) -> Tape? {
     tape.stands_for(listing_of(bytes)) and tape.is_fresh() and tape.end == origin + bytes.size
   }
 
+  claim if result is some(tape) {
+    tape.origins.is_empty()
+      and is_moved(tape.sheet().listing(), listing_of(bytes), unpadded_places(tape.end))
+  }
+
   claim never panics
   claim terminates
 
@@ -98,6 +104,33 @@ pub fn Tape.of(bytes: [u8]) -> Tape? {
   }
 
   Tape { code, end, starts, labels, short_branches }
+}
+
+// The same, where each instruction starts as its own origin.
+pub fn Tape.with_origins(bytes: [u8]) -> Tape? {
+  require bytes.size <= max_program_size
+
+  claim (result is not none) == is_program(bytes)
+  claim if result is some(tape) {
+    tape.stands_for(listing_of(bytes))
+      and tape.end == origin + bytes.size
+      and tape.origins.size == tape.code.size
+      and descends(listing_of(bytes), own_origins(bytes.size), tape.sheet().listing(), tape.origins)
+  }
+
+  claim never panics
+  claim terminates
+
+  var tape = try Tape.of(bytes)
+  tape.origins = List.filled_by(tape.code.size, at => u32(max(at - origin, 0)))
+  proof moving_descends(
+    tape.sheet().listing(),
+    tape.origins,
+    listing_of(bytes),
+    own_origins(bytes.size),
+    unpadded_places(tape.end),
+  )
+  tape
 }
 
 inline fn padded(bytes: [u8]) -> List<u8> {

@@ -307,3 +307,50 @@ proof fn packing_is_safe(sheet: Sheet, loose: [u8], packed: [u8]) {
 
   moving_is_safe(sheet.listing(), listing_of(packed), places_of(sheet))
 }
+
+// Whether each byte that's kept, up to `end`, has its origin in its place.
+spec fn has_origins_up_to(sheet: Sheet, origins: [Position], packed: [Position], end: Int) -> Bool {
+  end <= origins.size and every at in origin..end {
+    if is_kept(sheet, at) {
+      place_of(sheet, at) < packed.size
+        and packed[place_of(sheet, at)] == if sheet.is_live(at) { origins[at] } else { nowhere }
+    }
+  }
+}
+
+proof fn live_byte_is_an_instruction(sheet: Sheet, at: Int) {
+  require sheet.is_sound(), origin <= at < sheet.end()
+
+  claim (sheet.item(at) != gap) == (is_kept(sheet, at) and sheet.is_live(at))
+
+  final_opcode_is_right(sheet, at)
+  if sheet.is_live(at) { start_is_not_covered(sheet, at) }
+}
+
+proof fn origins_are_packed(
+  sheet: Sheet,
+  origins: [Position],
+  packed: [Instruction],
+  new_origins: [Position],
+) {
+  spec (listing, places, end) = (sheet.listing(), places_of(sheet), sheet.end())
+
+  require sheet.is_sound(), is_moved(listing, packed, places), end < origins.size
+  require has_origins_up_to(sheet, origins, new_origins, end)
+  require new_origins.size == packed.size + 1, new_origins[packed.size] == origins[end]
+
+  claim descends(listing, origins, packed, new_origins)
+  claim every place, each in new_origins { is_visitable(packed, place) or each == nowhere } by {
+    place_has_a_spot(listing, packed, places, place, end)
+    at = spot_for(places, place, end)
+    if origin <= at < end { live_byte_is_an_instruction(sheet, at) }
+  }
+
+  prove every at in origin..end {
+    listing[at] == gap or (is_kept(sheet, at) and sheet.is_live(at))
+  } by {
+    live_byte_is_an_instruction(sheet, at)
+  }
+
+  moving_descends(listing, origins, packed, new_origins, places)
+}

@@ -259,6 +259,7 @@ proof fn decoded_sheet_is_right(bytes: [u8], plain: [u8], branches: [Position], 
   claim sheet.is_sound()
     and sheet.is_intact_from(origin)
     and act_alike(listing_of(bytes), sheet.listing())
+    and is_moved(sheet.listing(), listing_of(bytes), unpadded_places(sheet.end()))
 
   (listing, end) = (sheet.listing(), sheet.end())
   only_starts_are_labeled(bytes, plain, branches, sheet)
