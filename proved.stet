@@ -7,6 +7,7 @@ import ./src/instruction { Instruction, max_program_size, read, write }
 import ./src/interpreter { Effect, Machine, drawings_agree }
 import ./src/meaning { listing_of }
 import ./src/opcodes
+import ./src/origins { traces_agree }
 import ./src/rules { Window, rewrite_for }
 import ./tidier
 
@@ -20,6 +21,23 @@ pub fn tidying_keeps_the_drawing(bytes: [u8], steps: Size, tidied_steps: Size) -
   after = tidier.run(tidied, tidied_steps)
   proof drawings_agree(listing_of(bytes), listing_of(tidied), before, after)
   proof_only(before.agrees_with(after) and after.agrees_with(before))
+}
+
+// The editor never blames the wrong block. However long each is run for, the tidied program's trace
+// leads back to the moves that drew the original's lines, and to where the original ended.
+pub fn tracing_blames_the_right_block(
+  bytes: [u8],
+  steps: Size,
+  tidied_steps: Size,
+) -> ProofOnly<Bool> {
+  claim if is_program(bytes) { succeeds and result }
+
+  tidied = tidier.tidy_with_origins(bytes)
+  before = tidier.run_traced(bytes, steps)
+  after = tidier.run_traced(tidied.bytes, tidied_steps)
+  proof drawings_agree(listing_of(bytes), listing_of(tidied.bytes), before.drawing, after.drawing)
+  proof traces_agree(bytes, tidied, before, after, steps, tidied_steps)
+  proof_only(tidied.leads_back(after, before))
 }
 
 // A rule never takes or makes a label, so it can't swallow a spot that a branch lands on.

@@ -10,6 +10,7 @@ import ./meaning {
   leads_to, listing_of, outcomes_are_compatible, performed, spot_after, state_after,
 }
 import ./program
+import ./runs { Visit, makes_visit, visit_after }
 
 pub data Point { x: F64, y: F64 }
 pub data Line { from: Point, to: Point }
@@ -60,13 +61,13 @@ pub spec fn Trace.is_of(self, bytes: [u8]) -> Bool {
 }
 
 // Whether some step is taken from a position, and draws the line with this index.
-spec fn is_drawn_from(bytes: [u8], line: Int, at: Int) -> Bool {
+pub spec fn is_drawn_from(bytes: [u8], line: Int, at: Int) -> Bool {
   opaque
 
   any steps: Steps { draws_line(bytes, steps.count, line, at) }
 }
 
-spec fn draws_line(bytes: [u8], steps: Int, line: Int, at: Int) -> Bool {
+pub spec fn draws_line(bytes: [u8], steps: Int, line: Int, at: Int) -> Bool {
   before = spot_after(bytes, first_spot(), steps)
   after = spot_after(bytes, first_spot(), steps + 1)
   before.at == at
@@ -83,7 +84,7 @@ pub spec fn Drawing.agrees_with(self, other: Drawing) -> Bool {
     or (other.lines.size == common and (other.ending == @ending or other.ending == :out_of_steps))
 }
 
-spec fn first_spot() -> Spot { Spot { at: 0, state: Machine {}.state([]) } }
+pub spec fn first_spot() -> Spot { Spot { at: 0, state: Machine {}.state([]) } }
 
 spec fn outcome_for(ending: Ending, state: State) -> Outcome {
   match ending {

@@ -10,14 +10,17 @@ import ./blocks { Position, nowhere }
 import ./fast { can_replace }
 import ./format { is_boundary, is_program }
 import ./instruction { max_program_size }
-import ./lineage {
-  are_among, are_distinct, boundaries_are_visitable, descends, descent_carries, is_visitable,
-  origin_at, own_origins, visit_is_traced,
+import ./interpreter {
+  Trace, draws_line, first_spot, is_drawn_from, visit_draws_line, visit_stops_run,
 }
-import ./meaning { State, likeness_carries, listing_of }
+import ./lineage {
+  are_among, are_distinct, boundaries_are_visitable, descends, descent_carries, is_made,
+  is_visitable, origin_at, own_origins, visit_is_traced,
+}
+import ./meaning { State, Steps, likeness_carries, listing_of }
 import ./packer { pack_with_origins }
 import ./rewriter { rewrite }
-import ./runs { Visit, makes_visit }
+import ./runs { Visit, makes_visit, visit_after }
 import ./tape { Tape }
 
 pub type Tidied {
@@ -72,6 +75,17 @@ pub spec fn Tidied.is_true_to(self, original: [u8]) -> Bool {
       }
     }
   }
+}
+
+// Whether a tidied run's positions lead back to the original's, for each line that both have drawn,
+// and for where they stopped if both have ended.
+pub spec fn Tidied.leads_back(self, run: Trace, original: Trace) -> Bool {
+  (every line in 0..min(run.moves.size, original.moves.size) {
+    @origin_of(run.moves[line]) == original.moves[line]
+  })
+    and (run.drawing.ending == :out_of_steps
+      or original.drawing.ending == :out_of_steps
+      or @origin_of(run.stopped_at) == original.stopped_at)
 }
 
 // Returns none if the bytes aren't a program.

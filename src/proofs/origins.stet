@@ -45,3 +45,54 @@ proof fn origins_are_boundaries(bytes: [u8], packed: [u8], origins: [Position]) 
   prove are_distinct(listing_of(packed), origins)
     and are_among(listing_of(packed), origins, listing, own)
 }
+
+proof fn move_leads_back(bytes: [u8], tidied: Tidied, line: Int, at: Size, origin: Size) {
+  require tidied.is_true_to(bytes),
+    is_drawn_from(tidied.bytes, line, at),
+    is_drawn_from(bytes, line, origin)
+
+  claim tidied.origin_of(at) == origin
+
+  prove every steps: Steps {
+    if draws_line(tidied.bytes, steps.count, line, at) { tidied.origin_of(at) == origin }
+  } by {
+    is_made(tidied.bytes, first_spot().state, steps)
+    visit = visit_after(tidied.bytes, first_spot().state, steps.count)
+    visit_draws_line(bytes, Visit { ..visit, at: tidied.origin_of(at) else 0 }, line, origin)
+  }
+}
+
+pub proof fn traces_agree(
+  bytes: [u8],
+  tidied: Tidied,
+  before: Trace,
+  after: Trace,
+  steps: Int,
+  tidied_steps: Int,
+) {
+  require tidied.is_mapped_to(bytes),
+    tidied.is_true_to(bytes),
+    before.drawing.agrees_with(after.drawing)
+  require before.is_of(bytes), before.drawing.is_run_of(bytes, steps)
+  require after.is_of(tidied.bytes), after.drawing.is_run_of(tidied.bytes, tidied_steps)
+
+  claim tidied.leads_back(after, before)
+
+  prove every line in 0..min(after.moves.size, before.moves.size) {
+    tidied.origin_of(after.moves[line]) == before.moves[line]
+  } by {
+    move_leads_back(bytes, tidied, line, after.moves[line], before.moves[line])
+  }
+
+  if after.drawing.ending != :divided_by_zero or before.drawing.ending != :divided_by_zero {
+    return
+  }
+
+  is_made(tidied.bytes, first_spot().state, Steps { count: after.drawing.steps - 1 })
+  visit = visit_after(tidied.bytes, first_spot().state, after.drawing.steps - 1)
+  visit_stops_run(
+    bytes,
+    Visit { ..visit, at: tidied.origin_of(after.stopped_at) else 0 },
+    before.drawing.steps,
+  )
+}
