@@ -5,8 +5,8 @@ part proofs/edits, proofs/edit_visits
 import ./blocks { Position }
 import ./instruction { Instruction, Label }
 import ./lineage {
-  are_among, are_distinct, descends, gap_has_no_visits, is_visit, is_visitable,
-  one_more_step_is_spare, origin_at, visits, visits_no_more, visits_now_or_later, visits_within,
+  are_distinct, descends, gap_has_no_visits, is_visit, one_more_step_is_spare, origin_at, visits,
+  visits_now_or_later, visits_within,
 }
 import ./meaning {
   Outcome, Spot, State, Steps, act_alike, exit_of, gap, gap_keeps_outcomes, is_followed, is_gap,
@@ -75,10 +75,6 @@ pub proof fn rewriting_descends(
       steps.count,
     )
   }
-
-  prove visits_no_more(after, new_origins, before, origins)
-  prove are_among(after, new_origins, before, origins)
-  prove if are_distinct(before, origins) { are_distinct(after, new_origins) }
 }
 
 pub spec fn is_rewritten(before: [Instruction], after: [Instruction], from: Int, to: Int) -> Bool {
@@ -236,11 +232,6 @@ pub proof fn threading_descends(
       steps.count,
     )
   }
-
-  prove visits_no_more(after, origins, before, origins)
-  prove every at in 0..after.size + 1 { is_visitable(after, at) == is_visitable(before, at) }
-  prove are_among(after, origins, before, origins)
-  prove if are_distinct(before, origins) { are_distinct(after, origins) }
 }
 
 pub spec fn is_redirected(

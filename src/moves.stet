@@ -5,8 +5,8 @@ part proofs/moves
 import ./blocks { Position }
 import ./instruction { Instruction }
 import ./lineage {
-  are_among, are_distinct, descends, has_origin, is_visit, is_visitable, one_more_step_is_spare,
-  origin_at, visits, visits_no_more, visits_now_or_later, visits_within,
+  are_among, are_distinct, descends, is_visitable, origin_at, visits, visits_now_or_later,
+  visits_within,
 }
 import ./meaning {
   Outcome, Spot, State, Steps, act_alike, gap, is_followed, leads_to, shows_after, step,
@@ -104,9 +104,6 @@ pub proof fn moving_descends(
       steps.count,
     )
   }
-
-  prove visits_no_more(after, new_origins, before, origins)
-  prove visits_no_more(before, origins, after, new_origins)
 
   origins_move_forward(before, origins, after, new_origins, places)
   origins_move_back(before, origins, after, new_origins, places)

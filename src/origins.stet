@@ -15,7 +15,7 @@ import ./interpreter {
 }
 import ./lineage {
   are_among, are_distinct, boundaries_are_visitable, descends, descent_carries, is_made,
-  is_visitable, origin_at, own_origins, visit_is_traced,
+  is_visitable, own_origins, visit_is_traced,
 }
 import ./meaning { State, Steps, likeness_carries, listing_of }
 import ./packer { pack_with_origins }
@@ -101,7 +101,6 @@ pub fn tidy(bytes: [u8]) -> Tidied? {
   proof origins_are_boundaries(bytes, packed, origins)
   positions = inverse_of(origins, bytes.size + 1)
   tidied = Tidied { bytes: packed, origins, positions }
-  prove tidied.is_mapped_to(bytes)
   prove every state: State {
     every visit: Visit {
       if makes_visit(tidied.bytes, state, visit) {
@@ -157,8 +156,6 @@ fn inverse_of(origins: [Position], size: Size) -> List<Position> {
 
   var positions = List.filled(size, nowhere)
   for position, origin in origins {
-    invariant positions.size == size and is_inverse(positions, origins[..position])
-
     if origin != nowhere { positions[origin] = u32(position) }
   }
 

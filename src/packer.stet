@@ -89,7 +89,6 @@ fn packed_origins(tape: Tape) -> List<Position> {
     invariant origins.size == place_of(sheet, at)
       and has_origins_up_to(sheet, tape.origins, origins, at)
 
-    prove has_bit(layout[at / 64].bytes, at % 64) == is_kept(sheet, at)
     if not has_lane(layout[at / block_size].bytes, at % block_size) { continue }
     origins.push(if has_position(tape.starts, at) { tape.origins[at] } else { nowhere })
   }

@@ -6,9 +6,8 @@ part proofs/progress, proofs/tape_rules
 import ./blocks { Position }
 import ./constants { can_fold, fold, fold_unary, push_for }
 import ./edits {
-  differ_only_in, inherits, instructions_in, is_redirected, is_rewritten, is_rule, is_run_in,
-  is_unentered, rewriting_descends, rewriting_is_safe, threading_descends, threading_is_safe,
-  without_gap,
+  differ_only_in, instructions_in, is_redirected, is_rewritten, is_rule, is_run_in, is_unentered,
+  rewriting_descends, rewriting_is_safe, threading_descends, threading_is_safe, without_gap,
 }
 import ./format { is_opcode, size_for, target_at }
 import ./instruction { Instruction, Label }
@@ -310,11 +309,9 @@ pub proof fn single_improves(before: Sheet, after: Sheet, only: Int, end: Int) {
 
   claim improves(before, after)
   claim every origins: List<Position> { descends(was, origins, now, origins) } by {
-    prove is_run_in(was, origins, only, end, origin_at(origins, only))
     rewriting_descends(was, origins, now, origins, only, end)
   }
 
-  rule_takes_instructions([was[only]], without_gap(now[only]), u32(end))
   skips_gap(was, only, end, end)
   skips_gap(now, only, end, end)
   rule_improves(before, after, only, end)

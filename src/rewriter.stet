@@ -10,7 +10,7 @@ import ./blocks { Position, is_set }
 import ./constants { can_fold, fold, fold_unary, push_for, pushed_at, replace_push }
 import ./format { size_for }
 import ./labels { Labels }
-import ./lineage { are_exchanged, descends, descends_from_itself, descent_carries, is_passed }
+import ./lineage { are_exchanged, descends, is_passed }
 import ./meaning { gap, operands_read_alike }
 import ./opcodes { is_conditional, is_labeled, is_push, opposite, unlabeled }
 import ./progress {
@@ -83,7 +83,6 @@ simd fn Rewriter.slide(edit self) {
   // Each look lowers `looks_left`, so their number is linear in the program's length.
   claim (old self).looks_left() <= 114 * @code.size
 
-  proof descends_from_itself(@sheet().listing(), @origins)
   while @pending.after(@settled) is some(last) {
     invariant follows((old self).sheet(), @sheet()) and @descends_from(old self)
     decreases @looks_left()

@@ -29,13 +29,6 @@ spec fn are_silent(
 
 spec fn is_command(item: Instruction) -> Bool { item is :forward | :turn | :pen_up | :pen_down }
 
-proof fn is_silent_as_three(code: [Instruction], state: State) {
-  require code.size <= 3,
-    are_silent(code.get(0) else gap, code.get(1) else gap, code.get(2) else gap, state)
-
-  claim is_silent(code, state)
-}
-
 proof fn window_is_silent(window: Window, state: State) {
   claim if rewrite_for(window) is some(rewrite) {
     made = rewrite.replacement()
@@ -43,8 +36,6 @@ proof fn window_is_silent(window: Window, state: State) {
     third = if rewrite.taken > 2 { window.2 } else { gap }
     are_silent(window.0, second, third, state)
       and are_silent(made.get(0) else gap, made.get(1) else gap, gap, state)
-  } by {
-    cases window.0
   }
 }
 
@@ -58,8 +49,6 @@ proof fn rule_is_silent(taken: [Instruction], made: [Instruction], end: Label, s
     (taken.get(0) else label, taken.get(1) else label, taken.get(2) else label),
     state,
   )
-  is_silent_as_three(taken, state)
-  is_silent_as_three(made, state)
 }
 
 // Whether a run makes a visit before it leaves a stretch that ends at `to`.
@@ -107,7 +96,6 @@ proof fn stretch_keeps_visits(
     (listing[spot.at], step(listing, spot), instructions_in(listing, spot.at + 1, to))
   visits_now_or_later(listing, origins, spot, visit)
   one_more_step_is_spare(listing, origins, next, visit, steps)
-  prove ([item] + rest)[1..] == rest
   if exit_of(item, spot.state) == :onward and next.at < to {
     stretch_keeps_visits(listing, origins, next, to, visit, steps)
   }
@@ -137,7 +125,6 @@ proof fn silent_stretch_visits(
   if spot.at == to { return }
   (item, next, rest) =
     (listing[spot.at], step(listing, spot), instructions_in(listing, spot.at + 1, to))
-  prove ([item] + rest)[1..] == rest
   if exit_of(item, spot.state) == :onward {
     silent_stretch_visits(listing, origins, next, to, visit)
   }
@@ -166,8 +153,6 @@ proof fn rewritten_run_descends(
   if not visits_within(after, new_origins, spot, visit, steps) { return }
   if spot.at != from {
     visits_now_or_later(before, origins, spot, visit)
-    prove step(before, spot) == step(after, spot)
-    prove is_visit(before, origins, spot, visit) == is_visit(after, new_origins, spot, visit)
     rewritten_run_descends(
       before,
       origins,
@@ -226,10 +211,8 @@ proof fn threaded_run_descends(
 
   if steps <= 0 { return }
   (slow, quick) = (step(before, spot), step(after, spot))
-  visits_now_or_later(before, origins, spot, visit)
   threaded_run_descends(before, after, origins, label, next, other, quick, visit, steps - 1)
   if 0 <= spot.at < before.size { target_is_only_a_place(before[spot.at], other, spot.state) }
-  prove is_visit(before, origins, spot, visit) == is_visit(after, origins, spot, visit)
   if slow == quick { return }
   gap_has_no_visits(before, origins, label, next, slow.state, visit, 0)
   visits_now_or_later(before, origins, Spot { at: next, state: slow.state }, visit)

@@ -1,9 +1,5 @@
 part of lineage
 
-pub proof fn descends_from_itself(listing: [Instruction], origins: [Position]) {
-  claim descends(listing, origins, listing, origins)
-}
-
 pub proof fn descent_carries(
   first: [Instruction],
   first_origins: [Position],
@@ -16,9 +12,6 @@ pub proof fn descent_carries(
   require descends(second, second_origins, third, third_origins)
 
   claim descends(first, first_origins, third, third_origins)
-
-  prove are_among(third, third_origins, first, first_origins)
-  prove visits_no_more(third, third_origins, first, first_origins)
 }
 
 pub proof fn one_more_step_is_spare(
@@ -102,7 +95,6 @@ pub proof fn gap_has_no_visits(
   }
 
   if from == to { return }
-  prove step(listing, spot) == Spot { at: from + 1, state }
   visits_now_or_later(listing, origins, spot, visit)
   one_more_step_is_spare(listing, origins, step(listing, spot), visit, steps)
   gap_has_no_visits(listing, origins, from + 1, to, state, visit, steps)
@@ -140,7 +132,6 @@ proof fn listing_keeps_up(
   }
 
   visits_now_or_later(listing, origins, spot, visit)
-  boundaries_are_visitable(bytes, spot.at)
   if not 0 <= spot.at < bytes.size { return }
   steps_over(bytes, spot.at)
   stepped = step(listing, spot)
@@ -153,17 +144,12 @@ proof fn listing_keeps_up(
     visit,
     steps - 1,
   )
-  prove next == stepped
-    or (stepped.at == spot.at + 1
-      and next == Spot { ..stepped, at: spot.at + size_for(bytes[spot.at]) })
 }
 
 pub proof fn boundaries_are_visitable(bytes: [u8], at: Int) {
   require is_program(bytes)
 
   claim is_visitable(listing_of(bytes), at) == is_boundary(bytes, at)
-
-  format.ends_at_boundary(bytes)
 }
 
 proof fn bytes_keep_up(bytes: [u8], state: State, count: Int, visit: Visit, steps: Int) {
@@ -177,9 +163,7 @@ proof fn bytes_keep_up(bytes: [u8], state: State, count: Int, visit: Visit, step
   claim makes_visit(bytes, state, visit)
 
   listing_keeps_up(bytes, own_origins(bytes.size), state, count, visit, steps)
-  if is_visit(listing_of(bytes), own_origins(bytes.size), spot, visit) {
-    is_made(bytes, state, Steps { count })
-  } else {
+  if not is_visit(listing_of(bytes), own_origins(bytes.size), spot, visit) {
     bytes_keep_up(bytes, state, count + 1, visit, steps - 1)
   }
 }

@@ -56,12 +56,9 @@ proof fn moved_run_descends(
   next = step(before, spot)
   visits_now_or_later(before, origins, spot, visit)
   if 0 <= spot.at < before.size and places[spot.at + 1] == places[spot.at] {
-    one_more_step_is_spare(before, origins, next, visit, steps)
     moved_run_descends(before, origins, after, new_origins, places, next, visit, steps)
   } else if steps > 0 {
     prove step(after, moved) == moved_spot(next, places)
-    prove is_visit(before, origins, spot, visit) == is_visit(after, new_origins, moved, visit)
-    visits_now_or_later(after, new_origins, moved, visit)
     moved_run_descends(before, origins, after, new_origins, places, next, visit, steps - 1)
   }
 }

@@ -37,11 +37,8 @@ proof fn origins_are_boundaries(bytes: [u8], packed: [u8], origins: [Position]) 
 
   prove every at in 0..packed.size + 1 {
     is_visitable(listing_of(packed), at) == is_boundary(packed, at)
-  } by {
-    boundaries_are_visitable(packed, at)
   }
 
-  prove are_distinct(listing, own)
   prove are_distinct(listing_of(packed), origins)
     and are_among(listing_of(packed), origins, listing, own)
 }
@@ -56,7 +53,6 @@ proof fn move_leads_back(bytes: [u8], tidied: Tidied, line: Int, at: Size, origi
   prove every steps: Steps {
     if draws_line(tidied.bytes, steps.count, line, at) { tidied.origin_of(at) == origin }
   } by {
-    is_made(tidied.bytes, first_spot().state, steps)
     visit = visit_after(tidied.bytes, first_spot().state, steps.count)
     visit_draws_line(bytes, Visit { ..visit, at: tidied.origin_of(at) else 0 }, line, origin)
   }

@@ -322,9 +322,6 @@ proof fn live_byte_is_an_instruction(sheet: Sheet, at: Int) {
   require sheet.is_sound(), origin <= at < sheet.end()
 
   claim (sheet.item(at) != gap) == (is_kept(sheet, at) and sheet.is_live(at))
-
-  final_opcode_is_right(sheet, at)
-  if sheet.is_live(at) { start_is_not_covered(sheet, at) }
 }
 
 proof fn origins_are_packed(
@@ -344,12 +341,6 @@ proof fn origins_are_packed(
     place_has_a_spot(listing, packed, places, place, end)
     at = spot_for(places, place, end)
     if origin <= at < end { live_byte_is_an_instruction(sheet, at) }
-  }
-
-  prove every at in origin..end {
-    listing[at] == gap or (is_kept(sheet, at) and sheet.is_live(at))
-  } by {
-    live_byte_is_an_instruction(sheet, at)
   }
 
   moving_descends(listing, origins, packed, new_origins, places)

@@ -172,11 +172,6 @@ proof fn pair_descends(
 
   claim descends(was, origins, now, new_origins)
 
-  prove is_run_in(was, origins, first, end, origin_at(origins, first))
-  prove if was[first].target() is none {
-    is_run_in(was, origins, first, end, origin_at(origins, last))
-  }
-
   rewriting_descends(was, origins, now, new_origins, first, end)
 }
 
@@ -205,7 +200,6 @@ proof fn triple_descends(
 
   prove is_run_in(was, origins, first, last + 1, origin_at(origins, first))
   prove is_run_in(was, origins, first, last + 1, origin_at(origins, second))
-  prove is_run_in(was, origins, first, last + 1, origin_at(origins, last))
 
   rewriting_descends(was, origins, now, new_origins, first, last + 1)
 }

@@ -16,15 +16,6 @@ proof fn descends_on(first: Rewriter, second: Rewriter, third: Rewriter) {
   require second.descends_from(first), third.descends_from(second)
 
   claim third.descends_from(first)
-
-  descent_carries(
-    first.sheet().listing(),
-    first.origins,
-    second.sheet().listing(),
-    second.origins,
-    third.sheet().listing(),
-    third.origins,
-  )
 }
 
 // The most windows that can still be looked at. Each rewrite lowers the tape's weight, which pays
