@@ -106,18 +106,24 @@ These times are for an editor's random blocks, on four cores with AVX-512. With 
 
 A caller that reads the million instructions from a file peaks at about 7 MB. If one loop surrounds them all, they can't be cut, and take 7 ms and 17 MB. A million take about half a second in the worst shape that we've found, a ring of jumps in random order. test/scale.stet times nine shapes, and test/growth.stet times 1,500 smaller ones that are drawn at random.
 
+`tidy_with_origins` takes about 60 ms for a million of an editor's instructions, and about as long as `tidy` on the worst shapes. Looking up every position of those, both ways and in a random order, takes under 0.1 s. Its result keeps 4 bytes for each byte of both programs. Both scripts time it too.
+
 ## What's proved, and what's tested
-The claims are in tidier.stet and proved.stet. They rest on two short definitions, which a reviewer should read: src/format.stet says which bytes are a program, and src/meaning.stet says what one does. Those about drawings also use the spec functions in src/interpreter.stet. src/proofs/ has only lemmas and the terms that they use. `stet doc FILE --code` prints a file without its proofs.
+The claims are in tidier.stet and proved.stet. They rest on three short definitions, which a reviewer should read: src/format.stet says which bytes are a program, src/meaning.stet says what one does, and src/runs.stet says where a run has been. Those about drawings and origins also use the spec functions in src/interpreter.stet and src/origins.stet. src/proofs/ has only lemmas and the terms that they use. `stet doc FILE --code` prints a file without its proofs.
 
 ### Proved of the calls, for any bytes
-- `tidy`, `run` and `disassemble` refuse exactly the broken programs and those of 2 GiB or more. A refusal names a fault that's really there, at the position that it gives.
+- All the calls but `assemble` refuse exactly the broken programs and those of 2 GiB or more. A refusal names a fault that's really there, at the position that it gives.
 - `tidy` returns a valid program that's no longer.
 - That program gives the turtle the same commands in the same order. Both finish, or both divide by zero, or both run forever. This covers all that `tidy` does: cutting, decoding, rewriting, threading and repairing offsets.
 - `run` performs exactly the steps that it reports, and returns all their lines. It only runs out of steps if it has used all of `max_steps` and has more to do.
 - So `run` draws the same lines for both, as far as both runs have got. Once one has ended, the other never draws more or ends another way.
-- Those three calls always end, even on an endless loop of jumps, and never panic. That leaves out running out of memory, and for `tidy`, running out of stack in a recursion that's at most five levels deep.
+- All of that holds of `tidy_with_origins` and `run_traced` too. A trace has the position of the move that drew each line, and of where the run stopped.
+- Just the tidied instructions and the end have origins. Each is an instruction of the original, and the end's is its end. The two lookups undo each other, so no two positions have the same origin.
+- Whatever the tidied program runs has an origin that the original runs too, after just the same commands to the turtle. There both give the same move, turn or pen change, or both divide by zero, or neither does any of those.
+- So a tidied program's trace leads back to the original's: for each line that both have drawn, and for where they stopped if both have ended.
+- Those five calls always end, even on an endless loop of jumps. Neither they nor the lookups ever panic. That leaves out running out of memory, and for the two that tidy, running out of stack in a recursion that's at most five levels deep.
 
-`stet add` still counts 5 calls of `panic`, about 110 unproved guards and 7 loops that may not end, since it doesn't use these claims. The claims rule out all that those three calls can reach. The rest are in `assemble` and the plain tidier.
+`stet add` still counts 6 calls of `panic`, about 120 unproved guards and 7 loops that may not end, since it doesn't use these claims. The claims rule out all that those five calls can reach. The rest are in `assemble` and the plain tidier.
 
 ### Proved of the parts
 - Each rule in src/rules.stet leaves the interpreter with the same stack and variables, and goes on to the same place, as the instructions that it replaces. None takes or makes a label, and each saves bytes or instructions without adding either. The proof of `tidy` shows that each of its rewrites is one of those rules, or threads a jump.
@@ -131,9 +137,11 @@ The claims are in tidier.stet and proved.stet. They rest on two short definition
 
 ### Only tested
 - That `tidy` misses no rewrite, so that it returns the plain tidier's bytes and a second call changes nothing. This covers acting on each stop, stepping back, and choosing the cuts. A slip there could only leave a program less tidy. The two are compared on every window of three instructions, with a few operands, on thousands of random, crowded and damaged programs, and on one of a million instructions.
-- That a tidied program is no slower, and that tidying takes about linear time. The cost of each look, and of the stages before and after the window, isn't proved.
+- That `tidy_with_origins` returns the same bytes as `tidy`. It's compared on the same programs. A slip there could only leave one of them less tidy than the other.
+- Which origin an instruction gets where several would be true of the run, such as a folded number's, and that an unchanged program is its own origin. On random programs, they're compared with those of a slow tidier in tests/plain.tests.
+- That a tidied program is no slower, that tidying takes about linear time, with origins or without, and that lookups are quick. The cost of each look, and of the stages before and after the window, isn't proved.
 - The plain tidier's own sliding, threading and ending. No caller runs it.
 - The labels and offsets of `assemble` and `disassemble`. The indexes in `assemble` are checked at run time.
 - The geometry of `run`'s lines, and that lifting the pen stops them.
 
-test/limit.stet tries the largest program, and one that's a byte longer. slow/longest_branch.stet tries branches across all of the largest. It needs 7 GB, so run it by hand: `stet build slow/longest_branch.stet -o tmp/longest && tmp/longest`.
+test/limit.stet tries the largest program, and one that's a byte longer. slow/longest_branch.stet tries branches across all of the largest. It needs 7 GB, so run it by hand: `stet build slow/longest_branch.stet -o tmp/longest && tmp/longest`. slow/largest_origins.stet traces the largest and finds its origins, which takes a minute and 15 GB.
