@@ -1,5 +1,8 @@
 # Notes
 
+## Open questions
+- Should a dropped division go even if it might divide by zero? The ticket on unused answers takes out all of a calculation's arithmetic, but rule 1 says that my program ends the same way. Rule 1 wins for now, so `load 0, load 1, divide, drop` stays.
+
 ## Rules that must always hold
 1. My tidied program draws exactly the same lines, in the same order, and ends the same way.
 2. Every branch still reaches the equivalent place, and no rewrite swallows a spot that a branch lands on.
@@ -9,8 +12,13 @@
 6. One call is enough: tidying the result again changes nothing.
 7. The editor never blames the wrong block. Each move, turn, pen change and division by zero in a tidied run has as its origin the very instruction that does it at that point of the original run, even where another looks just the same.
 8. A block that my program would never run never lights up: whatever the tidied program runs has an origin that the original runs too.
+9. Whatever comes after a calculation that was taken out finds the same stack and variables as it did before.
+10. Both ways of tidying return the same bytes.
 
 ## Other rules
 - Every program that isn't refused is valid. The editor's turtle gives zeros on an empty stack, so there's no underflow for a rewrite to hide.
 - Where different rewrites give the same bytes, as with three swaps in a row, the origins from any of them will do. But one program always gets the same origins, however many cores there are.
 - Looking up every position of a million instructions, both ways and in any order, takes a second or so at most.
+- A calculation whose answer is dropped straight away is taken out, whether the editor wrote the drop or tidying made it from a branch. One drop is left for each number that was already on the stack. The last has the origin of that drop or branch, and any other has that of an operator that went.
+- A dropped `divide` or `remainder` only goes if its divisor is a push that isn't zero, or folds to one. Otherwise it stays, with all that feeds it.
+- Whatever comes before something that stays, such as a move, a store, such a division or a spot that a branch lands on, counts as already on the stack. So it's still worked out, and then dropped.
