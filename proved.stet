@@ -48,14 +48,17 @@ pub proof fn labels_are_kept(window: Window) {
   }
 }
 
-// A rule saves bytes or instructions, and adds neither.
+// A rule adds no bytes or instructions. It saves one or the other, or else turns an operator whose
+// answer is dropped into a drop.
 pub proof fn rewrites_shrink(window: Window) {
   claim if rewrite_for(window) is some(rewrite) {
     before = [window.0, window.1, window.2][..rewrite.taken]
     after = rewrite.replacement()
     after.size <= before.size
       and bytes_in(after) <= bytes_in(before)
-      and after.size + bytes_in(after) < before.size + bytes_in(before)
+      and (after.size + bytes_in(after) < before.size + bytes_in(before)
+        or (before is [:add | :subtract | :multiply | :less | :equal, :drop]
+          and after == [:drop, :drop]))
   }
 }
 

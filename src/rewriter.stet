@@ -269,6 +269,7 @@ inline fn Rewriter.at_drop(edit self, before: Size, last: Size) {
   match @opcode(before) {
     opcodes.push8..=opcodes.load | opcodes.dup | opcodes.over => @cancel(before, last)
     opcodes.negate | opcodes.is_zero => @remove(before)
+    opcodes.add..=opcodes.multiply | opcodes.less | opcodes.equal => @change(before, opcodes.drop)
     opcodes.drop if not is_labeled(@code[before]) => {
       first = @previous(before)
       if @opcode(first) != opcodes.swap { return }

@@ -92,7 +92,7 @@ fn as_second_last(opcode: u8) -> Rules {
     opcodes.push8..=opcodes.push32 => at_operator | at_unary | at_swap | at_drop | at_conditional
     opcodes.load => at_store | at_swap | at_drop
     opcodes.dup => at_operator | at_swap | at_drop
-    opcodes.drop | opcodes.over => at_drop
+    opcodes.drop | opcodes.over | opcodes.add..=opcodes.equal => at_drop
     opcodes.swap => at_operator | at_swap
     opcodes.negate => at_unary | at_drop
     opcodes.is_zero => at_drop | at_conditional

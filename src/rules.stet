@@ -20,7 +20,10 @@ pub fn Rewrite.replacement(self) -> [Instruction] { @slots[..@made] }
 
 // Returns the rewrite for the start of a window, if any rule has one.
 pub inline fn rewrite_for(window: Window) -> Rewrite? {
-  fold_constants(window) else cancel_shuffles(window) else simplify_branches(window)
+  fold_constants(window)
+    else cancel_shuffles(window)
+    else drop_unused(window)
+    else simplify_branches(window)
 }
 
 inline fn fold_constants(window: Window) -> Rewrite? {
@@ -62,11 +65,20 @@ inline fn cancel_shuffles(window: Window) -> Rewrite? {
     (:swap, :swap, _) => to_nothing(2)
     (:push(_) | :load(_) | :dup | :over, :drop, _) => to_nothing(2)
     (:load(from), :store(to), _) if from == to => to_nothing(2)
-    (:negate | :is_zero, :drop, _) => to_one(2, :drop)
     (:dup, :swap, _) => to_one(2, :dup)
     (:swap, :add | :multiply | :equal, _) => to_one(2, window.1)
     (:swap, :drop, :drop) => to_two(3, :drop, :drop)
     (:push(_) | :load(_), :push(_) | :load(_), :swap) => to_two(3, window.1, window.0)
+    else => none
+  }
+}
+
+// An operator whose answer is dropped gives way to a drop for each of its numbers. Those drops then
+// meet whatever made the numbers, so a calculation of any depth goes, from its last operator back.
+inline fn drop_unused(window: Window) -> Rewrite? {
+  match window {
+    (:negate | :is_zero, :drop, _) => to_one(2, :drop)
+    (:add | :subtract | :multiply | :less | :equal, :drop, _) => to_two(2, :drop, :drop)
     else => none
   }
 }

@@ -3,7 +3,8 @@
 //
 // It always makes the rewrite that's nearest the start, as if it began again from the top each
 // time. But it steps back only to the few windows that a rewrite has changed. Each rewrite shrinks
-// the program, so the number of windows that it looks at is linear in the program's length.
+// the program or turns an operator into a drop, so the number of windows that it looks at is linear
+// in the program's length.
 
 import ./instruction { Instruction, Label }
 import ./program { Program }

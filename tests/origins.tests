@@ -4,7 +4,7 @@ import tidier { Ending, Instruction, Tidied, assemble, run_traced, tidy, tidy_wi
 
 // Checks what some code becomes, and looks up every position both ways. The last origin is the
 // end's.
-fn expect_origins(code: [Instruction], tidied_code: [Instruction], origins: [Int]) {
+pub fn expect_origins(code: [Instruction], tidied_code: [Instruction], origins: [Int]) {
   bytes = assemble(code)
   tidied = tidy_with_origins(bytes)
   expect tidied.bytes == assemble(tidied_code) and tidied.bytes == tidy(bytes)

@@ -39,6 +39,7 @@ fn sources(window: Window, taken: Size, made: Size) -> List<Int> {
   match window {
     (:push(_) | :load(_), _, :swap) if made == 2 => [1, 0]
     (:swap, :drop, :drop) => [1, 2]
+    (_, :drop, _) if made == 2 => [0, 1]  // The operator that went, and then the drop.
     (:dup, :swap, _) | (:jump(_) | :jump_if_zero(_) | :jump_if_not_zero(_), _, _) => [0]
     else => [taken - 1]  // The operator, the branch or the drop, which comes last.
   }
