@@ -270,6 +270,8 @@ inline fn Rewriter.at_drop(edit self, before: Size, last: Size) {
     opcodes.push8..=opcodes.load | opcodes.dup | opcodes.over => @cancel(before, last)
     opcodes.negate | opcodes.is_zero => @remove(before)
     opcodes.add..=opcodes.multiply | opcodes.less | opcodes.equal => @change(before, opcodes.drop)
+    opcodes.divide | opcodes.remainder if not is_labeled(@code[before]) =>
+      return @drop_division(@previous(before), before, last)
     opcodes.drop if not is_labeled(@code[before]) => {
       first = @previous(before)
       if @opcode(first) != opcodes.swap { return }
@@ -282,6 +284,24 @@ inline fn Rewriter.at_drop(edit self, before: Size, last: Size) {
   }
 
   proof pair_improves(was, @sheet(), before, last, last + 1)
+}
+
+// A dropped division only goes if it can't be by zero.
+inline fn Rewriter.drop_division(edit self, divisor: Size, division: Size, last: Size) {
+  spec was = (old self).sheet()
+  proved require was.is_sound()
+    and are_joined(was, divisor, division)
+    and are_joined(was, division, last)
+  proved require was.item(division) is :divide | :remainder and was.item(last) == :drop
+
+  claim never panics except ["deep recursion"]
+  claim terminates
+  claim @is_after(old self)
+  claim @looks_left() <= (old self).looks_left()
+
+  if not is_push(@opcode(divisor)) or @pushed_at(divisor) == 0 { return }
+  @cancel(divisor, division)
+  proof triple_improves(was, @sheet(), divisor, division, division, last)
 }
 
 inline fn Rewriter.at_conditional(edit self, before: Size, last: Size) {

@@ -103,7 +103,7 @@ fn as_second_last(opcode: u8) -> Rules {
 
 fn as_third_last(opcode: u8) -> Rules {
   match opcode {
-    opcodes.push8..=opcodes.push32 => at_operator | at_swap
+    opcodes.push8..=opcodes.push32 => at_operator | at_swap | at_drop
     opcodes.load => at_swap
     opcodes.swap => at_drop
     opcodes.jump_if_zero | opcodes.jump_if_not_zero => at_label

@@ -79,6 +79,9 @@ inline fn drop_unused(window: Window) -> Rewrite? {
   match window {
     (:negate | :is_zero, :drop, _) => to_one(2, :drop)
     (:add | :subtract | :multiply | :less | :equal, :drop, _) => to_two(2, :drop, :drop)
+
+    // Any other division might be by zero, and has to stay to stop the turtle.
+    (:push(divisor), :divide | :remainder, :drop) if divisor != 0 => to_one(3, :drop)
     else => none
   }
 }

@@ -1,6 +1,6 @@
 // Calculations whose answers nobody uses. A label here has the number of the position that it's at.
 
-import tidier { Instruction, assemble, tidy, tidy_with_origins }
+import tidier { Instruction, assemble, run, tidy, tidy_with_origins }
 import ./helpers { is_left_alone, tidied }
 import ./origins { expect_origins }
 
@@ -30,6 +30,35 @@ test "a loose sum goes" {
     [:push(90), :turn],
     [14, 16, 17],
   )
+}
+
+test "so does an empty if with an empty else, and a division by a number that isn't zero" {
+  condition: List<Instruction> = [:load(0), :push(2), :remainder, :push(0), :equal]
+  empty_if: List<Instruction> = [:jump_if_zero(18), :jump(18), :label(18)]
+  loose_sum: List<Instruction> = [:load(0), :push(4), :divide, :drop]
+  move: List<Instruction> = [:load(0), :forward]
+  expect_origins(condition + empty_if + loose_sum + move, move, [24, 26, 27])
+}
+
+test "a divisor may be wide, or have to be folded first" {
+  division = each(Instruction.divide, Instruction.remainder)
+  for divisor in [-1, 1, 256, 65536, -0x8000_0000] {
+    expect tidied([:load(0), :push(i32(divisor)), division, :drop]) == []
+  }
+
+  expect_origins([:push(1), :push(2), :add, division, :drop], [:drop], [6, 7])
+}
+
+test "a division that might be by zero stays, and still stops the turtle" {
+  division = each(Instruction.divide, Instruction.remainder)
+  divisor = each(Instruction.push(0), Instruction.load(1))
+  code: List<Instruction> = [:load(0), divisor, division, :push(3), :less, :drop, :forward]
+  expect_origins(code, [:load(0), divisor, division, :drop, :forward], [0, 2, 4, 8, 9, 10])
+  expect run(tidy(assemble(code)), 100).ending == :divided_by_zero
+}
+
+test "so does one that a branch can bring another divisor to" {
+  expect is_left_alone([:push(4), :label(2), :divide, :drop, :push(0), :jump(2)])
 }
 
 test "a number that was already on the stack is still dropped" {
