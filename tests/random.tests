@@ -172,6 +172,60 @@ test "every window of straight code" {
   }
 }
 
+// Returns code that works out one number. Its first `from_stack` operands are already on the stack.
+fn random_calculation(edit rng: Rng, from_stack: Size) -> List<Instruction> {
+  binary: [Instruction; 5] = [:add, :subtract, :multiply, :less, :equal]
+  var code: List<Instruction> = [:load(0)], depth = from_stack + 1
+  while depth > 1 or rng.chance(0.7) {
+    number = numbers[rng.below(numbers.size)]
+    match rng.below(8) {
+      0 => code.push(if rng.chance(0.5) { :negate } else { :is_zero })
+      1 if number != 0 =>
+        code.extend([:push(number), if rng.chance(0.5) { :divide } else { :remainder }])
+      2..=5 if depth > 1 => {
+        code.push(binary[rng.below(binary.size)])
+        depth -= 1
+      }
+
+      else => {
+        code.push(if rng.chance(0.5) { :push(number) } else { :load(1) })
+        depth += 1
+      }
+    }
+  }
+
+  code
+}
+
+// The answer here comes from README.md's words, and not from the table of rules.
+test "a dropped calculation leaves just a drop for each number that was already on the stack" {
+  set_time_limit(120s)
+  (from_stack, ending) = (each(0..4), each(0..3))
+  endings: List<List<Instruction>> = [
+    [:drop],
+    [:jump_if_zero(0), :label(0)],
+    [:jump_if_not_zero(0), :jump(1), :label(0), :label(1)],
+  ]
+
+  var rng = random.new(3 * from_stack + ending)
+  for _ in 0..100 {
+    calculation = random_calculation(edit rng, from_stack)
+    bytes = assemble(calculation + endings[ending])
+    tidied = tidy_with_origins(bytes)
+    expect tidied.bytes == assemble([:drop]).repeat(from_stack) and tidied.bytes == tidy(bytes)
+    for at in 0..from_stack {
+      origin = tidied.origin_of(at) else panic("each drop has an origin")
+      if at == from_stack - 1 {
+        expect origin == assemble(calculation).size
+      } else {
+        expect starts_of(bytes).has(origin) and 0x20 <= bytes[origin] <= 0x28
+      }
+    }
+
+    expect_tidied_well(assemble(observed(calculation + endings[ending])))
+  }
+}
+
 // Says whether bytes are a program, from README.md's table and with none of the package's code.
 fn is_program(bytes: [u8]) -> Bool {
   var starts = [bytes.size] + List<Int>(), targets = List<Int>(), at = 0
