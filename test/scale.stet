@@ -8,6 +8,8 @@ type Shape =
   | editor_blocks
   | nested_sums
   | nested_shuffles
+  | unused_sum
+  | nested_empty_ifs
   | forward_chain
   | backward_chain
   | shuffled_ring
@@ -67,6 +69,24 @@ fn program_of(shape: Shape, size: Size) -> (List<Instruction>, Int) {
     :nested_shuffles => {
       code.grow_by(half, :over)
       code.grow_by(half, :drop)
+      (code, 0)
+    }
+
+    :unused_sum => {
+      code.grow_by(half, :load(0))
+      code.grow_by(half, :add)
+      code.push(:drop)
+      (code, 1)  // One number was already on the stack.
+    }
+
+    // Each `if` is only empty once the condition of the one inside it has gone.
+    :nested_empty_ifs => {
+      depth = u32(size / 6)
+      for label in 0..depth {
+        code.extend([:load(0), :push(2), :remainder, :load(1), :less, :jump_if_zero(label)])
+      }
+
+      for label in reverse 0..depth { code.push(:label(label)) }
       (code, 0)
     }
 
