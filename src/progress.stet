@@ -44,7 +44,9 @@ pub spec fn weight_of(listing: [Instruction]) -> Int {
   listing.sum(item => item_weight(item))
 }
 
+// An operator that a rule may turn into a drop has to weigh more than that drop.
 spec fn item_weight(item: Instruction) -> Int {
+  if item is :add | :subtract | :multiply | :less | :equal { return 3 }
   if item == gap { 0 } else { 1 + item.byte_size() }
 }
 

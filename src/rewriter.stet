@@ -289,8 +289,8 @@ inline fn Rewriter.at_drop(edit self, before: Size, last: Size) {
 // A dropped division only goes if it can't be by zero.
 inline fn Rewriter.drop_division(edit self, divisor: Size, division: Size, last: Size) {
   spec was = (old self).sheet()
-  proved require was.is_sound()
-    and are_joined(was, divisor, division)
+  proved require is_window(was, divisor, division)
+    and not was.is_label(division)
     and are_joined(was, division, last)
   proved require was.item(division) is :divide | :remainder and was.item(last) == :drop
 
@@ -301,7 +301,13 @@ inline fn Rewriter.drop_division(edit self, divisor: Size, division: Size, last:
 
   if not is_push(@opcode(divisor)) or @pushed_at(divisor) == 0 { return }
   @cancel(divisor, division)
-  proof triple_improves(was, @sheet(), divisor, division, division, last)
+
+  // Dividing by 1 comes under the rule for arithmetic that changes nothing.
+  proof if was.item(divisor) == :push(1) and was.item(division) == :divide {
+    pair_improves(was, @sheet(), divisor, division, division + 1)
+  } else {
+    triple_improves(was, @sheet(), divisor, division, division, last)
+  }
 }
 
 inline fn Rewriter.at_conditional(edit self, before: Size, last: Size) {

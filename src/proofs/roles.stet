@@ -23,5 +23,6 @@ proof fn triple_shares_rule(sheet: Sheet, first: Int, before: Int, last: Int) {
   prove as_third_last(sheet.opcode(first)) & as_second_last(sheet.opcode(before)) & as_last(c)
       != 0 by {
     cases sheet.item(first)
+    cases sheet.item(before)
   }
 }
