@@ -84,6 +84,7 @@ simd fn Rewriter.slide(edit self) {
   claim (old self).looks_left() <= 114 * @code.size
 
   while @pending.after(@settled) is some(last) {
+    // After every look, the tape still does what it did at first, and its origins are true.
     invariant follows((old self).sheet(), @sheet()) and @descends_from(old self)
     decreases @looks_left()
 

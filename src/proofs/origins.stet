@@ -35,10 +35,6 @@ proof fn origins_are_boundaries(bytes: [u8], packed: [u8], origins: [Position]) 
     boundaries_are_visitable(bytes, at)
   }
 
-  prove every at in 0..packed.size + 1 {
-    is_visitable(listing_of(packed), at) == is_boundary(packed, at)
-  }
-
   prove are_distinct(listing_of(packed), origins)
     and are_among(listing_of(packed), origins, listing, own)
 }

@@ -22,7 +22,6 @@ proof fn triple_shares_rule(sheet: Sheet, first: Int, before: Int, last: Int) {
     and opcodes.unlabeled(c) == sheet.opcode(last)
   prove as_third_last(sheet.opcode(first)) & as_second_last(sheet.opcode(before)) & as_last(c)
       != 0 by {
-    cases sheet.item(first)
     cases sheet.item(before)
   }
 }

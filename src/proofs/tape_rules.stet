@@ -21,8 +21,6 @@ pub proof fn unary_folding_is_rule(sheet: Sheet, push: Int, last: Int, value: i3
 
   claim is_rule([sheet.item(push), sheet.item(last)], [:push(value)], u32(last + 1))
   claim push + size_for(push_for(value)) <= last + 1
-
-  prove sheet.is_whole(push) and sheet.past(push) <= last
 }
 
 pub proof fn testing_is_rule(sheet: Sheet, first: Int, branch: Int) {
