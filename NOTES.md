@@ -19,6 +19,4 @@
 - Every program that isn't refused is valid. The editor's turtle gives zeros on an empty stack, so there's no underflow for a rewrite to hide.
 - Where different rewrites give the same bytes, as with three swaps in a row, the origins from any of them will do. But one program always gets the same origins, however many cores there are.
 - Looking up every position of a million instructions, both ways and in any order, takes a second or so at most.
-- A calculation whose answer is dropped straight away is taken out, whether the editor wrote the drop or tidying made it from a branch. One drop is left for each number that was already on the stack. The last has the origin of that drop or branch, and any other has that of an operator that went.
-- A dropped `divide` or `remainder` only goes if its divisor is a push that isn't zero, or folds to one. Otherwise it stays, with all that feeds it.
-- Whatever comes before something that stays, such as a move, a store, such a division or a spot that a branch lands on, counts as already on the stack. So it's still worked out, and then dropped.
+- `push -32768, negate` isn't folded, since that would take more bytes. So a dropped division by it stays.

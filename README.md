@@ -1,6 +1,6 @@
 # Turtle Bytecode Tidier
 
-A peephole optimiser for the stack bytecode of a children's turtle editor. It folds constants, threads jumps and drops shuffles that cancel, and the program that it returns draws exactly the same lines.
+A peephole optimiser for the stack bytecode of a children's turtle editor. It folds constants, threads jumps, drops shuffles that cancel and takes out calculations that nobody uses. The program that it returns draws exactly the same lines.
 
 Add it to a Stet project with `stet add PATH/TO/THIS/FOLDER turtle/tidier`, and then:
 
@@ -29,6 +29,13 @@ The demo tidies a flower from 84 bytes to 43, lists the result with its origins 
 
     stet build demo/main.stet -o tmp/demo && tmp/demo tmp/flower.svg
 
+## Answers that nobody uses
+A calculation whose answer is dropped straight away is taken out, however deeply it's nested, along with the pushes and loads that only fed it. So `load 0, push 3, less, drop` goes, and so does the condition of an empty `if`.
+
+One drop is left for each number that was already on the stack. That means any from before something that stays, such as a move, a store or a spot that a branch lands on. So a value that's also stored is still worked out.
+
+A division by zero has to stop the turtle, so a `divide` or `remainder` only goes if its divisor is a push that isn't zero, or folds to such a push. Any other stays, with all that feeds it, as in `load 0, load 1, divide, drop`.
+
 ## Finding the child's block
 A tidied instruction's *origin* is the position of the original instruction that it stands for. Positions count bytes from 0. This finds the block that divided by zero:
 
@@ -55,6 +62,8 @@ To pause at a marked block, `position_of(origin)` goes the other way. It gives n
 | A folded number | The last operator that worked it out |
 | A test for zero that was `push 0, equal` | The `equal` |
 | A conditional branch that's turned round, has taken a jump's target, or has become a jump or a drop | That branch |
+| The last drop that an unused calculation leaves | The drop or branch that threw its answer away |
+| Any other drop that it leaves | An operator that went |
 | The end | The original's end |
 
 ## The bytecode
@@ -104,7 +113,7 @@ These times are for an editor's random blocks, on four cores with AVX-512. With 
 | A thousand programs of 50 to 2,000 | 4.6 ms | 63 ms |
 | A program of one block | 0.24 µs | 0.7 µs |
 
-A caller that reads the million instructions from a file peaks at about 7 MB. If one loop surrounds them all, they can't be cut, and take 7 ms and 17 MB. A million take about half a second in the worst shape that we've found, a ring of jumps in random order. test/scale.stet times nine shapes, and test/growth.stet times 1,500 smaller ones that are drawn at random.
+A caller that reads the million instructions from a file peaks at about 7 MB. If one loop surrounds them all, they can't be cut, and take 7 ms and 17 MB. A million take about half a second in the worst shape that we've found, a ring of jumps in random order. test/scale.stet times eleven shapes, and test/growth.stet times 1,500 smaller ones that are drawn at random.
 
 `tidy_with_origins` takes about 60 ms for a million of an editor's instructions, and about as long as `tidy` on the worst shapes. Looking up every position of those, both ways and in a random order, takes under 0.1 s. Its result keeps 4 bytes for each byte of both programs. Both scripts time it too.
 
@@ -126,7 +135,7 @@ The claims are in tidier.stet and proved.stet. They rest on three short definiti
 `stet add` still counts 6 calls of `panic`, about 120 unproved guards and 7 loops that may not end, since it doesn't use these claims. The claims rule out all that those five calls can reach. The rest are in `assemble` and the plain tidier.
 
 ### Proved of the parts
-- Each rule in src/rules.stet leaves the interpreter with the same stack and variables, and goes on to the same place, as the instructions that it replaces. None takes or makes a label, and each saves bytes or instructions without adding either. The proof of `tidy` shows that each of its rewrites is one of those rules, or threads a jump.
+- Each rule in src/rules.stet leaves the interpreter with the same stack and variables, and goes on to the same place, as the instructions that it replaces. None takes or makes a label, or adds bytes or instructions. Each saves one or the other, except the rule that turns a dropped operator into a drop. The proof of `tidy` shows that each of its rewrites is one of those rules, or threads a jump.
 - After each of `tidy`'s rewrites, every branch still lands on a label, even in code that never runs. Packing then sends each one to the new place of that label.
 - The number of windows that are looked at is linear in the program's length. That's at most 114 for each byte of a tape, which rules out quadratic sliding but isn't a limit on time.
 - Before the window slides, it's given a stop wherever a rule matches. For a rule that begins with a jump, that's only proved where no hole follows the jump, and nothing has been threaded yet.
@@ -137,6 +146,7 @@ The claims are in tidier.stet and proved.stet. They rest on three short definiti
 
 ### Only tested
 - That `tidy` misses no rewrite, so that it returns the plain tidier's bytes and a second call changes nothing. This covers acting on each stop, stepping back, and choosing the cuts. A slip there could only leave a program less tidy. The two are compared on every window of three instructions, with a few operands, on thousands of random, crowded and damaged programs, and on one of a million instructions.
+- That the rules take out the whole of an unused calculation, and which origins its drops get. That's tried on random calculations, and on a sum of half a million numbers.
 - That `tidy_with_origins` returns the same bytes as `tidy`. It's compared on the same programs. A slip there could only leave one of them less tidy than the other.
 - Which origin an instruction gets where several would be true of the run, such as a folded number's, and that an unchanged program is its own origin. On random programs, they're compared with those of a slow tidier in tests/plain.tests.
 - That a tidied program is no slower, that tidying takes about linear time, with origins or without, and that lookups are quick. The cost of each look, and of the stages before and after the window, isn't proved.
