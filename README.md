@@ -54,7 +54,7 @@ A tidied instruction's *origin* is the position of the original instruction that
 
 `stopped_at` is the instruction that divided by zero, or the next one to run if the steps ran out, or the end if the program finished. In the same way, `origin_of(traced.moves[i])` finds the block that drew line `i`.
 
-To pause at a marked block, `position_of(origin)` goes the other way. It gives none for an instruction that was rewritten away or couldn't be reached. Both lookups take constant time, and give none inside an instruction or outside the program. No two positions have the same origin.
+To pause at a marked block, `position_of(origin)` goes the other way. It gives none for an instruction that was rewritten away or removed as unreachable. Both lookups take constant time, and give none inside an instruction or outside the program. No two positions have the same origin.
 
 | In the tidied program | Its origin |
 |-|-|
@@ -125,14 +125,16 @@ The claims are in tidier.stet and proved.stet. They rest on three short definiti
 - `tidy` returns a valid program that's no longer.
 - That program gives the turtle the same commands in the same order. Both finish, or both divide by zero, or both run forever. This covers all that `tidy` does: cutting, decoding, rewriting, threading and repairing offsets.
 - `run` performs exactly the steps that it reports, and returns all their lines. It only runs out of steps if it has used all of `max_steps` and has more to do.
-- So `run` draws the same lines for both, as far as both runs have got. Once one has ended, the other never draws more or ends another way.
+- So `run` draws the same lines for the original and the tidied program, as far as both runs have got. Once one has ended, the other never draws more or ends another way.
 - All of that holds of `tidy_with_origins` and `run_traced` too. A trace has the position of the move that drew each line, and of where the run stopped.
-- Just the tidied instructions and the end have origins. Each is an instruction of the original, and the end's is its end. The two lookups undo each other, so no two positions have the same origin.
-- Whatever the tidied program runs has an origin that the original runs too, after just the same commands to the turtle. There both give the same move, turn or pen change, or both divide by zero, or neither does any of those.
+- Each tidied instruction's origin is an instruction of the original, and the end's origin is the original's end. No other position has an origin, and no two have the same one. The two lookups undo each other.
+- Whenever the tidied program runs an instruction, the original runs its origin, after just the same commands to the turtle. If either of the two moves, turns, changes the pen or divides by zero, so does the other, in the same way.
 - So a tidied program's trace leads back to the original's: for each line that both have drawn, and for where they stopped if both have ended.
-- Those five calls always end, even on an endless loop of jumps. Neither they nor the lookups ever panic. That leaves out running out of memory, and for the two that tidy, running out of stack in a recursion that's at most five levels deep.
+- All the calls but `assemble` always end, even on an endless loop of jumps. Neither they nor the lookups ever panic. That leaves out running out of memory, and for the two that tidy, running out of stack in a recursion that's at most five levels deep.
 
-`stet add` still counts 6 calls of `panic`, about 120 unproved guards and 7 loops that may not end, since it doesn't use these claims. The claims rule out all that those five calls can reach. The rest are in `assemble` and the plain tidier.
+The tidied program may skip a kept instruction that the original runs. A threaded branch goes straight past the jump that it used to land on, so a pause at that jump can be missed.
+
+`stet add` still counts 6 calls of `panic`, about 120 unproved guards and 7 loops that may not end, since it doesn't use these claims. The claims rule out all but those in `assemble` and the plain tidier.
 
 ### Proved of the parts
 - Each rule in src/rules.stet leaves the interpreter with the same stack and variables, and goes on to the same place, as the instructions that it replaces. None takes or makes a label, or adds bytes or instructions. Each saves one or the other, except the rule that turns a dropped operator into a drop. The proof of `tidy` shows that each of its rewrites is one of those rules, or threads a jump.
@@ -142,16 +144,16 @@ The claims are in tidier.stet and proved.stet. They rest on three short definiti
 - The table that says which windows to look at again misses no rule, apart from the one for unreachable code, which doesn't use it.
 - No rule takes or looks past a move, a turn or a pen change, except to drop one that follows a jump.
 - If it doesn't panic, `assemble` refuses exactly the lists that miss or repeat a label or would take 2 GiB, and its reason is true.
-- An instruction that `assemble` writes is read back the same, and takes the number of bytes that its offsets are worked out from.
+- Any one instruction, once written as bytes, is read back the same, and has the size that `assemble` works out its offsets from.
 
 ### Only tested
-- That `tidy` misses no rewrite, so that it returns the plain tidier's bytes and a second call changes nothing. This covers acting on each stop, stepping back, and choosing the cuts. A slip there could only leave a program less tidy. The two are compared on every window of three instructions, with a few operands, on thousands of random, crowded and damaged programs, and on one of a million instructions.
-- That the rules take out the whole of an unused calculation, and which origins its drops get. That's tried on random calculations, and on a sum of half a million numbers.
+- That a program gets any tidier, since the proofs would let it come back unchanged. The tests check that `tidy` makes every rewrite that the plain tidier does, and that a second call changes nothing. The two tidiers are compared on every window of three instructions, with a few operands, on thousands of random, crowded and damaged programs, and on one of a million instructions.
+- That the rules take out the whole of an unused calculation, and which origins its drops get. That's tried on random calculations, and on a sum of half a million numbers. REVIEWS.md has a division that they miss.
 - That `tidy_with_origins` returns the same bytes as `tidy`. It's compared on the same programs. A slip there could only leave one of them less tidy than the other.
 - Which origin an instruction gets where several would be true of the run, such as a folded number's, and that an unchanged program is its own origin. On random programs, they're compared with those of a slow tidier in tests/plain.tests.
 - That a tidied program is no slower, that tidying takes about linear time, with origins or without, and that lookups are quick. The cost of each look, and of the stages before and after the window, isn't proved.
 - The plain tidier's own sliding, threading and ending. No caller runs it.
-- The labels and offsets of `assemble` and `disassemble`. The indexes in `assemble` are checked at run time.
+- That `assemble` and `disassemble` return the right program, with its instructions, labels and offsets. The indexes in `assemble` are checked at run time.
 - The geometry of `run`'s lines, and that lifting the pen stops them.
 
 test/limit.stet tries the largest program, and one that's a byte longer. slow/longest_branch.stet tries branches across all of the largest. It needs 7 GB, so run it by hand: `stet build slow/longest_branch.stet -o tmp/longest && tmp/longest`. slow/largest_origins.stet traces the largest and finds its origins, which takes a minute and 15 GB.
