@@ -39,3 +39,32 @@ readme_example() {
 readme_example 1 | expect_release first_example '[push(50), forward]
 true'
 readme_example 2 | expect_release second_example 'The block that made byte 7 divided by zero'
+
+# What a release has to prove depends on what the program calls, so each call is released alone, and
+# then all of them together. Each line here is a call's name, and something that's true of it.
+uses='tidy tidier.tidy(bytes) == [0x01, 5, 0x30]
+tidy_with_origins tidier.tidy_with_origins(bytes).position_of(5) == 2
+run tidier.run(bytes, 9).steps == 4
+run_traced tidier.run_traced(bytes, 9).moves == [5]
+assemble tidier.assemble([:push(2), :push(3), :add, :forward]) == bytes
+disassemble tidier.disassemble(bytes).size == 4'
+
+program_for() {
+  cat <<END
+import turtle/tidier
+
+fn main() {
+  bytes: List<u8> = [0x01, 2, 0x01, 3, 0x20, 0x30]
+  Console.print("{$1}")
+}
+END
+}
+
+all=true
+for call in $(sed -n 's/^pub fn \([a-z_]*\).*/\1/p' "$package/tidier.stet"); do
+  use=$(echo "$uses" | sed -n "s/^$call //p")
+  program_for "${use:?add a use of $call}" | expect_release "only_$call" true
+  all="$all and $use"
+done
+
+program_for "$all" | expect_release every_call true
