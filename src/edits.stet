@@ -77,11 +77,13 @@ pub proof fn rewriting_descends(
   }
 }
 
+// A proof's lists can be of any size, but what's said of `every at: Int` only covers 64 bits. So
+// this limits the whole listing, and not just the stretch.
 pub spec fn is_rewritten(before: [Instruction], after: [Instruction], from: Int, to: Int) -> Bool {
   opaque
 
   differ_only_in(before, after, from, to)
-    and to < 1 << 32
+    and before.size < 1 << 32
     and is_unentered(before, from, to)
     and is_rule(instructions_in(before, from, to), instructions_in(after, from, to), u32(to))
 }
