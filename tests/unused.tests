@@ -1,6 +1,6 @@
 // Calculations whose answers nobody uses. A label here has the number of the position that it's at.
 
-import tidier { Instruction, assemble, run, tidy, tidy_with_origins }
+import tidier { Instruction, assemble, run, run_traced, tidy, tidy_with_origins }
 import ./helpers { is_left_alone, tidied }
 import ./origins { expect_origins }
 
@@ -114,4 +114,54 @@ test "a sum of half a million numbers goes" {
     assemble([:load(0)]).repeat(500_000) + assemble([:add]).repeat(499_999) + assemble([:drop])
   traced = tidy_with_origins(bytes)
   expect tidy(bytes) == [] and traced.bytes == [] and traced.origin_of(0) == 1_500_000
+}
+
+test "a division goes when its divisor is swapped into place over a calculation" {
+  division = each(Instruction.divide, Instruction.remainder)
+  expect_origins([:push(4), :load(0), :load(1), :add, :swap, division, :drop], [], [10])
+}
+
+test "so does one whose dividend is a sum of half a million numbers" {
+  set_time_limit(120s)
+  dividend = assemble([:load(0)]).repeat(500_000) + assemble([:add]).repeat(499_999)
+  bytes = assemble([:push(4)]) + dividend + assemble([:swap, :divide, :drop])
+  traced = tidy_with_origins(bytes)
+  expect tidy(bytes) == [] and traced.bytes == [] and traced.origin_of(0) == 1_500_004
+}
+
+test "so does one in an empty if" {
+  remainder: List<Instruction> = [:push(2), :load(0), :push(1), :add, :swap, :remainder]
+  empty_if: List<Instruction> = [:push(0), :equal, :jump_if_zero(17), :label(17)]
+  move: List<Instruction> = [:push(10), :forward]
+  expect_origins(remainder + empty_if + move, move, [17, 19, 20])
+}
+
+test "so does one that's added to a number that was already on the stack" {
+  start: List<Instruction> = [:push(5), :push(7), :forward]
+  quotient: List<Instruction> = [:push(4), :load(0), :negate, :swap, :divide]
+  end: List<Instruction> = [:drop, :pen_up]
+  expect_origins(start + quotient + [Instruction.add] + end, start + end, [0, 2, 4, 13, 14, 15])
+}
+
+fn expect_division_by_zero(code: [Instruction], origin: Size) {
+  traced = tidy_with_origins(assemble(code))
+  trace = run_traced(traced.bytes, 100)
+  expect traced.bytes == tidy(assemble(code))
+  expect trace.drawing.ending == :divided_by_zero and trace.drawing.lines == []
+  expect traced.origin_of(trace.stopped_at) == origin
+}
+
+test "a swapped division by zero still stops the turtle" {
+  end: List<Instruction> = [:swap, :divide, :drop, :push(10), :forward]
+  expect_division_by_zero([Instruction.push(0), :load(0), :load(1), :add] + end, 8)
+
+  // The sum uses up the 4, so the divisor is an empty stack's zero.
+  expect_division_by_zero([Instruction.push(4), :load(0), :add] + end, 6)
+}
+
+test "a dividend is still worked out if its quotient is used, or a branch lands after it" {
+  expect is_left_alone([:push(4), :load(0), :negate, :swap, :divide, :forward])
+  var code: List<Instruction> = [:push(4), :load(0), :negate, :swap, :divide, :drop, :jump(0)]
+  code.insert(each(3, 4, 5), :label(0))
+  expect is_left_alone(code)
 }
