@@ -173,16 +173,26 @@ test "every window of straight code" {
 }
 
 // Returns code that works out one number. Its first `from_stack` operands are already on the stack.
-fn random_calculation(edit rng: Rng, from_stack: Size) -> List<Instruction> {
+// A divisor is never zero. It's pushed after its dividend, or else first and swapped into place.
+fn random_calculation(edit rng: Rng, from_stack: Size, may_divide: Bool) -> List<Instruction> {
+  decreases Int(may_divide)
+
   binary: [Instruction; 5] = [:add, :subtract, :multiply, :less, :equal]
   var code: List<Instruction> = [:load(0)], depth = from_stack + 1
   while depth > 1 or rng.chance(0.7) {
     number = numbers[rng.below(numbers.size)]
-    match rng.below(8) {
+    division: Instruction = if rng.chance(0.5) { :divide } else { :remainder }
+    match rng.below(10) {
       0 => code.push(if rng.chance(0.5) { :negate } else { :is_zero })
-      1 if number != 0 =>
-        code.extend([:push(number), if rng.chance(0.5) { :divide } else { :remainder }])
-      2..=5 if depth > 1 => {
+      1 if may_divide and number != 0 => code.extend([:push(number), division])
+      2 if may_divide and number != 0 => {
+        code.push(:push(number))
+        code.extend(random_calculation(edit rng, 0, may_divide: false))
+        code.extend([:swap, division])
+        depth += 1
+      }
+
+      3..=7 if depth > 1 => {
         code.push(binary[rng.below(binary.size)])
         depth -= 1
       }
@@ -209,7 +219,7 @@ test "a dropped calculation leaves just a drop for each number that was already 
 
   var rng = random.new(3 * from_stack + ending)
   for _ in 0..100 {
-    calculation = random_calculation(edit rng, from_stack)
+    calculation = random_calculation(edit rng, from_stack, may_divide: true)
     bytes = assemble(calculation + endings[ending])
     tidied = tidy_with_origins(bytes)
     expect tidied.bytes == assemble([:drop]).repeat(from_stack) and tidied.bytes == tidy(bytes)
