@@ -43,40 +43,43 @@ pub fn tracing_blames_the_right_block(
 // A rule never takes or makes a label, so it can't swallow a spot that a branch lands on.
 pub proof fn labels_are_kept(window: Window) {
   claim if rewrite_for(window) is some(rewrite) {
-    not [window.0, window.1, window.2][..rewrite.taken].any(each => each is :label(_))
+    not [window.0, window.1, window.2, window.3][..rewrite.taken].any(each => each is :label(_))
       and not rewrite.replacement().any(each => each is :label(_))
   }
 }
 
 // A rule adds no bytes or instructions. It saves one or the other, or else turns an operator whose
-// answer is dropped into a drop.
+// answer nobody uses into a drop.
 pub proof fn rewrites_shrink(window: Window) {
   claim if rewrite_for(window) is some(rewrite) {
-    before = [window.0, window.1, window.2][..rewrite.taken]
+    before = [window.0, window.1, window.2, window.3][..rewrite.taken]
     after = rewrite.replacement()
     after.size <= before.size
       and bytes_in(after) <= bytes_in(before)
       and (after.size + bytes_in(after) < before.size + bytes_in(before)
-        or (before is [:add | :subtract | :multiply | :less | :equal, :drop]
-          and after == [:drop, :drop]))
+        or (before is [:add | :subtract | :multiply | :less | :equal, ..]
+          and before[1..] is [:drop] | [:swap, :divide | :remainder, :drop]
+          and after == [Instruction.drop] + before[1..]))
   }
 }
 
 spec fn bytes_in(code: [Instruction]) -> Int { code.sum(each => each.byte_size()) }
 
-// A rule's replacement does just what the instructions that it takes would have done.
+// A rule's replacement does just what the instructions that it takes would have done. Only the
+// rule that keeps a division can stop the turtle, and none gives it a command.
 pub fn rewrite_is_faithful(machine: Machine, window: Window) -> ProofOnly<Bool> {
   claim result
   claim never panics
 
   rewrite = rewrite_for(window) else return proof_only(true)
-  code = [window.0, window.1, window.2]
+  code = [window.0, window.1, window.2, window.3]
   following = code.get(rewrite.taken)
   var original = machine, tidied = machine
   original_effect = perform_all(edit original, code[..rewrite.taken], following)
   tidied_effect = perform_all(edit tidied, rewrite.replacement(), following)
   proof_only(
-    original_effect is :carry_on | :go_to(_)
+    (original_effect is :carry_on | :go_to(_)
+        or (original_effect == :divided_by_zero and rewrite.taken == 4))
       and tidied_effect == original_effect
       and tidied.variables == original.variables
       and every depth: Size { tidied.peek(depth) == original.peek(depth) }
@@ -86,12 +89,13 @@ pub fn rewrite_is_faithful(machine: Machine, window: Window) -> ProofOnly<Bool> 
 // Runs some code until it ends or has an effect. Going to the label that follows it is the same as
 // reaching its end.
 fn perform_all(edit machine: Machine, code: [Instruction], following: Instruction?) -> Effect {
-  require code.size <= 3
+  require code.size <= 4
 
   var effect = Effect.carry_on
   if code.size > 0 { effect = machine.perform(code[0]) }
   if code.size > 1 and effect == :carry_on { effect = machine.perform(code[1]) }
   if code.size > 2 and effect == :carry_on { effect = machine.perform(code[2]) }
+  if code.size > 3 and effect == :carry_on { effect = machine.perform(code[3]) }
   if effect is :go_to(label) and following == :label(label) { :carry_on } else { effect }
 }
 
@@ -102,8 +106,8 @@ pub fn folds_agree(opcode: u8, a: i32, b: i32) -> Bool {
   claim succeeds and result
 
   (operator, _) = read([opcode], 0)
-  rewrite =
-    rewrite_for((:push(a), :push(b), operator)) else return not constants.can_fold(opcode, b)
+  rewrite = rewrite_for((:push(a), :push(b), operator, :forward))
+    else return not constants.can_fold(opcode, b)
   constants.can_fold(opcode, b) and rewrite.replacement() == [:push(constants.fold(opcode, a, b))]
 }
 
@@ -114,7 +118,7 @@ pub fn unary_folds_agree(opcode: u8, a: i32) -> Bool {
 
   (operator, _) = read([opcode], 0)
   folded = constants.fold_unary(opcode, a)
-  rewrite = rewrite_for((:push(a), operator, :forward)) else return folded is none
+  rewrite = rewrite_for((:push(a), operator, :forward, :forward)) else return folded is none
   folded is some(value) and rewrite.replacement() == [:push(value)]
 }
 

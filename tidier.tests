@@ -30,7 +30,7 @@ const simple: List<Instruction> = [
   :store(2),
 ]
 
-const phrase_kinds = 13
+const phrase_kinds = 15
 
 fn crowded_program(edit rng: Rng, max_phrases: Size) -> List<u8> {
   favorites = rng.sample(simple, rng.between(1, 8))
@@ -53,6 +53,8 @@ fn crowded_program(edit rng: Rng, max_phrases: Size) -> List<u8> {
       9 => code.extend([push, jump_if])
       10 => code.extend([:jump(near), :label(near)])
       11 => if rng.chance(0.2) { code.extend(long_hole(edit rng)) }
+      12 => code.extend([:swap, if rng.chance(0.5) { :divide } else { :remainder }])
+      13 => code.extend([favorite, :swap, :divide, :drop])
       else => code.extend([jump_if.with_target(near), :jump(far), :label(near)])
     }
   }
@@ -182,6 +184,32 @@ test "every window, across two blocks, and where it only forms after another rew
         code.push(c)
         count += 1
         bytes = List.filled(57 + count % 7, u8(0x32)) + assemble(with_labels(code))
+        expect_plain_answer(bytes, fast.tidy(bytes))
+      }
+    }
+  }
+}
+
+test "a dropped division after a swap, with any two instructions before it or among it" {
+  set_time_limit(120s)
+
+  // Whichever neighbors are kept apart by a label, or by what the window has yet to cancel.
+  spot = each(0..5)
+  late_label: List<Instruction> = [:push(1), :jump_if_zero(3)]
+  hindrances: List<List<Instruction>> = [[], [:negate, :negate], [:label(3)]]
+  hindrance = hindrances[each(0..3)]
+  all = alphabet()
+  var count = 0
+  for a in all {
+    for b in all {
+      before: List<Instruction> = [a, b, :swap, :divide, :drop]
+      among: List<Instruction> = [:load(1), :add, a, :remainder, b]
+      for code in [before, among] {
+        hindered = code[..spot] + hindrance + code[spot..]
+        labeled =
+          with_labels(if hindered.has(:label(3)) { hindered + late_label } else { hindered })
+        count += 1
+        bytes = List.filled(55 + count % 9, u8(0x32)) + assemble(labeled)
         expect_plain_answer(bytes, fast.tidy(bytes))
       }
     }

@@ -134,11 +134,14 @@ pub spec fn is_run_in(
 pub spec fn is_rule(taken: [Instruction], made: [Instruction], next: Label) -> Bool {
   opaque
 
-  end = Instruction.label(next)
-  window = (taken.get(0) else end, taken.get(1) else end, taken.get(2) else end)
-  rewrite_for(window) is some(rewrite)
+  rewrite_for(window_of(taken, next)) is some(rewrite)
     and rewrite.taken == taken.size
     and rewrite.replacement() == made
+}
+
+spec fn window_of(code: [Instruction], next: Label) -> Window {
+  end = Instruction.label(next)
+  (code.get(0) else end, code.get(1) else end, code.get(2) else end, code.get(3) else end)
 }
 
 pub spec fn instructions_in(listing: [Instruction], from: Int, to: Int) -> [Instruction] {

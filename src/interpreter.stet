@@ -197,7 +197,11 @@ pub fn Machine.perform(edit self, instruction: Instruction) -> Effect {
     :add => @combine((a, b) => a + b)
     :subtract => @combine((a, b) => a - b)
     :multiply => @combine((a, b) => a * b)
-    :divide | :remainder if @peek(0) == 0 => return :divided_by_zero
+    :divide | :remainder if @peek(0) == 0 => {
+      _ = (@pop(), @pop())
+      return :divided_by_zero
+    }
+
     :divide => @combine((a, b) => a / b)
     :remainder => @combine((a, b) => a % b)
     :less => @combine((a, b) => Int(a < b))

@@ -134,8 +134,8 @@ spec fn stack_after(instruction: Instruction, state: State) -> Stack {
     :add => rest.pushed(i32.wrap(a + b))
     :subtract => rest.pushed(i32.wrap(a - b))
     :multiply => rest.pushed(i32.wrap(a * b))
-    :divide => if b == 0 { stack } else { rest.pushed(i32.wrap(Int(a) / b)) }
-    :remainder => if b == 0 { stack } else { rest.pushed(i32.wrap(Int(a) % b)) }
+    :divide => if b == 0 { rest } else { rest.pushed(i32.wrap(Int(a) / b)) }
+    :remainder => if b == 0 { rest } else { rest.pushed(i32.wrap(Int(a) % b)) }
     :less => rest.pushed(if a < b { 1 } else { 0 })
     :equal => rest.pushed(if a == b { 1 } else { 0 })
     :negate => stack.popped().pushed(i32.wrap(-Int(b)))

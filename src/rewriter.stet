@@ -21,7 +21,7 @@ import ./progress {
   pair_improves, single_improves, testing_is_rule, triple_improves, unary_folding_is_rule,
   without_label,
 }
-import ./roles { might_end_rule, might_fill_rule }
+import ./roles { is_swapped_division, might_end_rule, might_fill_rule }
 import ./sheet { Sheet, lands_on_label }
 import ./stops { find_stops }
 import ./tape { Tape, origin }
@@ -300,6 +300,7 @@ inline fn Rewriter.drop_division(edit self, divisor: Size, division: Size, last:
   claim @is_after(old self)
   claim @looks_left() <= (old self).looks_left()
 
+  if @code[divisor] == opcodes.swap { return @drop_dividend(@previous(divisor)) }
   if not is_push(@opcode(divisor)) or @pushed_at(divisor) == 0 { return }
   @cancel(divisor, division)
 
@@ -308,6 +309,15 @@ inline fn Rewriter.drop_division(edit self, divisor: Size, division: Size, last:
     pair_improves(was, @sheet(), divisor, division, division + 1)
   } else {
     triple_improves(was, @sheet(), divisor, division, division, last)
+  }
+}
+
+// Takes out the last operator of a dividend that's swapped under its divisor.
+inline fn Rewriter.drop_dividend(edit self, operator: Size) {
+  match @opcode(operator) {
+    opcodes.negate | opcodes.is_zero => @remove(operator)
+    opcodes.add..=opcodes.multiply | opcodes.less | opcodes.equal => @change(operator, opcodes.drop)
+    else => return
   }
 }
 
@@ -657,7 +667,11 @@ inline fn Rewriter.revisit_after(edit self, at: Size) {
   if might_end_rule(first, middle) { @revisit(second) }
 
   third = @next(second)
-  if might_fill_rule(first, middle, @code[third]) { @revisit(third) }
+  if is_swapped_division(middle, @code[third]) {
+    @revisit(@next(third))
+  } else if might_fill_rule(first, middle, @code[third]) {
+    @revisit(third)
+  }
 }
 
 inline fn Rewriter.revisit(edit self, last: Size) {

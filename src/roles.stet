@@ -20,6 +20,11 @@ pub inline fn might_fill_rule(first: u8, before: u8, last: u8) -> Bool {
     != 0
 }
 
+// Whether these are the middle two of a rule that takes four. No rule ends with them.
+pub inline fn is_swapped_division(second: u8, third: u8) -> Bool {
+  second == opcodes.swap and third is opcodes.divide | opcodes.remainder
+}
+
 // Those miss no rule of rules.stet, except the one for unreachable code. That's applied from its
 // jump.
 pub proof fn roles_cover_the_rules(sheet: Sheet, first: Int, before: Int, last: Int) {

@@ -1,4 +1,4 @@
-// The rewrite rules. Each looks at three neighboring instructions, and nothing else.
+// The rewrite rules. Each looks at up to four neighboring instructions, and nothing else.
 // rewriter.stet has the same rules for a tape, and stops.stet and roles.stet know their opcodes.
 //
 // A label is an instruction too, and no rule takes one. So a spot that a branch lands on keeps
@@ -8,25 +8,30 @@ must not panic
 
 import ./instruction { Instruction }
 
-pub const window_size = 3
+pub const window_size = 4
 
-pub type Window = (Instruction, Instruction, Instruction)
+pub type Window = (Instruction, Instruction, Instruction, Instruction)
+
+// The start of a window, which is all that most rules look at.
+type Triple = (Instruction, Instruction, Instruction)
 
 // Replaces the first `taken` instructions of a window with the first `made` of `slots`.
-pub type Rewrite { pub readonly taken: Size, made: Size, slots: [Instruction; 2] }
-  where made <= 2 and made <= taken <= window_size
+pub type Rewrite { pub readonly taken: Size, made: Size, slots: [Instruction; 4] }
+  where made <= taken <= window_size
 
 pub fn Rewrite.replacement(self) -> [Instruction] { @slots[..@made] }
 
 // Returns the rewrite for the start of a window, if any rule has one.
 pub inline fn rewrite_for(window: Window) -> Rewrite? {
-  fold_constants(window)
-    else cancel_shuffles(window)
-    else drop_unused(window)
-    else simplify_branches(window)
+  start = (window.0, window.1, window.2)
+  fold_constants(start)
+    else cancel_shuffles(start)
+    else drop_unused(start)
+    else simplify_branches(start)
+    else drop_unused_dividend(window)
 }
 
-inline fn fold_constants(window: Window) -> Rewrite? {
+inline fn fold_constants(window: Triple) -> Rewrite? {
   match window {
     (:push(a), :push(b), operator) => to_one(3, :push(try fold(operator, a, b)))
     (:push(a), :dup, operator) => to_one(3, :push(try fold(operator, a, a)))
@@ -60,7 +65,7 @@ fn truth(condition: Bool) -> i32 {
   if condition { 1 } else { 0 }
 }
 
-inline fn cancel_shuffles(window: Window) -> Rewrite? {
+inline fn cancel_shuffles(window: Triple) -> Rewrite? {
   match window {
     (:swap, :swap, _) => to_nothing(2)
     (:push(_) | :load(_) | :dup | :over, :drop, _) => to_nothing(2)
@@ -75,7 +80,7 @@ inline fn cancel_shuffles(window: Window) -> Rewrite? {
 
 // An operator whose answer is dropped gives way to a drop for each of its numbers. Those drops then
 // meet whatever made the numbers, so a calculation of any depth goes, from its last operator back.
-inline fn drop_unused(window: Window) -> Rewrite? {
+inline fn drop_unused(window: Triple) -> Rewrite? {
   match window {
     (:negate | :is_zero, :drop, _) => to_one(2, :drop)
     (:add | :subtract | :multiply | :less | :equal, :drop, _) => to_two(2, :drop, :drop)
@@ -86,7 +91,23 @@ inline fn drop_unused(window: Window) -> Rewrite? {
   }
 }
 
-inline fn simplify_branches(window: Window) -> Rewrite? {
+// If a quotient is dropped, any dividend will do. So one that's swapped under its divisor gives up
+// its operators too. Once it's just a push or a load, the swap goes, and the rules above can see
+// the divisor.
+inline fn drop_unused_dividend(window: Window) -> Rewrite? {
+  (operator, :swap, :divide | :remainder, :drop) = window else return none
+  match operator {
+    :negate | :is_zero => Rewrite { taken: 4, made: 3, slots: [:swap, window.2, :drop, :drop] }
+    :add | :subtract | :multiply | :less | :equal => Rewrite {
+      taken: 4,
+      made: 4,
+      slots: [:drop, :swap, window.2, :drop],
+    }
+    else => none
+  }
+}
+
+inline fn simplify_branches(window: Triple) -> Rewrite? {
   match window {
     (:push(0), :jump_if_zero(to), _) => to_one(2, :jump(to))
     (:push(0), :jump_if_not_zero(_), _) | (:push(_), :jump_if_zero(_), _) => to_nothing(2)
@@ -112,14 +133,14 @@ inline fn simplify_branches(window: Window) -> Rewrite? {
 
 type Taken = Int where 1 <= it <= window_size
 
-fn to_nothing(taken: Taken) -> Rewrite { Rewrite { taken, made: 0, slots: [:drop, :drop] } }
+fn to_nothing(taken: Taken) -> Rewrite { Rewrite { taken, made: 0, slots: [:drop; 4] } }
 
 fn to_one(taken: Taken, only: Instruction) -> Rewrite {
-  Rewrite { taken, made: 1, slots: [only, :drop] }
+  Rewrite { taken, made: 1, slots: [only, :drop, :drop, :drop] }
 }
 
 fn to_two(taken: Taken, first: Instruction, second: Instruction) -> Rewrite {
   require taken >= 2
 
-  Rewrite { taken, made: 2, slots: [first, second] }
+  Rewrite { taken, made: 2, slots: [first, second, :drop, :drop] }
 }

@@ -88,7 +88,8 @@ fn Slider.slide(edit self) {
 fn Slider.window_at(edit self, start: NodeId) -> Window {
   second = @nodes[start].next
   third = @nodes[second].next
-  (@instruction_at(start), @instruction_at(second), @instruction_at(third))
+  fourth = @nodes[third].next
+  (@instruction_at(start), @instruction_at(second), @instruction_at(third), @instruction_at(fourth))
 }
 
 // Returns a node's instruction, after bringing its target up to date if it's a branch.

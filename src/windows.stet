@@ -27,14 +27,15 @@ spec fn seen_at(sheet: Sheet, at: Int) -> Instruction {
 }
 
 spec fn matches(first: Instruction, second: Instruction, third: Instruction) -> Bool {
-  rewrite_for((first, second, third)) is not none
+  rewrite_for((first, second, third, :forward)) is not none
 }
 
 // Those two cover every match: a rule for a pair wins whatever follows it, and no rule starts at a
 // label or looks past one.
 pub proof fn windows_read_backward(first: Instruction, second: Instruction, third: Instruction) {
   claim if matches(first, second, :forward) or second is :label(_) {
-    rewrite_for((first, second, third)) == rewrite_for((first, second, :forward))
+    rewrite_for((first, second, third, :forward))
+      == rewrite_for((first, second, :forward, :forward))
   }
 
   claim if first is :label(_) { not matches(first, second, third) }
@@ -48,5 +49,6 @@ pub proof fn commands_are_walls(opcode: u8, other: Instruction, another: Instruc
   spec command = instruction_for(opcode, 0, 0, 0)
   claim not matches(command, other, another)
   claim matches(other, command, another) == (other is :jump(_))
-  claim rewrite_for((other, another, command)) == rewrite_for((other, another, :forward))
+  claim rewrite_for((other, another, command, :forward))
+    == rewrite_for((other, another, :forward, :forward))
 }

@@ -9,6 +9,7 @@ type Shape =
   | nested_sums
   | nested_shuffles
   | unused_sum
+  | unused_dividend
   | nested_empty_ifs
   | forward_chain
   | backward_chain
@@ -77,6 +78,13 @@ fn program_of(shape: Shape, size: Size) -> (List<Instruction>, Int) {
       code.grow_by(half, :add)
       code.push(:drop)
       (code, 1)  // One number was already on the stack.
+    }
+
+    :unused_dividend => {
+      code.extend([:push(4), :load(0)])
+      for _ in 0..size / 3 { code.extend([:load(1), :add, :negate]) }
+      code.extend([:swap, :divide, :drop])
+      (code, 0)
     }
 
     // Each `if` is only empty once the condition of the one inside it has gone.

@@ -25,7 +25,8 @@ fn rewrite_at(edit code: List<Instruction>, edit origins: List<Int>, at: Size) -
     return true
   }
 
-  window = (code[at], code.get(at + 1) else end, code.get(at + 2) else end)
+  window =
+    (code[at], code.get(at + 1) else end, code.get(at + 2) else end, code.get(at + 3) else end)
   rewrite = rewrite_for(window) else return false
   made = sources(window, rewrite.taken, rewrite.replacement().size).map(slot => origins[at + slot])
   origins = origins[..at] + made + origins[at + rewrite.taken..]
@@ -36,7 +37,8 @@ fn rewrite_at(edit code: List<Instruction>, edit origins: List<Int>, at: Size) -
 // Which of a window's instructions each one of its replacement stands for.
 fn sources(window: Window, taken: Size, made: Size) -> List<Int> {
   if made == 0 { return [] }
-  match window {
+  if taken == 4 { return copy [0, 1, 2, 3][4 - made..] }  // A dividend's operator may leave a drop.
+  match (window.0, window.1, window.2) {
     (:push(_) | :load(_), _, :swap) if made == 2 => [1, 0]
     (:swap, :drop, :drop) => [1, 2]
     (_, :drop, _) if made == 2 => [0, 1]  // The operator that went, and then the drop.

@@ -44,11 +44,7 @@ proof fn rule_is_silent(taken: [Instruction], made: [Instruction], end: Label, s
 
   claim is_silent(taken, state) and is_silent(made, state)
 
-  label = Instruction.label(end)
-  window_is_silent(
-    (taken.get(0) else label, taken.get(1) else label, taken.get(2) else label),
-    state,
-  )
+  window_is_silent(window_of(taken, end), state)
 }
 
 // Whether a run makes a visit before it leaves a stretch that ends at `to`.

@@ -33,12 +33,7 @@ proof fn rule_runs_alike(taken: [Instruction], made: [Instruction], end: Label, 
   claim run_all(taken, state, end) == run_all(made, state, end)
 
   runs_as_three(made, state, end)
-  label = Instruction.label(end)
-  window_runs_alike(
-    (taken.get(0) else label, taken.get(1) else label, taken.get(2) else label),
-    end,
-    state,
-  )
+  window_runs_alike(window_of(taken, end), end, state)
 }
 
 proof fn window_runs_alike(window: Window, end: Label, state: State) {
