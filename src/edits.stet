@@ -89,7 +89,8 @@ pub spec fn is_rewritten(before: [Instruction], after: [Instruction], from: Int,
 }
 
 // Whether each instruction of a stretch has the origin of a different one that would have been run
-// there, and no other origin has changed.
+// there, and no other origin has changed. The rule that takes four may stop at its division, so it
+// leaves every origin as it was, and all but its first instruction.
 pub spec fn inherits(
   before: [Instruction],
   origins: [Position],
@@ -99,6 +100,10 @@ pub spec fn inherits(
   to: Int,
 ) -> Bool {
   differ_only_in(before, after, from, to)
+    and (instructions_in(before, from, to).size <= 3
+      or (new_origins == origins
+        and differ_only_in(before, after, from, from + 1)
+        and before[from] != gap))
     and (every at in 0..after.size + 1 {
       from <= at < to or origin_at(new_origins, at) == origin_at(origins, at)
     })

@@ -299,7 +299,7 @@ pub spec fn are_sound(before: Sheet, after: Sheet) -> Bool {
     and after.code.size == before.code.size
 }
 
-// In these three, a rule has taken that many instructions, and only a hole follows them up to
+// In these four, a rule has taken that many instructions, and only a hole follows them up to
 // `end`.
 pub proof fn single_improves(before: Sheet, after: Sheet, only: Int, end: Int) {
   require are_sound(before, after), before.has(only), are_neighbors(before, only, end)
@@ -406,6 +406,41 @@ pub proof fn triple_improves(
   skips_gaps(was, first, second, last)
   skips_gaps(now, first, moved, last)
   prove instructions_in(was, first, last + 1) == [was[first], was[second], was[last]]
+  rule_improves(before, after, first, last + 1)
+}
+
+// Only the first instruction has changed.
+pub proof fn quadruple_improves(
+  before: Sheet,
+  after: Sheet,
+  first: Int,
+  second: Int,
+  third: Int,
+  last: Int,
+) {
+  require are_sound(before, after),
+    are_joined(before, first, second),
+    are_joined(before, second, third),
+    are_joined(before, third, last)
+
+  spec (was, now) = (before.listing(), after.listing())
+  spec kept = [was[second], was[third], was[last]]
+
+  require now == was.with_item_at(first, now[first])
+  require is_rule([was[first]] + kept, without_gap(now[first]) + kept, u32(last + 1))
+
+  claim improves(before, after)
+  claim every origins: List<Position> { descends(was, origins, now, origins) } by {
+    first_descends(was, now, origins, first, last + 1)
+  }
+
+  rule_takes_instructions([was[first]] + kept, without_gap(now[first]) + kept, u32(last + 1))
+  skips_gaps(was, second, third, last)
+  skips_gaps(now, second, third, last)
+  skips_gap(was, first, second, last + 1)
+  skips_gap(now, first, second, last + 1)
+  prove instructions_in(was, first, last + 1) == [was[first]] + kept
+  prove instructions_in(now, first, last + 1) == without_gap(now[first]) + kept
   rule_improves(before, after, first, last + 1)
 }
 

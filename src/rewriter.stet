@@ -18,8 +18,8 @@ import ./progress {
   discarding, discarding_is_sound, dropping_unreached_is_rule, editing_is_sound, exchanging_is_rule,
   folding_is_rule, follows, follows_on, forgetting, forgetting_is_sound, going_nowhere_is_rule,
   hopping_is_rule, improves, is_replaced, is_same_outside, loses_branch, merging, merging_improves,
-  pair_improves, single_improves, testing_is_rule, triple_improves, unary_folding_is_rule,
-  without_label,
+  pair_improves, quadruple_improves, single_improves, testing_is_rule, triple_improves,
+  unary_folding_is_rule, without_label,
 }
 import ./roles { is_swapped_division, might_end_rule, might_fill_rule }
 import ./sheet { Sheet, lands_on_label }
@@ -300,7 +300,7 @@ inline fn Rewriter.drop_division(edit self, divisor: Size, division: Size, last:
   claim @is_after(old self)
   claim @looks_left() <= (old self).looks_left()
 
-  if @code[divisor] == opcodes.swap { return @drop_dividend(@previous(divisor)) }
+  if @code[divisor] == opcodes.swap { return @drop_dividend(divisor, division, last) }
   if not is_push(@opcode(divisor)) or @pushed_at(divisor) == 0 { return }
   @cancel(divisor, division)
 
@@ -313,12 +313,25 @@ inline fn Rewriter.drop_division(edit self, divisor: Size, division: Size, last:
 }
 
 // Takes out the last operator of a dividend that's swapped under its divisor.
-inline fn Rewriter.drop_dividend(edit self, operator: Size) {
+inline fn Rewriter.drop_dividend(edit self, swap: Size, division: Size, last: Size) {
+  spec was = (old self).sheet()
+  proved require was.is_sound() and was.byte(swap) == opcodes.swap
+  proved require are_joined(was, swap, division) and are_joined(was, division, last)
+  proved require was.item(division) is :divide | :remainder and was.item(last) == :drop
+
+  claim never panics except ["deep recursion"]
+  claim terminates
+  claim @is_after(old self)
+  claim @looks_left() <= (old self).looks_left()
+
+  operator = @previous(swap)
   match @opcode(operator) {
     opcodes.negate | opcodes.is_zero => @remove(operator)
     opcodes.add..=opcodes.multiply | opcodes.less | opcodes.equal => @change(operator, opcodes.drop)
     else => return
   }
+
+  proof quadruple_improves(was, @sheet(), operator, swap, division, last)
 }
 
 inline fn Rewriter.at_conditional(edit self, before: Size, last: Size) {

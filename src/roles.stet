@@ -5,14 +5,14 @@ part proofs/roles
 
 import ./opcodes
 import ./sheet { Sheet, lands_on_label }
-import ./windows { pair_matches, triple_matches }
+import ./windows { pair_matches, quadruple_matches, triple_matches }
 
 // Whether a rule might end with these two opcodes.
 pub inline fn might_end_rule(before: u8, last: u8) -> Bool {
   roles_by_opcode[before].second_last & roles_by_opcode[last].last != 0
 }
 
-// Whether a rule might take these three.
+// Whether a rule might take these three, or end with them.
 pub inline fn might_fill_rule(first: u8, before: u8, last: u8) -> Bool {
   roles_by_opcode[first].third_last
       & roles_by_opcode[before].second_last
@@ -37,13 +37,26 @@ pub proof fn roles_cover_the_rules(sheet: Sheet, first: Int, before: Int, last: 
   }
 
   claim if triple_matches(sheet, first, before, last) {
-    might_end_rule(b, c) and might_fill_rule(a, b, c)
+    might_end_rule(b, c) and might_fill_rule(a, b, c) and not is_swapped_division(b, c)
   }
 
   table_is_right(a)
   table_is_right(b)
   table_is_right(c)
   if triple_matches(sheet, first, before, last) { triple_shares_rule(sheet, first, before, last) }
+}
+
+// Nor do they miss a rule that takes four, whichever two of those have become neighbors.
+pub proof fn roles_cover_long_rules(sheet: Sheet, first: Int, second: Int, third: Int, last: Int) {
+  require sheet.is_sound(), quadruple_matches(sheet, first, second, third, last)
+
+  spec (b, c, d) = (sheet.byte(second), sheet.byte(third), sheet.byte(last))
+  claim is_swapped_division(b, c) and might_end_rule(c, d)
+  claim might_fill_rule(b, c, d) and not is_swapped_division(c, d)
+
+  table_is_right(b)
+  table_is_right(c)
+  table_is_right(d)
 }
 
 // A set of rules, which are grouped by their last instruction.

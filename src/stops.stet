@@ -9,7 +9,7 @@ import ./meaning { byte_at, value_at }
 import ./opcodes
 import ./sheet { Sheet }
 import ./tape { origin }
-import ./windows { pair_matches, triple_matches }
+import ./windows { pair_matches, quadruple_matches, triple_matches }
 
 // Returns a mask for each block. A needless stop only costs time, but a missing one loses a
 // rewrite.
@@ -51,9 +51,11 @@ pub spec fn needs_stop(sheet: Sheet, last: Int) -> Bool {
   opaque
 
   before = sheet.previous(last)
+  earlier = sheet.previous(before)
   is_covered = sheet.opcode(before) != opcodes.jump or (last == before + 5 and sheet.is_unmerged())
   (pair_matches(sheet, before, last) and is_covered)
-    or triple_matches(sheet, sheet.previous(before), before, last)
+    or triple_matches(sheet, earlier, before, last)
+    or quadruple_matches(sheet, sheet.previous(earlier), earlier, before, last)
 }
 
 // The window goes on from a jump to whatever follows it.

@@ -30,7 +30,7 @@ spec fn are_silent(
 spec fn is_command(item: Instruction) -> Bool { item is :forward | :turn | :pen_up | :pen_down }
 
 proof fn window_is_silent(window: Window, state: State) {
-  claim if rewrite_for(window) is some(rewrite) {
+  claim if rewrite_for(window) is some(rewrite) and rewrite.taken <= 3 {
     made = rewrite.replacement()
     second = if rewrite.taken > 1 { window.1 } else { gap }
     third = if rewrite.taken > 2 { window.2 } else { gap }
@@ -40,7 +40,7 @@ proof fn window_is_silent(window: Window, state: State) {
 }
 
 proof fn rule_is_silent(taken: [Instruction], made: [Instruction], end: Label, state: State) {
-  require is_rule(taken, made, end)
+  require is_rule(taken, made, end), taken.size <= 3
 
   claim is_silent(taken, state) and is_silent(made, state)
 
@@ -126,6 +126,86 @@ proof fn silent_stretch_visits(
   }
 }
 
+proof fn alike_stretches_visit(
+  before: [Instruction],
+  after: [Instruction],
+  origins: [Position],
+  spot: Spot,
+  other: State,
+  to: Int,
+  visit: Visit,
+) {
+  require 0 <= spot.at <= to <= before.size, before.size == after.size
+  require every at in spot.at..to { before[at] == after[at] }
+  require go_alike(instructions_in(before, spot.at, to), spot.state, other)
+  decreases to - spot.at
+
+  claim visits_before(before, origins, spot, to, visit)
+    == visits_before(after, origins, Spot { ..spot, state: other }, to, visit)
+
+  if spot.at == to { return }
+  (item, rest) = (before[spot.at], instructions_in(before, spot.at + 1, to))
+  prove ([item] + rest)[1..] == rest
+  next = Spot { at: spot.at + 1, state: state_after(item, spot.state) }
+  alike_stretches_visit(before, after, origins, next, state_after(item, other), to, visit)
+}
+
+proof fn same_stretch(before: [Instruction], after: [Instruction], from: Int, to: Int) {
+  require 0 <= from <= to <= before.size, before.size == after.size
+  require every at in from..to { before[at] == after[at] }
+  decreases to - from
+
+  claim instructions_in(after, from, to) == instructions_in(before, from, to)
+
+  if from < to { same_stretch(before, after, from + 1, to) }
+}
+
+proof fn rest_goes_alike(before: [Instruction], after: [Instruction], spot: Spot, to: Int) {
+  spec (from, state) = (spot.at, spot.state)
+
+  require is_rewritten(before, after, from, to), instructions_in(before, from, to).size > 3
+  require differ_only_in(before, after, from, from + 1), before[from] != gap
+
+  spec (first, second) = (state_after(before[from], state), state_after(after[from], state))
+  claim after[from] == left_of(before[from]) and exit_of(before[from], state) == :onward
+  claim first.commands == state.commands
+    and go_alike(instructions_in(before, from + 1, to), first, second)
+
+  (taken, made) = (instructions_in(before, from, to), instructions_in(after, from, to))
+  rest = instructions_in(before, from + 1, to)
+  same_stretch(before, after, from + 1, to)
+  prove taken[0] == before[from] and taken[1..] == rest
+  prove made == without_gap(after[from]) + rest
+  dividend_is_unseen(taken, made, u32(to), state)
+}
+
+proof fn stretch_visit_descends(
+  before: [Instruction],
+  origins: [Position],
+  after: [Instruction],
+  new_origins: [Position],
+  spot: Spot,
+  to: Int,
+  visit: Visit,
+) {
+  require is_rewritten(before, after, spot.at, to),
+    inherits(before, origins, after, new_origins, spot.at, to),
+    visits_before(after, new_origins, spot, to, visit)
+
+  claim visits_before(before, origins, spot, to, visit)
+
+  (taken, made) = (instructions_in(before, spot.at, to), instructions_in(after, spot.at, to))
+  if taken.size <= 3 {
+    rule_is_silent(taken, made, u32(to), spot.state)
+    silent_stretch_visits(after, new_origins, spot, to, visit)
+    silent_stretch_visits(before, origins, spot, to, visit)
+  } else {
+    rest_goes_alike(before, after, spot, to)
+    other = step(after, spot).state
+    alike_stretches_visit(before, after, origins, step(before, spot), other, to, visit)
+  }
+}
+
 proof fn rewritten_run_descends(
   before: [Instruction],
   origins: [Position],
@@ -168,9 +248,7 @@ proof fn rewritten_run_descends(
   stretch_keeps_visits(before, origins, spot, to, visit, steps)
   stretch_keeps_visits(after, new_origins, spot, to, visit, steps)
   if visits_before(after, new_origins, spot, to, visit) {
-    rule_is_silent(taken, made, u32(to), spot.state)
-    silent_stretch_visits(after, new_origins, spot, to, visit)
-    silent_stretch_visits(before, origins, spot, to, visit)
+    stretch_visit_descends(before, origins, after, new_origins, spot, to, visit)
   } else {
     stretch_keeps_outcomes(before, spot, to, :begins_with([]), 0)  // This says where it can exit.
     rewritten_run_descends(

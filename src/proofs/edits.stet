@@ -32,12 +32,68 @@ proof fn rule_runs_alike(taken: [Instruction], made: [Instruction], end: Label, 
 
   claim run_all(taken, state, end) == run_all(made, state, end)
 
-  runs_as_three(made, state, end)
-  window_runs_alike(window_of(taken, end), end, state)
+  if taken.size > 3 {
+    dividend_is_unseen(taken, made, end, state)
+  } else {
+    runs_as_three(made, state, end)
+    window_runs_alike(window_of(taken, end), end, state)
+  }
+}
+
+// Whether some instructions give the same commands, and go the same way, from either state.
+spec fn go_alike(code: [Instruction], first: State, second: State) -> Bool {
+  if first.commands != second.commands { return false }
+  if code.size == 0 { return true }
+  exit_of(code[0], first) == exit_of(code[0], second)
+    and go_alike(code[1..], state_after(code[0], first), state_after(code[0], second))
+}
+
+// What the rule that takes four leaves in place of the first.
+spec fn left_of(operator: Instruction) -> Instruction {
+  if operator is :negate | :is_zero { gap } else { :drop }
+}
+
+proof fn dividend_is_unseen(taken: [Instruction], made: [Instruction], end: Label, state: State) {
+  require is_rule(taken, made, end), taken.size > 3
+
+  spec (operator, left) = (taken[0], left_of(taken[0]))
+  spec (first, second) = (state_after(operator, state), state_after(left, state))
+  claim taken.size == 4 and made == without_gap(left) + taken[1..]
+  claim exit_of(operator, state) == :onward and first.commands == state.commands
+  claim go_alike(taken[1..], first, second)
+  claim run_all(taken, state, end) == run_all(made, state, end)
+
+  prove taken[1..] == [:swap, taken[2], :drop] and taken[2] is :divide | :remainder
+  prove operator is :add | :subtract | :multiply | :less | :equal | :negate | :is_zero
+  prove made == without_gap(left) + taken[1..]
+  prove differ_at_top(first, second) by { cases operator }
+  quotient_is_unseen(taken[2], first, second, end)
+}
+
+spec fn differ_at_top(first: State, second: State) -> Bool {
+  first.stack.popped() == second.stack.popped()
+    and first.variables == second.variables
+    and first.commands == second.commands
+}
+
+proof fn quotient_is_unseen(division: Instruction, first: State, second: State, end: Int) {
+  require division is :divide | :remainder, differ_at_top(first, second)
+
+  spec code = [Instruction.swap, division, :drop]
+  claim go_alike(code, first, second) and run_all(code, first, end) == run_all(code, second, end)
+
+  (a, b) = (state_after(:swap, first), state_after(:swap, second))
+  prove a.stack.top() == b.stack.top() and a.stack.popped().popped() == b.stack.popped().popped()
+  (c, d) = (state_after(division, a), state_after(division, b))
+  prove differ_at_top(c, d) and (a.stack.top() != 0 or c == d)
+  prove state_after(:drop, c) == state_after(:drop, d)
+  runs_as_three(code, first, end)
+  runs_as_three(code, second, end)
 }
 
 proof fn window_runs_alike(window: Window, end: Label, state: State) {
   claim if rewrite_for(window) is some(rewrite)
+      and rewrite.taken <= 3
       and (rewrite.taken > 1 or window.1 == :label(end))
       and (rewrite.taken > 2 or window.2 == :label(end)) {
     made = rewrite.replacement()
