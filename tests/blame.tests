@@ -1,6 +1,6 @@
 // Judges origins by running both programs. It knows nothing of the rules.
 
-import tidier { Tidied }
+import tidier { Tidied, run }
 import /src/instruction { Command, read }
 import /src/interpreter { Machine }
 
@@ -40,6 +40,26 @@ fn visits_of(bytes: [u8], max_steps: Size) -> List<Visit> {
   }
 
   visits
+}
+
+// Returns how often a run gets to each position, and to the end.
+pub fn times_run(bytes: [u8], max_steps: Size) -> List<Int> {
+  var times = List.filled(bytes.size + 1, 0)
+  for visit in visits_of(bytes, max_steps) { times[visit.at] += 1 }
+  times
+}
+
+// In a run that ends, all but an unconditional jump is run just as often as its origin.
+pub fn expect_no_missed_pause(bytes: [u8], tidied: Tidied) {
+  original = run(bytes, 1000)
+  if original.ending == :out_of_steps { return }
+
+  steps = original.steps + 1  // The end takes a visit too.
+  (before, after) = (times_run(bytes, steps), times_run(tidied.bytes, steps))
+  for at in starts_of(tidied.bytes) {
+    origin = tidied.origin_of(at) else panic("each instruction has an origin")
+    expect after[at] == before[origin] or tidied.bytes.get(at) == 0x40
+  }
 }
 
 pub fn expect_true_origins(bytes: [u8], tidied: Tidied) {

@@ -3,7 +3,7 @@
 import random { Rng }
 import tidier { Instruction, assemble, disassemble, run, tidy, tidy_with_origins }
 import /bench/editor { naive_program }
-import ./blame { expect_true_origins, starts_of }
+import ./blame { expect_no_missed_pause, expect_true_origins, starts_of }
 import ./plain { plain_tidy }
 
 const numbers: List<i32> = [
@@ -123,6 +123,7 @@ fn expect_tidied_well(before: [u8]) {
   tidied = tidy_with_origins(before)
   expect tidied.bytes == after
   expect_true_origins(before, tidied)
+  expect_no_missed_pause(before, tidied)
 
   // Each instruction comes from the same one as in the plain tidier.
   (old_starts, new_starts) = (starts_of(before), starts_of(after))
@@ -168,6 +169,18 @@ test "every window of straight code" {
   for a in all {
     for b in all {
       for c in all { expect_tidied_well(assemble(observed([a, b, c]))) }
+    }
+  }
+}
+
+test "a swapped division that's dropped, after any three instructions" {
+  set_time_limit(120s)
+  all = simple[..14] + [Instruction.load(0), :push(0), :push(-7)]
+  for a in all {
+    for b in all {
+      for c in all {
+        expect_tidied_well(assemble(observed([a, b, c, :swap, :divide, :drop])))
+      }
     }
   }
 }
