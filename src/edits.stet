@@ -1,6 +1,6 @@
 // The edits that a tidier makes to a listing. None of them changes what the whole program does.
 
-part proofs/edits, proofs/edit_visits
+part proofs/edits, proofs/edit_visits, proofs/edit_pauses
 
 import ./blocks { Position }
 import ./instruction { Instruction, Label }
@@ -12,6 +12,10 @@ import ./meaning {
   Outcome, Spot, State, Steps, act_alike, exit_of, gap, gap_keeps_outcomes, is_followed, is_gap,
   leads_to, performed, shows_after, state_after, stays_shown, step, step_keeps_outcomes,
   target_is_only_a_place, top_goes_back,
+}
+import ./pauses {
+  Tally, can_pause, gap_keeps_tally, is_pause, keeps_pauses, keeps_tally, spare_step_keeps_tally,
+  stands_for, step_keeps_tally, tallies, tallies_within,
 }
 import ./rules { Window, rewrite_for }
 import ./runs { Visit }
@@ -53,6 +57,10 @@ pub proof fn rewriting_descends(
     inherits(before, origins, after, new_origins, from, to)
 
   claim descends(before, origins, after, new_origins)
+
+  if are_distinct(before, origins) {
+    rewriting_keeps_pauses(before, origins, after, new_origins, from, to)
+  }
 
   prove every state: State {
     every visit: Visit {
@@ -220,6 +228,10 @@ pub proof fn threading_descends(
   require is_redirected(before, after, label, other), leads_on(before, label, next, other)
 
   claim descends(before, origins, after, origins)
+
+  if are_distinct(before, origins) {
+    threading_keeps_pauses(before, after, origins, label, next, other)
+  }
 
   prove every state: State {
     every visit: Visit {

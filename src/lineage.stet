@@ -7,10 +7,11 @@ import ./blocks { Position }
 import ./format { is_boundary, is_program, size_for, steps_over }
 import ./instruction { Instruction }
 import ./meaning { Spot, State, Steps, gap, is_gap, listing_of, spot_after, step }
+import ./pauses { keeps_pauses, pauses_carry }
 import ./runs { Visit, makes_visit, visit_after, visit_between }
 
 // Whether every instruction of `after` has the origin of a different one of `before`, and a run
-// only visits an origin where `before` makes the same visit.
+// only visits an origin where `before` makes the same visit. No pause is missed either.
 pub spec fn descends(
   before: [Instruction],
   origins: [Position],
@@ -23,6 +24,7 @@ pub spec fn descends(
     and are_among(after, new_origins, before, origins)
     and (not are_distinct(before, origins) or are_distinct(after, new_origins))
     and visits_no_more(after, new_origins, before, origins)
+    and (not are_distinct(before, origins) or keeps_pauses(before, origins, after, new_origins))
 }
 
 // Where origins aren't kept, they all count as 0.

@@ -12,6 +12,10 @@ import ./meaning {
   Outcome, Spot, State, Steps, act_alike, gap, is_followed, leads_to, shows_after, step,
   step_keeps_outcomes,
 }
+import ./pauses {
+  Tally, can_pause, is_pause, keeps_pauses, keeps_tally, spare_step_keeps_tally, step_keeps_tally,
+  tallies, tallies_within,
+}
 import ./runs { Visit }
 
 // Whether `after` is `before` without some of its gaps. `places` says where each spot has gone,
@@ -107,4 +111,5 @@ pub proof fn moving_descends(
 
   origins_move_forward(before, origins, after, new_origins, places)
   origins_move_back(before, origins, after, new_origins, places)
+  moving_keeps_pauses(before, origins, after, new_origins, places)
 }

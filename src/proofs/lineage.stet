@@ -12,6 +12,8 @@ pub proof fn descent_carries(
   require descends(second, second_origins, third, third_origins)
 
   claim descends(first, first_origins, third, third_origins)
+
+  pauses_carry(first, first_origins, second, second_origins, third, third_origins)
 }
 
 pub proof fn one_more_step_is_spare(

@@ -150,3 +150,97 @@ proof fn origins_move_back(
     place_has_a_spot(before, after, places, place, before.size)
   }
 }
+
+proof fn moved_run_tallies(
+  before: [Instruction],
+  origins: [Position],
+  after: [Instruction],
+  new_origins: [Position],
+  places: [Int],
+  spot: Spot,
+  tally: Tally,
+  steps: Int,
+) {
+  require is_moved(before, after, places),
+    are_moved(before, origins, new_origins, places),
+    -1 <= spot.at <= before.size
+  decreases (max(steps, 0), before.size - spot.at)
+
+  spec moved = moved_spot(spot, places)
+  claim if tallies_within(before, origins, spot, tally, steps) {
+    tallies(after, new_origins, moved, tally)
+  }
+
+  claim if tallies_within(after, new_origins, moved, tally, steps) {
+    tallies(before, origins, spot, tally)
+  }
+
+  step_keeps_tally(before, origins, spot, tally)
+  step_keeps_tally(after, new_origins, moved, tally)
+  if not 0 <= spot.at < before.size { return }
+  (next, left) = (step(before, spot), tally.past(before, origins, spot.at))
+  if places[spot.at + 1] == places[spot.at] {
+    spare_step_keeps_tally(before, origins, next, tally, steps)
+    moved_run_tallies(before, origins, after, new_origins, places, next, tally, steps)
+  } else if steps > 0 {
+    prove step(after, moved) == moved_spot(next, places)
+    prove left == tally.past(after, new_origins, moved.at)
+    moved_run_tallies(before, origins, after, new_origins, places, next, left, steps - 1)
+  }
+}
+
+proof fn pause_moves(
+  before: [Instruction],
+  origins: [Position],
+  after: [Instruction],
+  new_origins: [Position],
+  places: [Int],
+  origin: Int,
+) {
+  require is_moved(before, after, places), are_moved(before, origins, new_origins, places)
+
+  claim can_pause(before, origins, origin) == can_pause(after, new_origins, origin)
+
+  prove every at in 0..before.size {
+    if is_pause(before, origins, at, origin) { is_pause(after, new_origins, places[at], origin) }
+  }
+
+  prove every place in 0..after.size {
+    if is_pause(after, new_origins, place, origin) {
+      is_pause(before, origins, spot_for(places, place, before.size), origin)
+    }
+  } by {
+    place_has_a_spot(before, after, places, place, before.size)
+  }
+}
+
+proof fn moving_keeps_pauses(
+  before: [Instruction],
+  origins: [Position],
+  after: [Instruction],
+  new_origins: [Position],
+  places: [Int],
+) {
+  require is_moved(before, after, places), are_moved(before, origins, new_origins, places)
+
+  claim keeps_pauses(before, origins, after, new_origins)
+    and keeps_pauses(after, new_origins, before, origins)
+
+  prove every state: State {
+    every tally: Tally {
+      keeps_tally(before, origins, after, new_origins, state, tally)
+        and keeps_tally(after, new_origins, before, origins, state, tally)
+    }
+  } by {
+    start = Spot { at: 0, state }
+    pause_moves(before, origins, after, new_origins, places, tally.origin)
+    prove every steps: Steps {
+      (not tallies_within(before, origins, start, tally, steps.count)
+          or tallies(after, new_origins, start, tally))
+        and (not tallies_within(after, new_origins, start, tally, steps.count)
+          or tallies(before, origins, start, tally))
+    } by {
+      moved_run_tallies(before, origins, after, new_origins, places, start, tally, steps.count)
+    }
+  }
+}
