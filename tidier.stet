@@ -60,6 +60,7 @@ pub fn tidy_with_origins(bytes: [u8]) -> Tidied fails Invalid {
   claim if succeeds { is_program(result.bytes) and result.bytes.size <= bytes.size }
   claim if succeeds { act_alike(listing_of(bytes), listing_of(result.bytes)) }
   claim if succeeds { result.is_mapped_to(bytes) and result.is_true_to(bytes) }
+  claim if succeeds { result.misses_no_pause(bytes) }
   claim never panics except ["deep recursion"]
   claim terminates
 

@@ -4,11 +4,14 @@
 part proofs/lineage
 
 import ./blocks { Position }
-import ./format { is_boundary, is_program, size_for, steps_over }
+import ./format { is_boundary, is_program, is_start, size_for, steps_over }
 import ./instruction { Instruction }
 import ./meaning { Spot, State, Steps, gap, is_gap, listing_of, spot_after, step }
-import ./pauses { keeps_pauses, pauses_carry }
-import ./runs { Visit, makes_visit, visit_after, visit_between }
+import ./pauses {
+  Tally, can_pause, gap_keeps_tally, is_pause, keeps_pauses, keeps_tally, pauses_carry, stands_for,
+  step_keeps_tally, tallies, tally_is_unique,
+}
+import ./runs { Visit, has_ended, makes_visit, run_as_often, times_run, visit_after, visit_between }
 
 // Whether every instruction of `after` has the origin of a different one of `before`, and a run
 // only visits an origin where `before` makes the same visit. No pause is missed either.

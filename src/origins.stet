@@ -8,19 +8,19 @@ part proofs/origins
 
 import ./blocks { Position, nowhere }
 import ./fast { can_replace }
-import ./format { is_boundary, is_program }
+import ./format { is_boundary, is_program, is_start }
 import ./instruction { max_program_size }
 import ./interpreter {
   Trace, draws_line, first_spot, is_drawn_from, visit_draws_line, visit_stops_run,
 }
 import ./lineage {
   are_among, are_distinct, boundaries_are_visitable, descends, descent_carries, is_made,
-  is_visitable, own_origins, visit_is_traced,
+  is_visitable, own_origins, pause_is_kept, visit_is_traced,
 }
 import ./meaning { State, Steps, likeness_carries, listing_of }
 import ./packer { pack_with_origins }
 import ./rewriter { rewrite }
-import ./runs { Visit, makes_visit, visit_after }
+import ./runs { Visit, makes_visit, run_as_often, visit_after }
 import ./tape { Tape }
 
 pub type Tidied {
@@ -77,6 +77,16 @@ pub spec fn Tidied.is_true_to(self, original: [u8]) -> Bool {
   }
 }
 
+// Whether each tidied instruction but an unconditional jump is run just as often as its origin,
+// once both runs have ended.
+pub spec fn Tidied.misses_no_pause(self, original: [u8]) -> Bool {
+  every at in 0..@bytes.size {
+    if is_start(@bytes, at) and @bytes[at] != 0x40 {
+      @origin_of(at) is some(origin) and run_as_often(@bytes, at, original, origin)
+    }
+  }
+}
+
 // Whether a tidied run's positions lead back to the original's, for each line that both have drawn,
 // and for where they stopped if both have ended.
 pub spec fn Tidied.leads_back(self, run: Trace, original: Trace) -> Bool {
@@ -93,6 +103,7 @@ pub fn tidy(bytes: [u8]) -> Tidied? {
   claim (result is not none) == is_program(bytes)
   claim if result is some(tidied) { can_replace(tidied.bytes, bytes) }
   claim if result is some(tidied) { tidied.is_mapped_to(bytes) and tidied.is_true_to(bytes) }
+  claim if result is some(tidied) { tidied.misses_no_pause(bytes) }
   claim never panics except ["deep recursion"]
   claim terminates
 
@@ -115,6 +126,7 @@ pub fn tidy(bytes: [u8]) -> Tidied? {
     }
   }
 
+  proof no_pause_is_missed(bytes, tidied)
   tidied
 }
 

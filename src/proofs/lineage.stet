@@ -212,3 +212,83 @@ pub proof fn visit_is_traced(
     bytes_keep_up(bytes, state, 0, traced, steps.count)
   }
 }
+
+// A listing's tally counts the steps that its bytes take at the one position with that origin.
+proof fn tally_keeps_up(
+  bytes: [u8],
+  origins: [Position],
+  state: State,
+  count: Int,
+  at: Int,
+  tally: Tally,
+) {
+  spec (listing, start) = (listing_of(bytes), Spot { at: 0, state })
+
+  require is_program(bytes),
+    are_distinct(listing, origins),
+    stands_for(listing, origins, at, tally.origin)
+  decreases max(count, 0)
+
+  spec spot = spot_after(bytes, start, count)
+  claim spot.at == -1 or is_boundary(bytes, spot.at)
+  claim tallies(listing, origins, start, tally)
+    == tallies(listing, origins, spot, tally.less(times_run(bytes, state, count, at)))
+
+  if count <= 0 { return }
+  tally_keeps_up(bytes, origins, state, count - 1, at, tally)
+  last = spot_after(bytes, start, count - 1)
+  if not 0 <= last.at < bytes.size { return }
+  left = tally.less(times_run(bytes, state, count, at))
+  steps_over(bytes, last.at)
+  prove stands_for(listing, origins, last.at, tally.origin) == (last.at == at)
+  step_keeps_tally(listing, origins, last, tally.less(times_run(bytes, state, count - 1, at)))
+  past = last.at + size_for(bytes[last.at])
+  gap_keeps_tally(listing, origins, last.at + 1, past, step(listing, last).state, left)
+}
+
+proof fn ended_run_tallies(bytes: [u8], origins: [Position], state: State, count: Int, at: Int) {
+  spec (listing, origin) = (listing_of(bytes), origin_at(origins, at))
+
+  require is_program(bytes),
+    are_distinct(listing, origins),
+    stands_for(listing, origins, at, origin)
+  require has_ended(bytes, state, count)
+
+  spec (start, tally) =
+    (Spot { at: 0, state }, Tally { origin, times: times_run(bytes, state, count, at) })
+  claim tallies(listing, origins, start, tally)
+
+  tally_keeps_up(bytes, origins, state, count, at, tally)
+  step_keeps_tally(listing, origins, spot_after(bytes, start, count), tally.less(tally.times))
+}
+
+// And this is what it means for a pause.
+pub proof fn pause_is_kept(bytes: [u8], tidied: [u8], origins: [Position], at: Int) {
+  require is_program(bytes), is_program(tidied), is_start(tidied, at), tidied[at] != 0x40
+  require descends(listing_of(bytes), own_origins(bytes.size), listing_of(tidied), origins)
+
+  spec origin = origin_at(origins, at)
+  claim run_as_often(tidied, at, bytes, origin)
+
+  (before, own, after) = (listing_of(bytes), own_origins(bytes.size), listing_of(tidied))
+  prove are_distinct(before, own)
+  prove is_pause(after, origins, at, origin)
+  prove can_pause(after, origins, origin)
+  prove every state: State {
+    every a: Steps {
+      every b: Steps {
+        if has_ended(tidied, state, a.count) and has_ended(bytes, state, b.count) {
+          times_run(tidied, state, a.count, at) == times_run(bytes, state, b.count, origin)
+        }
+      }
+    }
+  } by {
+    tally = Tally { origin, times: times_run(tidied, state, a.count, at) }
+    prove keeps_tally(before, own, after, origins, state, tally)
+    prove stands_for(before, own, origin, origin)
+    ended_run_tallies(tidied, origins, state, a.count, at)
+    ended_run_tallies(bytes, own, state, b.count, origin)
+    other = Tally { origin, times: times_run(bytes, state, b.count, origin) }
+    tally_is_unique(before, own, Spot { at: 0, state }, tally, other)
+  }
+}

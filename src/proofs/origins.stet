@@ -39,6 +39,21 @@ proof fn origins_are_boundaries(bytes: [u8], packed: [u8], origins: [Position]) 
     and are_among(listing_of(packed), origins, listing, own)
 }
 
+proof fn no_pause_is_missed(bytes: [u8], tidied: Tidied) {
+  require is_program(bytes), is_program(tidied.bytes), tidied.is_mapped_to(bytes)
+  require are_origins(bytes, tidied.bytes, tidied.origins)
+
+  claim tidied.misses_no_pause(bytes)
+
+  prove every at in 0..tidied.bytes.size {
+    if is_start(tidied.bytes, at) and tidied.bytes[at] != 0x40 {
+      tidied.origin_of(at) is some(origin) and run_as_often(tidied.bytes, at, bytes, origin)
+    }
+  } by {
+    pause_is_kept(bytes, tidied.bytes, tidied.origins, at)
+  }
+}
+
 proof fn move_leads_back(bytes: [u8], tidied: Tidied, line: Int, at: Size, origin: Size) {
   require tidied.is_true_to(bytes),
     is_drawn_from(tidied.bytes, line, at),

@@ -102,3 +102,44 @@ pub proof fn gap_keeps_tally(
   step_keeps_tally(listing, origins, Spot { at: from, state }, tally)
   gap_keeps_tally(listing, origins, from + 1, to, state, tally)
 }
+
+proof fn tallies_agree(
+  listing: [Instruction],
+  origins: [Position],
+  spot: Spot,
+  tally: Tally,
+  other: Tally,
+  steps: Int,
+) {
+  require tallies_within(listing, origins, spot, tally, steps),
+    tallies(listing, origins, spot, other)
+  require tally.origin == other.origin
+  decreases max(steps, 0)
+
+  claim tally.times == other.times
+
+  step_keeps_tally(listing, origins, spot, other)
+  if not 0 <= spot.at < listing.size { return }
+  (left, other_left) =
+    (tally.past(listing, origins, spot.at), other.past(listing, origins, spot.at))
+  tallies_agree(listing, origins, step(listing, spot), left, other_left, steps - 1)
+}
+
+pub proof fn tally_is_unique(
+  listing: [Instruction],
+  origins: [Position],
+  spot: Spot,
+  tally: Tally,
+  other: Tally,
+) {
+  require tallies(listing, origins, spot, tally), tallies(listing, origins, spot, other)
+  require tally.origin == other.origin
+
+  claim tally.times == other.times
+
+  prove every steps: Steps {
+    if tallies_within(listing, origins, spot, tally, steps.count) { tally.times == other.times }
+  } by {
+    tallies_agree(listing, origins, spot, tally, other, steps.count)
+  }
+}
