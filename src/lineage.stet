@@ -8,7 +8,7 @@ import ./format { is_boundary, is_program, is_start, size_for, steps_over }
 import ./instruction { Instruction }
 import ./meaning { Spot, State, Steps, gap, is_gap, listing_of, spot_after, step }
 import ./pauses {
-  Tally, can_pause, gap_keeps_tally, is_pause, keeps_pauses, keeps_tally, pauses_carry, stands_for,
+  Tally, can_pause, gap_keeps_tally, is_pause, keeps_pauses, keeps_tally, stands_for,
   step_keeps_tally, tallies, tally_is_unique,
 }
 import ./runs { Visit, has_ended, makes_visit, run_as_often, times_run, visit_after, visit_between }

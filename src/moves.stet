@@ -13,8 +13,7 @@ import ./meaning {
   step_keeps_outcomes,
 }
 import ./pauses {
-  Tally, can_pause, is_pause, keeps_pauses, keeps_tally, spare_step_keeps_tally, step_keeps_tally,
-  tallies, tallies_within,
+  Tally, can_pause, is_pause, keeps_pauses, keeps_tally, step_keeps_tally, tallies, tallies_within,
 }
 import ./runs { Visit }
 

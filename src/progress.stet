@@ -405,7 +405,6 @@ pub proof fn triple_improves(
   )
   skips_gaps(was, first, second, last)
   skips_gaps(now, first, moved, last)
-  prove instructions_in(was, first, last + 1) == [was[first], was[second], was[last]]
   rule_improves(before, after, first, last + 1)
 }
 
@@ -439,8 +438,6 @@ pub proof fn quadruple_improves(
   skips_gaps(now, second, third, last)
   skips_gap(was, first, second, last + 1)
   skips_gap(now, first, second, last + 1)
-  prove instructions_in(was, first, last + 1) == [was[first]] + kept
-  prove instructions_in(now, first, last + 1) == without_gap(now[first]) + kept
   rule_improves(before, after, first, last + 1)
 }
 

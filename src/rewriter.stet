@@ -10,7 +10,7 @@ import ./blocks { Position, is_set }
 import ./constants { can_fold, fold, fold_unary, push_for, pushed_at, replace_push }
 import ./format { size_for }
 import ./labels { Labels }
-import ./lineage { are_exchanged, descends, descent_carries, is_passed }
+import ./lineage { are_exchanged, descends, is_passed }
 import ./meaning { gap, operands_read_alike }
 import ./opcodes { is_conditional, is_labeled, is_push, opposite, unlabeled }
 import ./progress {

@@ -35,13 +35,10 @@ proof fn stretch_keeps_tally(
     tallies_within(listing, origins, exit, left, steps - 1)
   }
 
-  (item, next, rest) =
-    (listing[spot.at], step(listing, spot), instructions_in(listing, spot.at + 1, to))
-  later = tally.past(listing, origins, spot.at)
+  (next, later) = (step(listing, spot), tally.past(listing, origins, spot.at))
   step_keeps_tally(listing, origins, spot, tally)
   spare_step_keeps_tally(listing, origins, next, later, steps)
-  prove ([item] + rest)[1..] == rest
-  if exit_of(item, spot.state) == :onward and next.at < to {
+  if exit_of(listing[spot.at], spot.state) == :onward and next.at < to {
     stretch_keeps_tally(listing, origins, next, to, later, steps)
   }
 }
@@ -69,10 +66,7 @@ proof fn stretch_runs_once(
   }
 
   if spot.at == to { return }
-  (item, rest) = (listing[spot.at], instructions_in(listing, spot.at + 1, to))
-  prove stands_for(listing, origins, spot.at, origin) == (spot.at == at)
-  prove ([item] + rest)[1..] == rest
-  next = Spot { at: spot.at + 1, state: state_after(item, spot.state) }
+  next = Spot { at: spot.at + 1, state: state_after(listing[spot.at], spot.state) }
   stretch_runs_once(listing, origins, next, to, at, origin)
 }
 
@@ -94,8 +88,7 @@ proof fn alike_stretches_run_as_often(
     == times_before(after, origins, Spot { ..spot, state: other }, to, origin)
 
   if spot.at == to { return }
-  (item, rest) = (before[spot.at], instructions_in(before, spot.at + 1, to))
-  prove ([item] + rest)[1..] == rest
+  item = before[spot.at]
   next = Spot { at: spot.at + 1, state: state_after(item, spot.state) }
   alike_stretches_run_as_often(before, after, origins, next, state_after(item, other), to, origin)
 }
@@ -125,12 +118,7 @@ proof fn finds_instruction(listing: [Instruction], from: Int, at: Int, to: Int) 
   claim if branches_last(code) { is_reached }
   claim if is_reached and code[0].target() is not none { code[0] == listing[at] }
 
-  rest = instructions_in(listing, from + 1, to)
-  prove code == without_gap(listing[from]) + rest
-  if from < at {
-    finds_instruction(listing, from + 1, at, to)
-    prove if branches_last(code) { branches_last(rest) }
-  }
+  if from < at { finds_instruction(listing, from + 1, at, to) }
 }
 
 spec fn is_traced_edit(
@@ -168,20 +156,16 @@ proof fn stretch_keeps_pause(
   (taken, made) = (instructions_in(before, from, to), instructions_in(after, from, to))
   stretch_runs_once(after, new_origins, spot, to, at, origin)
   if not from <= at < to {
-    prove is_pause(before, origins, at, origin)
     stretch_runs_once(before, origins, spot, to, at, origin)
   } else if taken.size > 3 {
     rest_goes_alike(before, after, spot, to)
     prove is_pause(before, origins, at, origin)
-    prove stands_for(before, origins, from, origin) == stands_for(after, origins, from, origin)
     other = step(after, spot).state
     alike_stretches_run_as_often(before, after, origins, step(before, spot), other, to, origin)
   } else {
     rule_is_silent(taken, made, u32(to), spot.state)
     rule_keeps_jumps(taken, made, u32(to))
     finds_instruction(after, from, at, to)
-    prove times_before(after, new_origins, spot, to, origin) == 1 and taken[0] is not :jump(_)
-    prove is_run_in(before, origins, from, to, origin)
     prove every source in from..to {
       if stands_for(before, origins, source, origin)
           and every earlier in from..source { before[earlier].target() is none } {
@@ -292,10 +276,8 @@ proof fn threaded_run_tallies(
 
   claim tallies(before, origins, spot, tally)
 
-  step_keeps_tally(before, origins, spot, tally)
   if not 0 <= spot.at < before.size { return }
   (slow, quick, left) = (step(before, spot), step(after, spot), tally.past(after, origins, spot.at))
-  prove left == tally.past(before, origins, spot.at)
   threaded_run_tallies(before, after, origins, label, next, other, quick, left, steps - 1)
   target_is_only_a_place(before[spot.at], other, spot.state)
   if slow == quick { return }
@@ -321,13 +303,7 @@ proof fn threading_keeps_pauses(
   } by {
     start = Spot { at: 0, state }
     if can_pause(after, origins, tally.origin) {
-      prove every at in 0..after.size {
-        if is_pause(after, origins, at, tally.origin) {
-          is_pause(before, origins, at, tally.origin)
-        }
-      }
-
-      prove can_pause(before, origins, tally.origin)
+      // No two have the same origin, so this isn't that of the jump that's skipped.
       prove next == other or not stands_for(before, origins, next, tally.origin)
       prove every steps: Steps {
         if tallies_within(after, origins, start, tally, steps.count) {

@@ -144,8 +144,7 @@ proof fn alike_stretches_visit(
     == visits_before(after, origins, Spot { ..spot, state: other }, to, visit)
 
   if spot.at == to { return }
-  (item, rest) = (before[spot.at], instructions_in(before, spot.at + 1, to))
-  prove ([item] + rest)[1..] == rest
+  item = before[spot.at]
   next = Spot { at: spot.at + 1, state: state_after(item, spot.state) }
   alike_stretches_visit(before, after, origins, next, state_after(item, other), to, visit)
 }
@@ -172,10 +171,7 @@ proof fn rest_goes_alike(before: [Instruction], after: [Instruction], spot: Spot
     and go_alike(instructions_in(before, from + 1, to), first, second)
 
   (taken, made) = (instructions_in(before, from, to), instructions_in(after, from, to))
-  rest = instructions_in(before, from + 1, to)
   same_stretch(before, after, from + 1, to)
-  prove taken[0] == before[from] and taken[1..] == rest
-  prove made == without_gap(after[from]) + rest
   dividend_is_unseen(taken, made, u32(to), state)
 }
 

@@ -65,8 +65,7 @@ proof fn dividend_is_unseen(taken: [Instruction], made: [Instruction], end: Labe
 
   prove taken[1..] == [:swap, taken[2], :drop] and taken[2] is :divide | :remainder
   prove operator is :add | :subtract | :multiply | :less | :equal | :negate | :is_zero
-  prove made == without_gap(left) + taken[1..]
-  prove differ_at_top(first, second) by { cases operator }
+  prove differ_at_top(first, second) by { cases operator }  // Only the dividend has changed.
   quotient_is_unseen(taken[2], first, second, end)
 }
 
@@ -83,12 +82,11 @@ proof fn quotient_is_unseen(division: Instruction, first: State, second: State, 
   claim go_alike(code, first, second) and run_all(code, first, end) == run_all(code, second, end)
 
   (a, b) = (state_after(:swap, first), state_after(:swap, second))
-  prove a.stack.top() == b.stack.top() and a.stack.popped().popped() == b.stack.popped().popped()
   (c, d) = (state_after(division, a), state_after(division, b))
+
+  // Only the quotients differ, and a division by zero leaves none.
   prove differ_at_top(c, d) and (a.stack.top() != 0 or c == d)
   prove state_after(:drop, c) == state_after(:drop, d)
-  runs_as_three(code, first, end)
-  runs_as_three(code, second, end)
 }
 
 proof fn window_runs_alike(window: Window, end: Label, state: State) {
@@ -105,7 +103,7 @@ proof fn window_runs_alike(window: Window, end: Label, state: State) {
   } by {
     top_goes_back(state.stack)
     top_goes_back(state.stack.popped())
-    cases window.0
+    cases window.0  // Without this it's a long search, which each importer's release would repeat.
   }
 }
 

@@ -12,8 +12,6 @@ pub proof fn descent_carries(
   require descends(second, second_origins, third, third_origins)
 
   claim descends(first, first_origins, third, third_origins)
-
-  pauses_carry(first, first_origins, second, second_origins, third, third_origins)
 }
 
 pub proof fn one_more_step_is_spare(
@@ -273,7 +271,6 @@ pub proof fn pause_is_kept(bytes: [u8], tidied: [u8], origins: [Position], at: I
   (before, own, after) = (listing_of(bytes), own_origins(bytes.size), listing_of(tidied))
   prove are_distinct(before, own)
   prove is_pause(after, origins, at, origin)
-  prove can_pause(after, origins, origin)
   prove every state: State {
     every a: Steps {
       every b: Steps {
@@ -287,7 +284,7 @@ pub proof fn pause_is_kept(bytes: [u8], tidied: [u8], origins: [Position], at: I
     prove keeps_tally(before, own, after, origins, state, tally)
     prove stands_for(before, own, origin, origin)
     ended_run_tallies(tidied, origins, state, a.count, at)
-    ended_run_tallies(bytes, own, state, b.count, origin)
+    ended_run_tallies(bytes, own, state, b.count, origin)  // So the original has both tallies.
     other = Tally { origin, times: times_run(bytes, state, b.count, origin) }
     tally_is_unique(before, own, Spot { at: 0, state }, tally, other)
   }

@@ -176,15 +176,12 @@ proof fn moved_run_tallies(
   }
 
   step_keeps_tally(before, origins, spot, tally)
-  step_keeps_tally(after, new_origins, moved, tally)
   if not 0 <= spot.at < before.size { return }
   (next, left) = (step(before, spot), tally.past(before, origins, spot.at))
   if places[spot.at + 1] == places[spot.at] {
-    spare_step_keeps_tally(before, origins, next, tally, steps)
     moved_run_tallies(before, origins, after, new_origins, places, next, tally, steps)
   } else if steps > 0 {
     prove step(after, moved) == moved_spot(next, places)
-    prove left == tally.past(after, new_origins, moved.at)
     moved_run_tallies(before, origins, after, new_origins, places, next, left, steps - 1)
   }
 }
@@ -200,10 +197,6 @@ proof fn pause_moves(
   require is_moved(before, after, places), are_moved(before, origins, new_origins, places)
 
   claim can_pause(before, origins, origin) == can_pause(after, new_origins, origin)
-
-  prove every at in 0..before.size {
-    if is_pause(before, origins, at, origin) { is_pause(after, new_origins, places[at], origin) }
-  }
 
   prove every place in 0..after.size {
     if is_pause(after, new_origins, place, origin) {

@@ -1,19 +1,5 @@
 part of pauses
 
-pub proof fn pauses_carry(
-  first: [Instruction],
-  first_origins: [Position],
-  second: [Instruction],
-  second_origins: [Position],
-  third: [Instruction],
-  third_origins: [Position],
-) {
-  claim if keeps_pauses(first, first_origins, second, second_origins)
-      and keeps_pauses(second, second_origins, third, third_origins) {
-    keeps_pauses(first, first_origins, third, third_origins)
-  }
-}
-
 pub proof fn spare_step_keeps_tally(
   listing: [Instruction],
   origins: [Position],
@@ -118,7 +104,6 @@ proof fn tallies_agree(
 
   claim tally.times == other.times
 
-  step_keeps_tally(listing, origins, spot, other)
   if not 0 <= spot.at < listing.size { return }
   (left, other_left) =
     (tally.past(listing, origins, spot.at), other.past(listing, origins, spot.at))

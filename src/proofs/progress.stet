@@ -145,7 +145,7 @@ proof fn rule_improves(before: Sheet, after: Sheet, from: Int, to: Int) {
   only_labels_are_entered(after, from, to)  // The rule has added no way in, either.
   rewriting_is_safe(was, now, from, to)
   rule_lightens(instructions_in(was, from, to), instructions_in(now, from, to), u32(to))
-  gaps_weigh_nothing(was, from, to)
+  gaps_weigh_nothing(was, from, to)  // So each stretch weighs just what its instructions do.
   gaps_weigh_nothing(now, from, to)
   prove weight_of(was) == weight_of(was[..from]) + weight_of(was[from..to]) + weight_of(was[to..])
   prove weight_of(now) == weight_of(now[..from]) + weight_of(now[from..to]) + weight_of(now[to..])
@@ -200,6 +200,7 @@ proof fn triple_descends(
 
   claim descends(was, origins, now, new_origins)
 
+  // The first two may exchange their origins, since both would have been run.
   prove is_run_in(was, origins, first, last + 1, origin_at(origins, first))
   prove is_run_in(was, origins, first, last + 1, origin_at(origins, second))
 
@@ -217,10 +218,6 @@ proof fn first_descends(
   require was[first] != gap, every at in first..end { was[at].target() is none }
 
   claim descends(was, origins, now, origins)
-
-  prove every at in first..end {
-    now[at] == gap or is_run_in(was, origins, first, end, origin_at(origins, at))
-  }
 
   rewriting_descends(was, origins, now, origins, first, end)
 }

@@ -16,9 +16,6 @@ proof fn descends_on(first: Rewriter, second: Rewriter, third: Rewriter) {
   require second.descends_from(first), third.descends_from(second)
 
   claim third.descends_from(first)
-
-  (a, b, c) = (first.sheet().listing(), second.sheet().listing(), third.sheet().listing())
-  descent_carries(a, first.origins, b, second.origins, c, third.origins)
 }
 
 // The most windows that can still be looked at. Each rewrite lowers the tape's weight, which pays
