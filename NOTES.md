@@ -1,7 +1,7 @@
 # Notes
 
 ## Open questions
-- Should a dropped division go even if it might divide by zero? The ticket on unused answers takes out all of a calculation's arithmetic, but rule 1 says that my program ends the same way. Rule 1 wins for now, so `load 0, load 1, divide, drop` stays.
+There are none.
 
 ## Rules that must always hold
 1. My tidied program draws exactly the same lines, in the same order, and ends the same way.
@@ -14,6 +14,8 @@
 8. A block that my program would never run never lights up: whatever the tidied program runs has an origin that the original runs too.
 9. Whatever comes after a calculation that was taken out finds the same stack and variables as it did before.
 10. Both ways of tidying return the same bytes.
+11. My editor can be released with this package in it, whichever calls it makes, with no extra step or setting.
+12. A pause at anything but an unconditional jump is never missed: in a run that ends, the tidied program runs that instruction just as often as the original runs its origin.
 
 ## Other rules
 - Every program that isn't refused is valid. The editor's turtle gives zeros on an empty stack, so there's no underflow for a rewrite to hide.

@@ -32,9 +32,11 @@ The demo tidies a flower from 84 bytes to 43, lists the result with its origins 
 ## Answers that nobody uses
 A calculation whose answer is dropped straight away is taken out, however deeply it's nested, along with the pushes and loads that only fed it. So `load 0, push 3, less, drop` goes, and so does the condition of an empty `if`.
 
-One drop is left for each number that was already on the stack. That means any from before something that stays, such as a move, a store or a spot that a branch lands on. So a value that's also stored is still worked out.
+One drop is left for each number that was already on the stack. That means any from before something that stays, such as a move, a store, a division that stays or a spot that a branch lands on. So a value that's also stored is still worked out, and an empty `if` keeps the part of its condition that comes before such a spot.
 
-A division by zero has to stop the turtle, so a `divide` or `remainder` only goes if its divisor is a push that isn't zero, or folds to such a push. Any other stays, with all that feeds it, as in `load 0, load 1, divide, drop`.
+A division by zero has to stop the turtle, so a `divide` or `remainder` only goes if its divisor is a push that isn't zero, or folds to such a push. Any other stays, as in `load 0, load 1, divide, drop`.
+
+The push may also come first, and be swapped into place over a dividend of any depth. So `push 4, load 0, load 1, add, swap, divide, drop` goes. But it may stay if that dividend has a division, a remainder or a shuffle of its own, or something that stays, such as a store. A swapped division that stays may still lose its dividend's arithmetic. Any other keeps all that feeds it.
 
 ## Finding the child's block
 A tidied instruction's *origin* is the position of the original instruction that it stands for. Positions count bytes from 0. This finds the block that divided by zero:
@@ -54,7 +56,11 @@ A tidied instruction's *origin* is the position of the original instruction that
 
 `stopped_at` is the instruction that divided by zero, or the next one to run if the steps ran out, or the end if the program finished. In the same way, `origin_of(traced.moves[i])` finds the block that drew line `i`.
 
-To pause at a marked block, `position_of(origin)` goes the other way. It gives none for an instruction that was rewritten away or removed as unreachable. Both lookups take constant time, and give none inside an instruction or outside the program. No two positions have the same origin.
+To pause at a marked block, `position_of(origin)` goes the other way. It gives none for an instruction that was rewritten away or removed as unreachable.
+
+A pause can only be missed where the tidied instruction is an unconditional jump, which is where `tidied.bytes.get(position) == 0x40`. A threaded branch goes straight past the jump that it used to land on, so the editor should warn of a pause there. In a run that ends, any other instruction is run just as often as the original runs its origin.
+
+Both lookups take constant time, and give none inside an instruction or outside the program. No two positions have the same origin.
 
 | In the tidied program | Its origin |
 |-|-|
@@ -88,7 +94,7 @@ An instruction is an opcode, and sometimes a little-endian operand. In the table
 Opcodes are in hexadecimal. Numbers are signed, have 32 bits and wrap. Variables start at 0, and an empty stack gives zeros. The turtle starts at (0, 0) with its pen down, facing the way that y grows. A program finishes at the end of its bytes, and a branch may land there.
 
 ## How it works
-The plain tidier, in src/slider.stet, says what the answer is. It slides a window of three instructions over a decoded program, and applies the rules in src/rules.stet. After each rewrite it steps back to the windows that have changed. It threads jumps by merging labels, so an endless loop of jumps just shrinks to one jump.
+The plain tidier, in src/slider.stet, says what the answer is. It slides a window of four instructions over a decoded program, and applies the rules in src/rules.stet. After each rewrite it steps back to the windows that have changed. It threads jumps by merging labels, so an endless loop of jumps just shrinks to one jump.
 
 Callers get the fast tidier, in src/fast.stet, which returns the same bytes. It works on a copy of the program, mostly 64 bytes at a time:
 1. src/tape.stet finds where instructions start, and labels those that a branch lands on.
@@ -105,7 +111,9 @@ To change a rule, start in src/rules.stet. `stet prove` then refuses it if it's 
 It's only a peephole optimiser, so it doesn't track variables or regroup `x + 1 + 2`, and it keeps an unreachable loop, whose own branch still lands on it.
 
 ## Speed
-These times are for an editor's random blocks, on four cores with AVX-512. With only AVX2 they're about a fifth longer. To measure them, run `stet build bench/main.stet -o tmp/bench && tmp/bench`.
+A million instructions take a second or so at most in a native build. A JavaScript build can take several times that.
+
+These times are for a native build and an editor's random blocks, on four cores with AVX-512. With only AVX2 they're about a fifth longer. To measure them, run `stet build bench/main.stet -o tmp/bench && tmp/bench`.
 
 | Load | Fast | Plain |
 |-|-|-|
@@ -113,7 +121,7 @@ These times are for an editor's random blocks, on four cores with AVX-512. With 
 | A thousand programs of 50 to 2,000 | 4.6 ms | 63 ms |
 | A program of one block | 0.24 µs | 0.7 µs |
 
-A caller that reads the million instructions from a file peaks at about 7 MB. If one loop surrounds them all, they can't be cut, and take 7 ms and 17 MB. A million take about half a second in the worst shape that we've found, a ring of jumps in random order. test/scale.stet times eleven shapes, and test/growth.stet times 1,500 smaller ones that are drawn at random.
+A caller that reads the million instructions from a file peaks at about 7 MB. If one loop surrounds them all, they can't be cut, and take 7 ms and 17 MB. A million take about half a second in the worst shape that we've found, a ring of jumps in random order. test/scale.stet times twelve shapes, and test/growth.stet times 1,500 smaller ones that are drawn at random.
 
 `tidy_with_origins` takes about 60 ms for a million of an editor's instructions, and about as long as `tidy` on the worst shapes. Looking up every position of those, both ways and in a random order, takes under 0.1 s. Its result keeps 4 bytes for each byte of both programs. Both scripts time it too.
 
@@ -130,14 +138,13 @@ The claims are in tidier.stet and proved.stet. They rest on three short definiti
 - Each tidied instruction's origin is an instruction of the original, and the end's origin is the original's end. No other position has an origin, and no two have the same one. The two lookups undo each other.
 - Whenever the tidied program runs an instruction, the original runs its origin, after just the same commands to the turtle. If either of the two moves, turns, changes the pen or divides by zero, so does the other, in the same way.
 - So a tidied program's trace leads back to the original's: for each line that both have drawn, and for where they stopped if both have ended.
+- If both runs end, each tidied instruction but an unconditional jump is run just as often as the original runs its origin.
 - All the calls but `assemble` always end, even on an endless loop of jumps. Neither they nor the lookups ever panic. That leaves out running out of memory, and for the two that tidy, running out of stack in a recursion that's at most five levels deep.
-
-The tidied program may skip a kept instruction that the original runs. A threaded branch goes straight past the jump that it used to land on, so a pause at that jump can be missed.
 
 `stet add` still counts 6 calls of `panic`, about 120 unproved guards and 7 loops that may not end, since it doesn't use these claims. The claims rule out all but those in `assemble` and the plain tidier.
 
 ### Proved of the parts
-- Each rule in src/rules.stet leaves the interpreter with the same stack and variables, and goes on to the same place, as the instructions that it replaces. None takes or makes a label, or adds bytes or instructions. Each saves one or the other, except the rule that turns a dropped operator into a drop. The proof of `tidy` shows that each of its rewrites is one of those rules, or threads a jump.
+- Each rule in src/rules.stet leaves the interpreter with the same stack and variables as the instructions that it replaces. Both go on to the same place, or both divide by zero. None takes or makes a label, or adds bytes or instructions. Each saves one or the other, except where it turns an operator whose answer nobody uses into a drop. The proof of `tidy` shows that each of its rewrites is one of those rules, or threads a jump.
 - After each of `tidy`'s rewrites, every branch still lands on a label, even in code that never runs. Packing then sends each one to the new place of that label.
 - The number of windows that are looked at is linear in the program's length. That's at most 114 for each byte of a tape, which rules out quadratic sliding but isn't a limit on time.
 - Before the window slides, it's given a stop wherever a rule matches. For a rule that begins with a jump, that's only proved where no hole follows the jump, and nothing has been threaded yet.
@@ -147,13 +154,16 @@ The tidied program may skip a kept instruction that the original runs. A threade
 - Any one instruction, once written as bytes, is read back the same, and has the size that `assemble` works out its offsets from.
 
 ### Only tested
-- That a program gets any tidier, since the proofs would let it come back unchanged. The tests check that `tidy` makes every rewrite that the plain tidier does, and that a second call changes nothing. The two tidiers are compared on every window of three instructions, with a few operands, on thousands of random, crowded and damaged programs, and on one of a million instructions.
-- That the rules take out the whole of an unused calculation, and which origins its drops get. That's tried on random calculations, and on a sum of half a million numbers. REVIEWS.md has a division that they miss.
+- That a program gets any tidier, since the proofs would let it come back unchanged. The tests check that `tidy` makes every rewrite that the plain tidier does, and that a second call changes nothing. The two tidiers are compared on every run of three instructions, with a few operands, on every pair before or among a swapped division's instructions, on thousands of random, crowded and damaged programs, and on one of a million instructions.
+- That the rules take out the whole of an unused calculation, and which origins its drops get. That's tried on random calculations, with swapped divisions among them, and on sums of half a million numbers.
 - That `tidy_with_origins` returns the same bytes as `tidy`. It's compared on the same programs. A slip there could only leave one of them less tidy than the other.
 - Which origin an instruction gets where several would be true of the run, such as a folded number's, and that an unchanged program is its own origin. On random programs, they're compared with those of a slow tidier in tests/plain.tests.
 - That a tidied program is no slower, that tidying takes about linear time, with origins or without, and that lookups are quick. The cost of each look, and of the stages before and after the window, isn't proved.
+- That a program which imports the package can be released. See slow/release.sh, below.
 - The plain tidier's own sliding, threading and ending. No caller runs it.
 - That `assemble` and `disassemble` return the right program, with its instructions, labels and offsets. The indexes in `assemble` are checked at run time.
 - The geometry of `run`'s lines, and that lifting the pen stops them.
 
 test/limit.stet tries the largest program, and one that's a byte longer. slow/longest_branch.stet tries branches across all of the largest. It needs 7 GB, so run it by hand: `stet build slow/longest_branch.stet -o tmp/longest && tmp/longest`. slow/largest_origins.stet traces the largest and finds its origins, which takes a minute and 15 GB.
+
+An importer's release proves this package's claims again, without proofs/found/. So after changing a proof, run slow/release.sh, which takes about ten minutes. It releases both examples above, a program for each call and one that makes them all. A lemma that `stet prove -v` only calls proved "for values that code can hold" passes here, but fails there.

@@ -1,4 +1,5 @@
 # Reviews
+Both bugs below have since been fixed, and the owner has settled all four questions. README.md says what holds today.
 
 ## 2027-01-07, after the ticket on unused answers
 There's one minor bug, which leaves a program less tidy than promised. I found no wrong drawing, ending or origin, no panic and no slow shape.
