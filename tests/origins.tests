@@ -127,6 +127,14 @@ test "unreachable code is nobody's origin, even where it looks just the same" {
   expect_origins([:label(0), :turn, :jump(0), :jump(0)], [:label(0), :turn, :jump(0)], [0, 1, 11])
 }
 
+test "an unreachable loop stays, and is tidied" {
+  expect_origins(
+    [:jump(16), :label(5), :push(2), :push(3), :add, :forward, :jump(5), :label(16), :pen_up],
+    [:jump(13), :label(5), :push(5), :forward, :jump(5), :label(13), :pen_up],
+    [0, 9, 10, 11, 16, 17],
+  )
+}
+
 test "a division by zero is traced back" {
   code: List<Instruction> = [
     :push(2),

@@ -165,3 +165,34 @@ test "a dividend is still worked out if its quotient is used, or a branch lands 
   code.insert(each(3, 4, 5), :label(0))
   expect is_left_alone(code)
 }
+
+test "a swapped division that might be by zero stays, and loses its dividend's arithmetic" {
+  expect_origins(
+    [:load(2), :load(0), :load(1), :add, :swap, :divide, :drop],
+    [:load(0), :load(2), :divide, :drop],
+    [2, 0, 8, 9, 10],
+  )
+}
+
+test "a division stays if its divisor doesn't fold, or it's swapped over one that stays" {
+  expect is_left_alone([:load(0), :push(-32768), :negate, :divide, :drop])
+  expect is_left_alone([:push(4), :load(0), :load(1), :divide, :swap, :divide, :drop])
+}
+
+test "what's worked out before a division that stays is kept" {
+  start: List<Instruction> = [:load(0), :load(1), :multiply, :load(2), :load(3), :divide]
+  expect_origins(start + [Instruction.add, :drop], start + [Instruction.drop, :drop], [
+    0, 2, 4, 5, 7, 9, 10, 11, 12,
+  ])
+}
+
+test "an empty if keeps a condition that has branches in it" {
+  first: List<Instruction> = [:load(0), :jump_if_zero(17)]
+  second: List<Instruction> = [:load(1), :push(5), :less, :jump(19)]
+  condition = first + second + [Instruction.label(17), :push(0), :label(19)]
+  expect_origins(
+    condition + [Instruction.jump_if_zero(24), :label(24)],
+    condition + [Instruction.drop],
+    [0, 2, 7, 9, 11, 12, 17, 19, 24],
+  )
+}
