@@ -1,5 +1,5 @@
 import tidier { Instruction }
-import ./helpers { is_left_alone, tidied }
+import ./helpers/tidying { is_left_alone, tidied }
 
 test "a branch on a constant is decided, and what it skips is dropped" {
   expect tidied([:push(0), :jump_if_zero(0), :turn, :label(0), :forward]) == [:forward]

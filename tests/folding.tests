@@ -1,5 +1,5 @@
 import tidier { Instruction, assemble, tidy }
-import ./helpers { is_left_alone, tidied }
+import ./helpers/tidying { is_left_alone, tidied }
 
 test "each operator is folded" {
   expect tidied([:push(7), :push(2), :add]) == [:push(9)]

@@ -1,30 +1,7 @@
 // A label here has the number of the position that it's at.
 
-import tidier { Ending, Instruction, Tidied, assemble, run_traced, tidy, tidy_with_origins }
-
-// Checks what some code becomes, and looks up every position both ways. The last origin is the
-// end's.
-pub fn expect_origins(code: [Instruction], tidied_code: [Instruction], origins: [Int]) {
-  bytes = assemble(code)
-  tidied = tidy_with_origins(bytes)
-  expect tidied.bytes == assemble(tidied_code) and tidied.bytes == tidy(bytes)
-
-  var starts: List<Int> = [0]
-  for each in tidied_code {
-    if each is not :label(_) { starts.push(starts[starts.size - 1] + each.byte_size()) }
-  }
-
-  expect starts.size == origins.size
-  for at in -2..bytes.size + 3 {
-    expect tidied.origin_of(at) == starts.find(at).map(i => origins[i])
-    expect tidied.position_of(at) == origins.find(at).map(i => starts[i])
-  }
-}
-
-fn traced(code: [Instruction], max_steps: Size = 100) -> (List<Size>, Ending, Size) {
-  trace = run_traced(assemble(code), max_steps)
-  (trace.moves, trace.drawing.ending, trace.stopped_at)
-}
+import tidier { Instruction, assemble, tidy_with_origins }
+import ./helpers/tidying { expect_origins, traced }
 
 const sum: List<Instruction> = [:push(20), :push(30), :add, :swap, :swap, :forward]
 

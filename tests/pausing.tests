@@ -1,8 +1,8 @@
 // Pausing at a marked block. A label here has the number of the position that it's at.
 
 import tidier { Instruction, assemble, run, tidy_with_origins }
-import ./blame { times_run }
-import ./origins { expect_origins }
+import ./helpers/blame { times_run }
+import ./helpers/tidying { expect_origins }
 
 test "a pause that's missed is at an unconditional jump, so the editor can tell" {
   start: List<Instruction> = [:label(0), :pen_up, :load(0)]

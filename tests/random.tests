@@ -3,8 +3,8 @@
 import random { Rng }
 import tidier { Instruction, assemble, disassemble, run, tidy, tidy_with_origins }
 import /bench/editor { naive_program }
-import ./blame { expect_no_missed_pause, expect_true_origins, starts_of }
-import ./plain { plain_tidy }
+import ./helpers/blame { expect_no_missed_pause, expect_true_origins, starts_of }
+import ./helpers/slow_tidier { slow_tidy }
 
 const numbers: List<i32> = [
   0, 0, 1, 1, -1, 2, 7, 90, 127, -128, 128, 32767, -32768, 0x7fff_ffff, -0x8000_0000,
@@ -117,7 +117,7 @@ fn expect_tidied_well(before: [u8]) {
   expect tidy(after) == after
 
   original = disassemble(before)
-  (plain, plain_origins) = plain_tidy(original)
+  (plain, plain_origins) = slow_tidy(original)
   expect after == assemble(plain)
 
   tidied = tidy_with_origins(before)

@@ -1,5 +1,5 @@
 import tidier { Instruction }
-import ./helpers { is_left_alone, tidied }
+import ./helpers/tidying { is_left_alone, tidied }
 
 test "pairs that cancel are dropped" {
   expect tidied([:swap, :swap]) == []

@@ -1,5 +1,5 @@
 import tidier { Instruction, assemble, run, tidy }
-import ./helpers { is_left_alone, tidied }
+import ./helpers/tidying { is_left_alone, tidied }
 
 test "a branch to a chain of jumps goes straight to its end" {
   chain: List<Instruction> = [

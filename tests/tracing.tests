@@ -1,12 +1,6 @@
-import tidier { Ending, Instruction, assemble, run, run_traced }
+import tidier { Instruction, assemble, run, run_traced }
 import /bench/editor { naive_program }
-
-// Returns the moves of a run, how it ended and where.
-fn traced(code: [Instruction], max_steps: Size = 100) -> (List<Size>, Ending, Size) {
-  trace = run_traced(assemble(code), max_steps)
-  expect trace.drawing == run(assemble(code), max_steps)
-  (trace.moves, trace.drawing.ending, trace.stopped_at)
-}
+import ./helpers/tidying { traced }
 
 test "a run that finishes stops at the program's end" {
   expect traced([:push(300), :forward, :turn, :forward]) == ([3, 5], :finished, 6)

@@ -1,8 +1,7 @@
 // Calculations whose answers nobody uses. A label here has the number of the position that it's at.
 
 import tidier { Instruction, assemble, run, run_traced, tidy, tidy_with_origins }
-import ./helpers { is_left_alone, tidied }
-import ./origins { expect_origins }
+import ./helpers/tidying { expect_origins, is_left_alone, tidied }
 
 test "an empty if goes, with its condition" {
   expect_origins(

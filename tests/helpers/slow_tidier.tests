@@ -6,7 +6,7 @@ import /src/rules { Window, rewrite_for }
 
 // Makes the rewrite nearest the start, and begins again from the top, until there's none. It also
 // returns which of the given instructions each one stands for.
-pub fn plain_tidy(instructions: [Instruction]) -> (List<Instruction>, List<Int>) {
+pub fn slow_tidy(instructions: [Instruction]) -> (List<Instruction>, List<Int>) {
   var code = copy instructions, origins = List.filled_by(code.size, i => Int(i)), at = 0
   while at < code.size {
     at = if rewrite_at(edit code, edit origins, at) { 0 } else { at + 1 }
