@@ -3,37 +3,17 @@
 
 import random { Rng }
 import ./bench/editor { naive_program }
+import ./tests/helpers/samples { numbers, operators, shuffles }
 
-const numbers: List<i32> = [
-  0, 0, 0, 1, 1, -1, 2, 3, 5, 64, 65, 127, -128, 128, 256, 257, 32767, 32768, -32768, 65536,
-  0x7fff_ffff, -0x8000_0000,
-]
-
-const simple: List<Instruction> = [
-  :dup,
-  :drop,
-  :swap,
-  :over,
-  :add,
-  :subtract,
-  :multiply,
-  :divide,
-  :remainder,
-  :less,
-  :equal,
-  :negate,
-  :is_zero,
-  :forward,
-  :load(1),
-  :load(2),
-  :store(1),
-  :store(2),
-]
+// No rule tells one command from another, and more of them would only thin out the rules. The
+// variables are 1 and 2 because those bytes look like the opcodes of pushes.
+const crowding: List<Instruction> =
+  shuffles + operators + [Instruction.forward, :load(1), :load(2), :store(1), :store(2)]
 
 const phrase_kinds = 15
 
 fn crowded_program(edit rng: Rng, max_phrases: Size) -> List<u8> {
-  favorites = rng.sample(simple, rng.between(1, 8))
+  favorites = rng.sample(crowding, rng.between(1, 8))
   weights = List.filled_by(phrase_kinds, _ => 0.001 + rng.float().powi(3))
   shared_labels = rng.between(1, 1 + max_phrases / 4)
   var code = List.filled(rng.below(64), Instruction.pen_up)

@@ -1,10 +1,7 @@
-// push 300, dup, jump_if_zero to the end, push 1, subtract, jump to the dup
-const countdown: List<u8> = [
-  0x02, 0x2c, 0x01, 0x10, 0x41, 8, 0, 0, 0, 0x01, 1, 0x21, 0x40, 0xf2, 0xff, 0xff, 0xff,
-]
+import /tests/helpers/samples { countdown_boundaries, countdown_bytes }
 
 test "the instructions that branches land on are labeled" {
-  var tape = Tape.of(countdown) else panic("it's a program")
+  var tape = Tape.of(countdown_bytes) else panic("it's a program")
   labeled = positions_in(tape.starts).filter(at => opcodes.is_labeled(tape.code[at]))
   expect labeled == [origin + 3, origin + 17]
   expect tape.labels.target_of(tape.code, origin + 4) == origin + 17
@@ -13,9 +10,9 @@ test "the instructions that branches land on are labeled" {
 
 test "a branch has to land on an instruction or at the end" {
   for target in -100..100 {
-    var bytes = copy countdown
+    var bytes = copy countdown_bytes
     bytes.store_le32(5, u32.wrap(target - 9))
-    expect (Tape.of(bytes) is not none) == [0, 3, 4, 9, 11, 12, 17].has(target)
+    expect (Tape.of(bytes) is not none) == countdown_boundaries.has(target)
   }
 }
 

@@ -1,19 +1,5 @@
 import tidier { Instruction, assemble, disassemble }
-
-const countdown: List<Instruction> = [
-  :push(300),
-  :label(0),
-  :dup,
-  :jump_if_zero(1),
-  :push(1),
-  :subtract,
-  :jump(0),
-  :label(1),
-]
-
-const countdown_bytes: List<u8> = [
-  0x02, 0x2c, 0x01, 0x10, 0x41, 8, 0, 0, 0, 0x01, 1, 0x21, 0x40, 0xf2, 0xff, 0xff, 0xff,
-]
+import ./helpers/samples { countdown, countdown_boundaries, countdown_bytes }
 
 test "a program with a branch each way, worked by hand" {
   expect assemble(countdown) == countdown_bytes
@@ -31,7 +17,7 @@ test "a branch is accepted only if it lands on an instruction or at the end" {
   for target in -2..countdown_bytes.size + 3 {
     var bytes = copy countdown_bytes
     bytes.store_le32(5, u32.wrap(target - 9))
-    if [0, 3, 4, 9, 11, 12, 17].has(target) {
+    if countdown_boundaries.has(target) {
       expect assemble(disassemble(bytes)) == bytes
     } else if 0 <= target <= bytes.size {
       expect disassemble(bytes) fails :branch_into_middle(4)

@@ -4,35 +4,13 @@ import random { Rng }
 import tidier { Instruction, assemble, disassemble, run, tidy, tidy_with_origins }
 import /bench/editor { naive_program }
 import ./helpers/blame { expect_no_missed_pause, expect_true_origins, starts_of }
+import ./helpers/samples { commands, numbers, operators, shuffles }
 import ./helpers/slow_tidier { slow_tidy }
 
-const numbers: List<i32> = [
-  0, 0, 1, 1, -1, 2, 7, 90, 127, -128, 128, 32767, -32768, 0x7fff_ffff, -0x8000_0000,
-]
-
-const simple: List<Instruction> = [
-  :dup,
-  :drop,
-  :swap,
-  :over,
-  :add,
-  :subtract,
-  :multiply,
-  :divide,
-  :remainder,
-  :less,
-  :equal,
-  :negate,
-  :is_zero,
-  :forward,
-  :turn,
-  :pen_up,
-  :pen_down,
-  :load(0),
-  :load(1),
-  :store(0),
-  :store(1),
-]
+// These programs are run, so they have every command. The variables are those that `observed`
+// draws.
+const simple: List<Instruction> =
+  shuffles + operators + commands + [Instruction.load(0), :load(1), :store(0), :store(1)]
 
 // Each program has its own mix of instructions, so that some are nearly all jumps or shuffles.
 fn random_program(edit rng: Rng, max_size: Size) -> List<Instruction> {
@@ -175,7 +153,7 @@ test "every window of straight code" {
 
 test "a swapped division that's dropped, after any three instructions" {
   set_time_limit(120s)
-  all = simple[..14] + [Instruction.load(0), :push(0), :push(-7)]
+  all = shuffles + operators + [Instruction.forward, :load(0), :push(0), :push(-7)]
   for a in all {
     for b in all {
       for c in all {
