@@ -1,11 +1,11 @@
 // The rules of NOTES.md, tried on many programs that nobody chose.
 
 import random { Rng }
-import tidier { Instruction, assemble, disassemble, run, tidy, tidy_with_origins }
+import tidier { Instruction, assemble, tidy, tidy_with_origins }
 import /bench/editor { naive_program }
-import ./helpers/blame { expect_no_missed_pause, expect_true_origins, starts_of }
+import ./helpers/blame { starts_of }
+import ./helpers/promises { expect_tidied_well }
 import ./helpers/samples { commands, numbers, operators, shuffles }
-import ./helpers/slow_tidier { slow_tidy }
 
 // These programs are run, so they have every command. The variables are those that `observed`
 // draws.
@@ -60,64 +60,6 @@ fn observed(code: [Instruction]) -> List<Instruction> {
   ]
 
   before + code + after
-}
-
-fn expect_same_drawing(before: [u8], after: [u8]) {
-  original = run(before, 300)
-  tidied = run(after, 300)
-  if original.ending != :out_of_steps {
-    expect tidied.lines == original.lines and tidied.ending == original.ending
-    expect tidied.steps <= original.steps
-    return
-  }
-
-  // The tidied program is at least as far along, and the original catches up if it's given time.
-  expect tidied.lines.first_items(original.lines.size) == original.lines
-  var budget = 300, later = original
-  while later.ending == :out_of_steps
-      and (later.lines.size < tidied.lines.size or tidied.ending != :out_of_steps) {
-    budget *= 2
-    expect budget <= 600 * before.size
-    later = run(before, budget)
-  }
-
-  if tidied.ending == :out_of_steps {
-    expect later.lines.first_items(tidied.lines.size) == tidied.lines
-  } else {
-    expect later.lines == tidied.lines and later.ending == tidied.ending
-  }
-}
-
-fn expect_tidied_well(before: [u8]) {
-  after = tidy(before)
-  expect_same_drawing(before, after)
-  expect after.size <= before.size
-  expect tidy(after) == after
-
-  original = disassemble(before)
-  (plain, plain_origins) = slow_tidy(original)
-  expect after == assemble(plain)
-
-  tidied = tidy_with_origins(before)
-  expect tidied.bytes == after
-  expect_true_origins(before, tidied)
-  expect_no_missed_pause(before, tidied)
-
-  // Each instruction comes from the same one as in the plain tidier.
-  (old_starts, new_starts) = (starts_of(before), starts_of(after))
-  for i, instruction in plain {
-    if instruction is :label(_) { continue }
-    origin = old_starts[instructions_before(original, plain_origins[i])]
-    expect tidied.origin_of(new_starts[instructions_before(plain, i)]) == origin
-  }
-
-  // If nothing changes, each instruction is its own origin.
-  again = tidy_with_origins(after)
-  expect new_starts.all(at => again.origin_of(at) == at)
-}
-
-fn instructions_before(code: [Instruction], index: Int) -> Size {
-  code[..index].count(each => each is not :label(_))
 }
 
 test "random programs" {
