@@ -94,19 +94,7 @@ An instruction is an opcode, and sometimes a little-endian operand. In the table
 Opcodes are in hexadecimal. Numbers are signed, have 32 bits and wrap. Variables start at 0, and an empty stack gives zeros. The turtle starts at (0, 0) with its pen down, facing the way that y grows. A program finishes at the end of its bytes, and a branch may land there.
 
 ## How it works
-The plain tidier, in src/slider.stet, says what the answer is. It slides a window of four instructions over a decoded program, and applies the rules in src/rules.stet. After each rewrite it steps back to the windows that have changed. It threads jumps by merging labels, so an endless loop of jumps just shrinks to one jump.
-
-Callers get the fast tidier, in src/fast.stet, which returns the same bytes. It works on a copy of the program, mostly 64 bytes at a time:
-1. src/tape.stet finds where instructions start, and labels those that a branch lands on.
-2. src/sweeper.stet makes the common rewrites whose order can't change the result.
-3. src/rewriter.stet slides the window and steps back as the plain one does, but skips to the few spots where src/stops.stet says that a rule may still apply.
-4. src/packer.stet repairs the offsets, and closes the holes that the rewrites have left.
-
-A program of over 32 KiB is first cut where no branch crosses, by src/pieces.stet, and the pieces are tidied on all the cores.
-
-`tidy_with_origins`, in src/origins.stet, leaves out the cutting and the sweep, and keeps an origin for each spot of its one tape. A rewrite leaves an instruction where it lies, so only three of them change an origin: a fold, an exchange of two pushes or loads, and a branch over a jump. It uses one core, so a program always gets the same origins.
-
-To change a rule, start in src/rules.stet. `stet prove` then refuses it if it's unfaithful or looks past a cut, if src/stops.stet or src/roles.stet would skip it, or if the fast tidier still applies the old one. The tests find a rule that the fast tidier lacks.
+src/README.md says what's in each folder, how the tidier works and how to change a rule.
 
 It's only a peephole optimiser, so it doesn't track variables or regroup `x + 1 + 2`, and it keeps an unreachable loop, whose own branch still lands on it.
 
@@ -126,7 +114,7 @@ A caller that reads the million instructions from a file peaks at about 7 MB. If
 `tidy_with_origins` takes about 60 ms for a million of an editor's instructions, and about as long as `tidy` on the worst shapes. Looking up every position of those, both ways and in a random order, takes under 0.1 s. Its result keeps 4 bytes for each byte of both programs. Both scripts time it too.
 
 ## What's proved, and what's tested
-The claims are in tidier.stet and proved.stet. They rest on three short definitions, which a reviewer should read: src/format.stet says which bytes are a program, src/meaning.stet says what one does, and src/runs.stet says where a run has been. Those about drawings and origins also use the spec functions in src/interpreter.stet and src/origins.stet. src/proofs/ has only lemmas and the terms that they use. `stet doc FILE --code` prints a file without its proofs.
+The claims are in tidier.stet and proved.stet. They rest on three short definitions, which a reviewer should read: src/definitions/format.stet says which bytes are a program, src/definitions/meaning.stet says what one does, and src/definitions/runs.stet says where a run has been. Those about drawings and origins also use the spec functions in src/bytecode/interpreter.stet and src/fast/origins.stet. `stet doc FILE --code` prints a file without its proofs.
 
 ### Proved of the calls, for any bytes
 - All the calls but `assemble` refuse exactly the broken programs and those of 2 GiB or more. A refusal names a fault that's really there, at the position that it gives.
@@ -144,7 +132,7 @@ The claims are in tidier.stet and proved.stet. They rest on three short definiti
 `stet add` still counts 6 calls of `panic`, about 120 unproved guards and 7 loops that may not end, since it doesn't use these claims. The claims rule out all but those in `assemble` and the plain tidier.
 
 ### Proved of the parts
-- Each rule in src/rules.stet leaves the interpreter with the same stack and variables as the instructions that it replaces. Both go on to the same place, or both divide by zero. None takes or makes a label, or adds bytes or instructions. Each saves one or the other, except where it turns an operator whose answer nobody uses into a drop. The proof of `tidy` shows that each of its rewrites is one of those rules, or threads a jump.
+- Each rule in src/plain/rules.stet leaves the interpreter with the same stack and variables as the instructions that it replaces. Both go on to the same place, or both divide by zero. None takes or makes a label, or adds bytes or instructions. Each saves one or the other, except where it turns an operator whose answer nobody uses into a drop. The proof of `tidy` shows that each of its rewrites is one of those rules, or threads a jump.
 - After each of `tidy`'s rewrites, every branch still lands on a label, even in code that never runs. Packing then sends each one to the new place of that label.
 - The number of windows that are looked at is linear in the program's length. That's at most 114 for each byte of a tape, which rules out quadratic sliding but isn't a limit on time.
 - Before the window slides, it's given a stop wherever a rule matches. For a rule that begins with a jump, that's only proved where no hole follows the jump, and nothing has been threaded yet.
@@ -157,7 +145,7 @@ The claims are in tidier.stet and proved.stet. They rest on three short definiti
 - That a program gets any tidier, since the proofs would let it come back unchanged. The tests check that `tidy` makes every rewrite that the plain tidier does, and that a second call changes nothing. The two tidiers are compared on every run of three instructions, with a few operands, on every pair before or among a swapped division's instructions, on thousands of random, crowded and damaged programs, and on one of a million instructions.
 - That the rules take out the whole of an unused calculation, and which origins its drops get. That's tried on random calculations, with swapped divisions among them, and on sums of half a million numbers.
 - That `tidy_with_origins` returns the same bytes as `tidy`. It's compared on the same programs. A slip there could only leave one of them less tidy than the other.
-- Which origin an instruction gets where several would be true of the run, such as a folded number's, and that an unchanged program is its own origin. On random programs, they're compared with those of a slow tidier in tests/plain.tests.
+- Which origin an instruction gets where several would be true of the run, such as a folded number's, and that an unchanged program is its own origin. On random programs, they're compared with those of a slow tidier in tests/helpers/slow_tidier.tests.
 - That a tidied program is no slower, that tidying takes about linear time, with origins or without, and that lookups are quick. The cost of each look, and of the stages before and after the window, isn't proved.
 - That a program which imports the package can be released. See slow/release.sh, below.
 - The plain tidier's own sliding, threading and ending. No caller runs it.

@@ -1,14 +1,14 @@
 // Laws that hold for every program, every window and every state of the reference interpreter. This
 // file is only here for its proofs.
 
-import ./src/constants
-import ./src/format { is_program }
-import ./src/instruction { Instruction, max_program_size, read, write }
-import ./src/interpreter { Effect, Machine, drawings_agree }
-import ./src/meaning { listing_of }
-import ./src/opcodes
-import ./src/origins { traces_agree }
-import ./src/rules { Window, rewrite_for }
+import ./src/bytecode/instruction { Instruction, max_program_size, read, write }
+import ./src/bytecode/interpreter { Effect, Machine, drawings_agree }
+import ./src/definitions/format { is_program }
+import ./src/definitions/meaning { listing_of }
+import ./src/fast/opcodes
+import ./src/fast/origins { traces_agree }
+import ./src/fast/rules/constants
+import ./src/plain/rules { Window, rewrite_for }
 import ./tidier
 
 // However long each is run for, a program and its tidied form draw the same lines as far as both

@@ -2,14 +2,14 @@
 
 pub module
 
-import ./src/fast
-import ./src/format { has_fault, is_program }
-import ./src/instruction
-import ./src/interpreter
-import ./src/meaning { act_alike, listing_of }
-import ./src/origins
-import ./src/program { Program, can_assemble, is_reason_for }
-import ./src/slider
+import ./src/bytecode/instruction
+import ./src/bytecode/interpreter
+import ./src/bytecode/program { Program, can_assemble, is_reason_for }
+import ./src/definitions/format { has_fault, is_program }
+import ./src/definitions/meaning { act_alike, listing_of }
+import ./src/fast/fast
+import ./src/fast/origins
+import ./src/plain/slider
 
 pub type Instruction = instruction.Instruction
 pub type Label = instruction.Label

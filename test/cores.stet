@@ -3,8 +3,8 @@
 
 import tidier
 import /bench/editor { naive_program }
-import /src/program
-import /src/slider
+import /src/bytecode/program
+import /src/plain/slider
 
 fn main() -> u8 {
   bytes = tidier.assemble(naive_program(0, 1_000_000))

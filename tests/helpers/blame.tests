@@ -1,8 +1,8 @@
 // Judges origins by running both programs. It knows nothing of the rules.
 
 import tidier { Tidied, run }
-import /src/instruction { Command, read }
-import /src/interpreter { Machine }
+import /src/bytecode/instruction { Command, read }
+import /src/bytecode/interpreter { Machine }
 
 // Returns where each instruction starts, and then the end.
 pub fn starts_of(bytes: [u8]) -> List<Int> {

@@ -1,8 +1,8 @@
 // A slow and obvious tidier to compare the real one with. It shares the table of rules, and none of
 // the links, counts or revisits.
 
-import /src/instruction { Instruction, Label }
-import /src/rules { Window, rewrite_for }
+import /src/bytecode/instruction { Instruction, Label }
+import /src/plain/rules { Window, rewrite_for }
 
 // Makes the rewrite nearest the start, and begins again from the top, until there's none. It also
 // returns which of the given instructions each one stands for.
