@@ -19,9 +19,9 @@ pub fn decode(bytes: [u8]) -> Program fails Invalid {
 
   if bytes.size > max_program_size { fail :too_large }
 
-  (starts, landings, count) = survey(bytes)
+  (starts, targets, count) = survey(bytes)
   var instructions = List<Instruction>(), at: Size = 0
-  instructions.reserve(count + landings.count)
+  instructions.reserve(count + targets.count)
   while at < bytes.size {
     invariant is_boundary(bytes, at)
     invariant every earlier in 0..at {
@@ -29,10 +29,10 @@ pub fn decode(bytes: [u8]) -> Program fails Invalid {
     }
 
     (instruction, size) = read(bytes, at)
-    if landings.has(at) { instructions.push(:label(landings.label_at(at))) }
+    if targets.has(at) { instructions.push(:label(targets.label_at(at))) }
     if instruction.target() is some(target) {
       if not starts.has(target) { fail :branch_into_middle(at) }
-      instructions.push(instruction.with_target(landings.label_at(target)))
+      instructions.push(instruction.with_target(targets.label_at(target)))
     } else {
       instructions.push(instruction)
     }
@@ -41,12 +41,12 @@ pub fn decode(bytes: [u8]) -> Program fails Invalid {
     at += size
   }
 
-  if landings.has(bytes.size) { instructions.push(:label(landings.label_at(bytes.size))) }
-  Program { instructions, label_count: landings.count }
+  if targets.has(bytes.size) { instructions.push(:label(targets.label_at(bytes.size))) }
+  Program { instructions, label_count: targets.count }
 }
 
 // Returns where a branch may land, where one does, and how many instructions there are.
-fn survey(bytes: [u8]) -> (BitSet, Landings, Size) fails Invalid {
+fn survey(bytes: [u8]) -> (BitSet, Targets, Size) fails Invalid {
   require bytes.size <= max_program_size
 
   claim if fails fault { has_fault(bytes, fault) and not is_program(bytes) }
@@ -66,7 +66,7 @@ fn survey(bytes: [u8]) -> (BitSet, Landings, Size) fails Invalid {
       and result.2 <= bytes.size
   }
 
-  var starts = BitSet(), targets = List.filled(bytes.size / 64 + 1, u64(0))
+  var starts = BitSet(), target_bits = List.filled(bytes.size / 64 + 1, u64(0))
   var at: Size = 0, count: Size = 0
   while at < bytes.size {
     invariant is_boundary(bytes, at) and count <= at
@@ -80,35 +80,35 @@ fn survey(bytes: [u8]) -> (BitSet, Landings, Size) fails Invalid {
 
     (instruction, size) = read(bytes, at)
     starts.add(at)
-    if instruction.target() is some(target) { targets[target / 64] |= bit_for(target) }
+    if instruction.target() is some(target) { target_bits[target / 64] |= bit_for(target) }
     proof steps_over(bytes, at)
     at += size
     count += 1
   }
 
   starts.add(bytes.size)  // A branch may land just past the last instruction.
-  (starts, Landings(targets), count)
+  (starts, Targets(target_bits), count)
 }
 
 // The positions that branches land on, with a bit for each. A count for each word numbers them in
 // constant time, in a small part of the memory that a table of all positions would take.
-type Landings { words: List<u64>, counts_before: List<Size>, count: Size }
+type Targets { words: List<u64>, counts_before: List<Size>, count: Size }
   claim @counts_before.size == @words.size
   claim every word, count in @counts_before { count <= 64 * word }
 
-fn Landings.new(take words: List<u64>) -> Landings {
+fn Targets.new(take words: List<u64>) -> Targets {
   var counts_before = List<Size>(), count = 0
   for word in words {
     counts_before.push(count)
     count += word.count_ones()
   }
 
-  Landings { words, counts_before, count }
+  Targets { words, counts_before, count }
 }
 
-fn Landings.has(self, at: Size) -> Bool { @words[at / 64] & bit_for(at) != 0 }
+fn Targets.has(self, at: Size) -> Bool { @words[at / 64] & bit_for(at) != 0 }
 
-fn Landings.label_at(self, at: Size) -> Label {
+fn Targets.label_at(self, at: Size) -> Label {
   u32(@counts_before[at / 64] + (@words[at / 64] & (bit_for(at) - 1)).count_ones())
 }
 

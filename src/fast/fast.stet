@@ -9,7 +9,7 @@ import ./packer { pack }
 import ./pieces { propose_bounds }
 import ./rewriter { rewrite }
 import ./rules/sweeper { sweep }
-import ./tape { Tape, origin }
+import ./tape { Tape, program_start }
 
 // A piece of this size and its labels fit in a core's own cache.
 const usual_piece_size = 8 * 1024
@@ -43,7 +43,7 @@ fn tidied_tape(bytes: [u8]) -> Tape? {
 
   claim (result is not none) == is_program(bytes)
   claim if result is some(tape) {
-    tape.stands_for(listing_of(bytes)) and tape.end == origin + bytes.size
+    tape.acts_like(listing_of(bytes)) and tape.end == program_start + bytes.size
   }
 
   claim never panics except ["deep recursion"]

@@ -10,8 +10,8 @@ pub inline fn written_target(code: [u8], branch: Size) -> Int {
   branch + branch_size + i32.wrap(code.load_le32(branch + 1))
 }
 
-// What claims see of the labels. For each position, it has the label that stands for it now, and
-// the number of branches that go there.
+// What claims see of the labels. For each position, it has the label that has taken its place, if
+// any has, and the number of branches that go there.
 pub spec data Landings { roots: List<u32>, counts: List<Int>, unmerged: Int }
 
 pub spec fn Landings.is_sound(self) -> Bool {

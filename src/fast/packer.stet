@@ -19,7 +19,7 @@ import ./blocks {
 }
 import ./labels { Labels }
 import ./opcodes
-import ./tape { Tape, origin }
+import ./tape { Tape, program_start }
 
 pub fn pack(take tape: Tape) -> List<u8> {
   proved require tape.is_sound()
@@ -27,7 +27,7 @@ pub fn pack(take tape: Tape) -> List<u8> {
   // Only gaps are left out, and each branch goes to the new place of its old target.
   spec sheet = (old tape).sheet()
   claim is_moved(sheet.listing(), listing_of(result), places_of(sheet))
-  claim is_program(result) and result.size <= sheet.end() - origin
+  claim is_program(result) and result.size <= sheet.end() - program_start
   claim act_alike(sheet.listing(), listing_of(result))
   claim never panics
   claim terminates
@@ -43,7 +43,7 @@ pub fn pack(take tape: Tape) -> List<u8> {
   spec loose = tape.code
   close_holes(edit tape.code, layout, proof_only(sheet))
   packed = copy tape.code[..packed_position(layout, tape.end, proof_only(sheet))]
-  prove every at in origin..tape.end {
+  prove every at in program_start..tape.end {
     if is_kept(sheet, at) { place_of(sheet, at) < packed.size }
   } by {
     places_are_in_order(sheet, at, tape.end)
@@ -59,7 +59,7 @@ pub fn pack_with_origins(take tape: Tape) -> (List<u8>, List<Position>) {
 
   spec sheet = (old tape).sheet()
   spec packed = listing_of(result.0)
-  claim is_program(result.0) and result.0.size <= sheet.end() - origin
+  claim is_program(result.0) and result.0.size <= sheet.end() - program_start
   claim act_alike(sheet.listing(), packed)
   claim descends(sheet.listing(), (old tape).origins, packed, result.1)
   claim result.1.size == result.0.size + 1
@@ -87,7 +87,7 @@ fn packed_origins(tape: Tape) -> List<Position> {
   (layout, _) = lay_out(edit code, tape.starts, proof_only(sheet))
   var origins = List<Position>()
   origins.reserve_exact(packed_position(layout, tape.end, proof_only(sheet)) + 1)
-  for at in origin..tape.end {
+  for at in program_start..tape.end {
     invariant origins.size == place_of(sheet, at)
       and has_origins_up_to(sheet, tape.origins, origins, at)
 
@@ -103,7 +103,8 @@ fn packed_origins(tape: Tape) -> List<Position> {
 data Kept { bytes: u64 = 0, packed_at: Position = 0 }
 
 inline fn packed_position(layout: [Kept], at: Size, sheet: ProofOnly<Sheet>) -> Size {
-  proved require is_laid_out(sheet, layout, layout.size - 1) and origin <= at < sheet.code.size - 64
+  proved require is_laid_out(sheet, layout, layout.size - 1)
+    and program_start <= at < sheet.code.size - 64
 
   claim result == place_of(sheet, at)
 
@@ -129,7 +130,7 @@ simd fn lay_out(
 
   var layout = List.filled(starts.size, Kept {}), branches = List.filled(starts.size, u64(0))
   var carried: u64 = 0, packed_at: Position = 0
-  for block in origin / block_size..starts.size - 1 {
+  for block in program_start / block_size..starts.size - 1 {
     invariant packed_at == place_of(sheet, 64 * block) and is_overhang(sheet, 64 * block, carried)
     invariant branches.size == starts.size and every at in 0..code.size {
       is_set(branches, at) == (at < 64 * block and is_live_branch(sheet, at))
@@ -154,7 +155,7 @@ inline fn narrow_block(
   live: u64,
   sheet: ProofOnly<Sheet>,
 ) -> [u8; block_size] {
-  proved require origin <= at <= code.size - 128 and is_narrowed(sheet, code, at)
+  proved require program_start <= at <= code.size - 128 and is_narrowed(sheet, code, at)
   proved require every k in 0..64 { has_bit(live, k) == sheet.is_live(at + k) }
 
   claim is_narrowed(sheet, code, at + 64)
@@ -283,7 +284,7 @@ simd fn close_holes(edit code: [u8], layout: [Kept], sheet: ProofOnly<Sheet>) {
   claim never panics
   claim terminates
 
-  for block in origin / block_size..layout.size - 1 {
+  for block in program_start / block_size..layout.size - 1 {
     Kept { bytes, packed_at } = layout[block]
 
     // One test here saves a guard on each write.

@@ -24,7 +24,7 @@ import ./opcodes { is_conditional, is_labeled, is_push, opposite, unlabeled }
 import ./rules/constants { can_fold, fold, fold_unary, push_for, pushed_at, replace_push }
 import ./rules/roles { is_swapped_division, might_end_rule, might_fill_rule }
 import ./rules/stops { find_stops }
-import ./tape { Tape, origin }
+import ./tape { Tape, program_start }
 
 pub fn rewrite(take tape: Tape) -> Tape {
   proved require tape.is_sound()
@@ -67,8 +67,8 @@ type Rewriter {
   starts: BitTree,
   labels: Labels,
   origins: List<Position>,
-  pending: BitTree,            // The windows that are still to be looked at.
-  settled: Size = origin - 1,  // Nothing is pending up to here.
+  pending: BitTree,                   // The windows that are still to be looked at.
+  settled: Size = program_start - 1,  // Nothing is pending up to here.
 }
   claim @pending.words.size == @starts.words.size and @settled < 64 * @starts.words.size
   claim @origins.size == 0 or @origins.size == 64 * @starts.words.size
@@ -631,7 +631,9 @@ inline fn Rewriter.merge(edit self, label: Size, other: Size, next: ProofOnly<Si
 
 inline fn Rewriter.forget_branch_to(edit self, label: Size) {
   spec was = (old self).sheet()
-  proved require was.is_sound() and origin <= label <= was.end() and was.spare_count(label) > 0
+  proved require was.is_sound()
+    and program_start <= label <= was.end()
+    and was.spare_count(label) > 0
 
   claim never panics except ["deep recursion"]
   claim terminates
@@ -737,7 +739,7 @@ inline fn Rewriter.target_of(edit self, branch: Size) -> Size {
   claim never panics
   claim terminates
   claim @sheet() == (old self).sheet() and result == @sheet().target(branch)
-  claim origin <= result <= @sheet().end() and @sheet().is_label(result)
+  claim program_start <= result <= @sheet().end() and @sheet().is_label(result)
 
   proof lands_on_label(@sheet(), branch)
   @labels.target_of(@code, branch)

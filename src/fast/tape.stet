@@ -17,8 +17,8 @@ import ./labels { Labels, written_target }
 import ./opcodes
 import ./scanner { Scan, are_known, is_scanned, scan }
 
-// Where the program starts. There's a block of padding before it, and at least one after it.
-pub const origin = block_size
+// There's a block of padding before the program, and at least one after it.
+pub const program_start = block_size
 
 // No rule takes this instruction, so a window can rest on it.
 const padding = opcodes.forward
@@ -38,7 +38,7 @@ pub data Tape {
 pub spec fn Tape.sheet(self) -> Sheet { Sheet.of(@code, @starts, @labels.landings) }
 
 // Whether the tape is sound, and does just what a program does.
-pub spec fn Tape.stands_for(self, listing: [Instruction]) -> Bool {
+pub spec fn Tape.acts_like(self, listing: [Instruction]) -> Bool {
   @is_sound() and act_alike(listing, @sheet().listing())
 }
 
@@ -46,7 +46,7 @@ pub spec fn Tape.is_sound(self) -> Bool { @sheet().is_sound() and @sheet().end()
 
 // Whether nothing has been rewritten yet.
 pub spec fn Tape.is_fresh(self) -> Bool {
-  @sheet().is_intact_from(origin)
+  @sheet().is_intact_from(program_start)
     and @sheet().is_unmerged()
     and are_short(@sheet(), @short_branches)
 }
@@ -73,7 +73,7 @@ pub fn Tape.of(bytes: [u8]) -> Tape? {
 
   claim (result is not none) == is_program(bytes)
   claim if result is some(tape) {
-    tape.stands_for(listing_of(bytes)) and tape.is_fresh() and tape.end == origin + bytes.size
+    tape.acts_like(listing_of(bytes)) and tape.is_fresh() and tape.end == program_start + bytes.size
   }
 
   claim if result is some(tape) {
@@ -84,7 +84,7 @@ pub fn Tape.of(bytes: [u8]) -> Tape? {
   claim never panics
   claim terminates
 
-  end = origin + bytes.size
+  end = program_start + bytes.size
   var code = padded(bytes)
   Scan { starts, branches, has_unknown_opcode } = scan(code)
   proof padding_hides_no_fault(bytes, code)
@@ -112,8 +112,8 @@ pub fn Tape.with_origins(bytes: [u8]) -> Tape? {
 
   claim (result is not none) == is_program(bytes)
   claim if result is some(tape) {
-    tape.stands_for(listing_of(bytes))
-      and tape.end == origin + bytes.size
+    tape.acts_like(listing_of(bytes))
+      and tape.end == program_start + bytes.size
       and tape.origins.size == tape.code.size
       and descends(listing_of(bytes), own_origins(bytes.size), tape.sheet().listing(), tape.origins)
   }
@@ -122,7 +122,7 @@ pub fn Tape.with_origins(bytes: [u8]) -> Tape? {
   claim terminates
 
   var tape = try Tape.of(bytes)
-  tape.origins = List.filled_by(tape.code.size, at => u32(max(at - origin, 0)))
+  tape.origins = List.filled_by(tape.code.size, at => u32(max(at - program_start, 0)))
   proof moving_descends(
     tape.sheet().listing(),
     tape.origins,
@@ -136,10 +136,10 @@ pub fn Tape.with_origins(bytes: [u8]) -> Tape? {
 inline fn padded(bytes: [u8]) -> List<u8> {
   claim is_padded(bytes, result)
 
-  size = (origin + bytes.size + 1).round_up(block_size) + block_size
+  size = (program_start + bytes.size + 1).round_up(block_size) + block_size
   var code = List<u8>()
   code.reserve_exact(size)
-  code.grow_to(origin, padding)
+  code.grow_to(program_start, padding)
   code.extend(bytes)
   code.grow_to(size, padding)
   code
@@ -162,7 +162,9 @@ simd fn label_targets(
   take branches: List<Position>,
 ) -> (Labels, List<Position>)? {
   require end < code.size
-  proved require code.size == 64 * starts.size and end < origin + (1 << 31) and is_set(starts, end)
+  proved require code.size == 64 * starts.size
+    and end < program_start + (1 << 31)
+    and is_set(starts, end)
   proved require are_apart(branches, starts, end)
 
   claim (result is not none)
@@ -192,7 +194,7 @@ simd fn label_targets(
     branch = branches[i]
     target = written_target(code, branch)
     prove target == target_at(old code, branch)
-    if not origin <= target <= end or not has_position(starts, target) { return none }
+    if not program_start <= target <= end or not has_position(starts, target) { return none }
     spec (code_before, counts_before) = (code, cells.map(cell => Int(cell)))
     code[target] |= opcodes.labeled
     cells[target] += 1

@@ -3,9 +3,9 @@ import /tests/helpers/samples { countdown_boundaries, countdown_bytes }
 test "the instructions that branches land on are labeled" {
   var tape = Tape.of(countdown_bytes) else panic("it's a program")
   labeled = positions_in(tape.starts).filter(at => opcodes.is_labeled(tape.code[at]))
-  expect labeled == [origin + 3, origin + 17]
-  expect tape.labels.target_of(tape.code, origin + 4) == origin + 17
-  expect tape.labels.target_of(tape.code, origin + 12) == origin + 3
+  expect labeled == [program_start + 3, program_start + 17]
+  expect tape.labels.target_of(tape.code, program_start + 4) == program_start + 17
+  expect tape.labels.target_of(tape.code, program_start + 12) == program_start + 3
 }
 
 test "a branch has to land on an instruction or at the end" {

@@ -12,7 +12,7 @@ import /src/fast/opcodes {
   push16,
 }
 import /src/fast/rules/constants { can_fold, fold, fold_unary, push_for }
-import /src/fast/tape { origin }
+import /src/fast/tape { program_start }
 import ./edits {
   differ_only_in, instructions_in, is_redirected, is_rewritten, is_rule, is_run_in, is_unentered,
   rewriting_descends, rewriting_is_safe, threading_descends, threading_is_safe, without_gap,
@@ -199,7 +199,7 @@ pub spec fn forgetting(sheet: Sheet, label: Int) -> Sheet {
 
 // A label only goes when no branch lands on it.
 pub proof fn forgetting_is_sound(before: Sheet, after: Sheet, label: Int) {
-  require before.is_sound(), origin <= label <= before.end(), before.spare_count(label) > 0
+  require before.is_sound(), program_start <= label <= before.end(), before.spare_count(label) > 0
   require after == forgetting(before, label)
 
   claim after.is_sound() and after.listing() == before.listing()

@@ -1,4 +1,4 @@
-// What claims see of a tape: when it's sound, and which program it stands for.
+// What claims see of a tape: when it's sound, and which program it holds.
 
 part proofs/sheet
 
@@ -8,7 +8,7 @@ import /src/definitions/meaning { byte_at, gap, instruction_for, value_at }
 import /src/fast/blocks { is_set }
 import /src/fast/labels { Landings }
 import /src/fast/opcodes { forward, labeled, nothing }
-import /src/fast/tape { origin }
+import /src/fast/tape { program_start }
 
 // `live` says which positions have an instruction that hasn't been removed.
 pub spec data Sheet { code: List<u8>, live: List<Bool>, landings: Landings }
@@ -31,7 +31,7 @@ pub spec fn Sheet.end(self) -> Int { @landings.roots.size - 1 }
 pub spec fn Sheet.is_live(self, at: Int) -> Bool { 0 <= at < @live.size and @live[at] }
 
 // Whether there's an instruction of the program here, and not of the padding.
-pub spec fn Sheet.has(self, at: Int) -> Bool { origin <= at < @end() and @is_live(at) }
+pub spec fn Sheet.has(self, at: Int) -> Bool { program_start <= at < @end() and @is_live(at) }
 
 pub spec fn Sheet.byte(self, at: Int) -> u8 { byte_at(@code, at) }
 
@@ -82,10 +82,10 @@ pub spec fn Sheet.is_sound(self) -> Bool {
 
 pub spec fn Sheet.is_padded(self) -> Bool {
   @code.size == @live.size
-    and origin <= @end() < origin + (1 << 31)
+    and program_start <= @end() < program_start + (1 << 31)
     and @end() + 64 < @code.size <= @end() + 128
     and every at in 0..@code.size {
-      origin <= at < @end()
+      program_start <= at < @end()
         or (@live[at] and @code[at] == if at == @end() { labeled + forward } else { forward })
     }
 }
@@ -93,7 +93,7 @@ pub spec fn Sheet.is_padded(self) -> Bool {
 pub spec fn Sheet.has_whole_instructions(self) -> Bool {
   opaque
 
-  every at in origin..@end() {
+  every at in program_start..@end() {
     if @is_live(at) { @is_whole(at) }
   }
 }
@@ -103,7 +103,7 @@ pub spec fn Sheet.is_whole(self, at: Int) -> Bool {
   (is_opcode(@opcode(at)) or @byte(at) == labeled + nothing)
     and @past(at) <= @end()
     and @is_hole(at + 1, @past(at))
-    and (not @is_branch(at) or origin <= target_at(@code, at) <= @end())
+    and (not @is_branch(at) or program_start <= target_at(@code, at) <= @end())
 }
 
 // Every branch is counted at its target, and each spot that has a count is labeled.

@@ -28,7 +28,7 @@ proof fn final_opcode_is_right(sheet: Sheet, at: Int) {
 }
 
 spec fn is_narrowed(sheet: Sheet, code: [u8], end: Int) -> Bool {
-  code.size == sheet.code.size and every at in origin..code.size {
+  code.size == sheet.code.size and every at in program_start..code.size {
     code[at] == if at < end { final_byte(sheet, at) } else { sheet.code[at] }
   }
 }
@@ -60,9 +60,9 @@ spec fn is_kept(sheet: Sheet, at: Int) -> Bool {
 
 // Where a spot of the tape is in the packed program.
 spec fn place_of(sheet: Sheet, at: Int) -> Int {
-  claim 0 <= result <= max(at - origin, 0)
+  claim 0 <= result <= max(at - program_start, 0)
 
-  if at <= origin { 0 } else { place_of(sheet, at - 1) + Int(is_kept(sheet, at - 1)) }
+  if at <= program_start { 0 } else { place_of(sheet, at - 1) + Int(is_kept(sheet, at - 1)) }
 }
 
 spec fn are_kept(sheet: Sheet, at: Int, bytes: u64) -> Bool {
@@ -133,7 +133,7 @@ proof fn counts_one_more_bit(mask: u64, k: Int) {
 }
 
 proof fn counts_places(sheet: Sheet, at: Int, bytes: u64, count: Int) {
-  require origin <= at,
+  require program_start <= at,
     0 <= count <= 64,
     every k in 0..count { has_bit(bytes, k) == is_kept(sheet, at + k) }
   decreases count

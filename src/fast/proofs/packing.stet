@@ -15,7 +15,7 @@ spec fn lists_branches(sheet: Sheet, branches: [Position]) -> Bool {
 // Whether every instruction has its final opcode, and the branches before `done` their final
 // offset.
 spec fn is_repaired(sheet: Sheet, code: [u8], done: Int) -> Bool {
-  code.size == sheet.code.size and every at in origin..sheet.end() {
+  code.size == sheet.code.size and every at in program_start..sheet.end() {
     if sheet.is_live(at) { is_repaired_at(sheet, code, done, at) }
   }
 }
@@ -54,7 +54,7 @@ proof fn repairs_one_more(sheet: Sheet, before: [u8], after: [u8], done: Int, br
 
 // Whether each byte that's kept, up to `end`, is in its place.
 spec fn is_gathered(sheet: Sheet, loose: [u8], packed: [u8], end: Int) -> Bool {
-  end <= loose.size and every at in origin..end {
+  end <= loose.size and every at in program_start..end {
     if is_kept(sheet, at) {
       place_of(sheet, at) < packed.size and packed[place_of(sheet, at)] == loose[at]
     }
@@ -110,7 +110,7 @@ fn is_row_right(kept: u8, row: [Bit; 16]) -> Bool {
 }
 
 proof fn places_are_in_order(sheet: Sheet, at: Int, later: Int) {
-  require origin <= at <= later
+  require program_start <= at <= later
   decreases later - at
 
   claim place_of(sheet, at) + Int(at < later and is_kept(sheet, at)) <= place_of(sheet, later)
@@ -126,14 +126,14 @@ proof fn closes_one_more(
   from: Int,
   kept: u8,
 ) {
-  require origin <= from, is_closed_up_to(sheet, loose, before, from)
+  require program_start <= from, is_closed_up_to(sheet, loose, before, from)
   require is_group_gathered(before, after, from, place_of(sheet, from), kept)
   require every k in 0..8 { has_bit(kept, k) == is_kept(sheet, from + k) }
 
   claim is_closed_up_to(sheet, loose, after, from + 8)
   claim place_of(sheet, from + 8) == place_of(sheet, from) + kept.count_ones()
 
-  prove every at in origin..from + 8 {
+  prove every at in program_start..from + 8 {
     if is_kept(sheet, at) { after[place_of(sheet, at)] == loose[at] }
   } by {
     if at < from {
@@ -167,7 +167,7 @@ proof fn start_is_not_covered(sheet: Sheet, at: Int) {
 }
 
 proof fn operand_stays_together(sheet: Sheet, from: Int, at: Int) {
-  require origin <= from <= at <= from + size_for(final_byte(sheet, from)),
+  require program_start <= from <= at <= from + size_for(final_byte(sheet, from)),
     is_kept_opcode(sheet, from)
   decreases at - from
 
@@ -205,13 +205,13 @@ spec fn start_of(sheet: Sheet, at: Int) -> Int {
 
 proof fn gets_a_boundary(sheet: Sheet, loose: [u8], packed: [u8], at: Int) {
   require is_packed(sheet, loose, packed),
-    origin <= at <= sheet.end(),
+    program_start <= at <= sheet.end(),
     not is_covered(sheet, at, at)
   decreases at
 
   claim is_boundary(packed, place_of(sheet, at))
 
-  if at == origin { return }
+  if at == program_start { return }
   if not is_kept(sheet, at - 1) {
     gets_a_boundary(sheet, loose, packed, at - 1)
     return
@@ -226,7 +226,7 @@ proof fn gets_a_boundary(sheet: Sheet, loose: [u8], packed: [u8], at: Int) {
 
 proof fn operand_gets_no_boundary(sheet: Sheet, loose: [u8], packed: [u8], at: Int) {
   require is_packed(sheet, loose, packed),
-    origin <= at < sheet.end(),
+    program_start <= at < sheet.end(),
     is_kept(sheet, at),
     not is_kept_opcode(sheet, at)
 
@@ -269,7 +269,7 @@ spec fn is_placed(sheet: Sheet, packed: [u8], at: Int) -> Bool {
 }
 
 proof fn spot_is_placed(sheet: Sheet, loose: [u8], packed: [u8], at: Int) {
-  require is_packed(sheet, loose, packed), origin <= at < sheet.end()
+  require is_packed(sheet, loose, packed), program_start <= at < sheet.end()
 
   claim is_placed(sheet, packed, at)
 
@@ -285,7 +285,9 @@ spec fn source_of(sheet: Sheet, place: Int, end: Int) -> Int {
   require 0 <= place < place_of(sheet, end)
   decreases end
 
-  claim origin <= result < end and is_kept(sheet, result) and place_of(sheet, result) == place
+  claim program_start <= result < end
+    and is_kept(sheet, result)
+    and place_of(sheet, result) == place
 
   if place < place_of(sheet, end - 1) { source_of(sheet, place, end - 1) } else { end - 1 }
 }
@@ -303,14 +305,14 @@ proof fn packing_is_safe(sheet: Sheet, loose: [u8], packed: [u8]) {
     spot_is_placed(sheet, loose, packed, source_of(sheet, place, end))
   }
 
-  prove every at in origin..end { is_placed(sheet, packed, at) }
+  prove every at in program_start..end { is_placed(sheet, packed, at) }
 
   moving_is_safe(sheet.listing(), listing_of(packed), places_of(sheet))
 }
 
 // Whether each byte that's kept, up to `end`, has its origin in its place.
 spec fn has_origins_up_to(sheet: Sheet, origins: [Position], packed: [Position], end: Int) -> Bool {
-  end <= origins.size and every at in origin..end {
+  end <= origins.size and every at in program_start..end {
     if is_kept(sheet, at) {
       place_of(sheet, at) < packed.size
         and packed[place_of(sheet, at)] == if sheet.is_live(at) { origins[at] } else { nowhere }
@@ -319,7 +321,7 @@ spec fn has_origins_up_to(sheet: Sheet, origins: [Position], packed: [Position],
 }
 
 proof fn live_byte_is_an_instruction(sheet: Sheet, at: Int) {
-  require sheet.is_sound(), origin <= at < sheet.end()
+  require sheet.is_sound(), program_start <= at < sheet.end()
 
   claim (sheet.item(at) != gap) == (is_kept(sheet, at) and sheet.is_live(at))
 }
@@ -340,7 +342,7 @@ proof fn origins_are_packed(
   claim every place, each in new_origins { is_visitable(packed, place) or each == nowhere } by {
     place_has_a_spot(listing, packed, places, place, end)
     at = spot_for(places, place, end)
-    if origin <= at < end { live_byte_is_an_instruction(sheet, at) }
+    if program_start <= at < end { live_byte_is_an_instruction(sheet, at) }
   }
 
   moving_descends(listing, origins, packed, new_origins, places)

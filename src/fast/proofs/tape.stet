@@ -3,8 +3,10 @@ part of tape
 spec fn is_padded(bytes: [u8], code: [u8]) -> Bool {
   code.size % 64 == 0
     and bytes.size + 128 < code.size <= bytes.size + 192
-    and lies_at(bytes, code, origin)
-    and every at in 0..code.size { origin <= at < origin + bytes.size or code[at] == padding }
+    and lies_at(bytes, code, program_start)
+    and every at in 0..code.size {
+      program_start <= at < program_start + bytes.size or code[at] == padding
+    }
 }
 
 spec fn are_whole(bytes: [u8]) -> Bool {
@@ -24,33 +26,35 @@ proof fn padding_is_boundaries(code: [u8], from: Int, to: Int) {
 proof fn padding_hides_no_fault(bytes: [u8], code: [u8]) {
   require is_padded(bytes, code)
 
-  claim are_whole(bytes) == (are_known(code, code.size) and is_start(code, origin + bytes.size))
+  claim are_whole(bytes)
+    == (are_known(code, code.size) and is_start(code, program_start + bytes.size))
 
-  end = origin + bytes.size
-  reads_alike(bytes, code, origin, bytes.size)
+  end = program_start + bytes.size
+  reads_alike(bytes, code, program_start, bytes.size)
   if are_whole(bytes) {
-    prove every at in origin..end {
+    prove every at in program_start..end {
       if is_start(code, at) { is_opcode(code[at]) }
     } by {
-      reads_alike(bytes, code, origin, at - origin)
+      reads_alike(bytes, code, program_start, at - program_start)
     }
   } else if are_known(code, code.size) and is_start(code, end) {
     prove every at in 0..bytes.size {
       if is_boundary(bytes, at) { is_whole(bytes, at) }
     } by {
-      reads_alike(bytes, code, origin, at)
+      reads_alike(bytes, code, program_start, at)
     }
   }
 }
 
 spec fn are_apart(branches: [Position], starts: [u64], end: Int) -> Bool {
   (every branch in branches {
-    origin <= branch <= end - 5 and every at in branch + 1..branch + 5 { not is_set(starts, at) }
+    program_start <= branch <= end - 5
+      and every at in branch + 1..branch + 5 { not is_set(starts, at) }
   }) and are_in_order(branches)
 }
 
 spec fn lands_on_tape(code: [u8], starts: [u64], end: Int, branch: Int) -> Bool {
-  origin <= target_at(code, branch) <= end and is_set(starts, target_at(code, branch))
+  program_start <= target_at(code, branch) <= end and is_set(starts, target_at(code, branch))
 }
 
 proof fn branches_are_found(
@@ -63,19 +67,20 @@ proof fn branches_are_found(
   require is_padded(bytes, code), are_whole(bytes), bytes.size < 1 << 31
   require is_scanned(code, starts, masks, code.size), lists_bits(branches, masks, code.size)
 
-  claim are_apart(branches, starts, origin + bytes.size)
-  claim is_program(bytes)
-    == every branch in branches { lands_on_tape(code, starts, origin + bytes.size, branch) }
+  claim are_apart(branches, starts, program_start + bytes.size)
+  claim is_program(bytes) == every branch in branches {
+    lands_on_tape(code, starts, program_start + bytes.size, branch)
+  }
 
-  end = origin + bytes.size
-  padding_is_boundaries(code, 0, origin)
+  end = program_start + bytes.size
+  padding_is_boundaries(code, 0, program_start)
   prove every branch in branches {
     is_start(code, branch)
-      and is_start(bytes, branch - origin)
-      and is_branch_at(bytes, branch - origin)
+      and is_start(bytes, branch - program_start)
+      and is_branch_at(bytes, branch - program_start)
       and size_for(code[branch]) == 5
   } by {
-    reads_alike(bytes, code, origin, branch - origin)
+    reads_alike(bytes, code, program_start, branch - program_start)
   }
 
   prove every branch in branches {
@@ -86,11 +91,11 @@ proof fn branches_are_found(
 
   prove every at in 0..bytes.size {
     if is_branch_at(bytes, at) {
-      lands_well(bytes, at) == lands_on_tape(code, starts, end, origin + at)
+      lands_well(bytes, at) == lands_on_tape(code, starts, end, program_start + at)
     }
   } by {
     if 0 <= target_at(bytes, at) <= bytes.size {
-      reads_alike(bytes, code, origin, target_at(bytes, at))
+      reads_alike(bytes, code, program_start, target_at(bytes, at))
     }
   }
 
@@ -98,7 +103,7 @@ proof fn branches_are_found(
     prove every at in 0..bytes.size {
       if is_boundary(bytes, at) { lands_well(bytes, at) }
     } by {
-      reads_alike(bytes, code, origin, at)
+      reads_alike(bytes, code, program_start, at)
     }
   }
 }
@@ -152,7 +157,7 @@ spec fn are_short_ones(plain: [u8], branches: [Position], short: [Position]) -> 
 spec fn is_decoded(bytes: [u8], plain: [u8], branches: [Position], sheet: Sheet) -> Bool {
   is_program(bytes)
     and is_padded(bytes, plain)
-    and sheet.end() == origin + bytes.size
+    and sheet.end() == program_start + bytes.size
     and sheet.landings.is_sound()
     and sheet.is_unmerged()
     and is_counted(plain, sheet.code, branches, sheet.landings.counts)
@@ -165,7 +170,7 @@ spec fn is_decoded(bytes: [u8], plain: [u8], branches: [Position], sheet: Sheet)
       }
     })
     and every branch in branches {
-      origin <= target_at(plain, branch) and is_start(plain, target_at(plain, branch))
+      program_start <= target_at(plain, branch) and is_start(plain, target_at(plain, branch))
     }
 }
 
@@ -175,9 +180,10 @@ spec fn unpadded_places(end: Int) -> [Int] {
 
   require end >= 0
 
-  claim result.size == end + 1 and every at in 0..end + 1 { result[at] == max(at - origin, 0) }
+  claim result.size == end + 1
+    and every at in 0..end + 1 { result[at] == max(at - program_start, 0) }
 
-  range_list(0, end + 1).map(at => max(at - origin, 0))
+  range_list(0, end + 1).map(at => max(at - program_start, 0))
 }
 
 proof fn only_starts_are_labeled(bytes: [u8], plain: [u8], branches: [Position], sheet: Sheet) {
@@ -190,7 +196,7 @@ proof fn only_starts_are_labeled(bytes: [u8], plain: [u8], branches: [Position],
   claim every at in 0..plain.size { sheet.is_live(at) or sheet.code[at] == plain[at] }
   claim sheet.is_padded()
 
-  padding_is_boundaries(plain, 0, origin)
+  padding_is_boundaries(plain, 0, program_start)
   padding_hides_no_fault(bytes, plain)
   padding_is_boundaries(plain, sheet.end(), plain.size)
 }
@@ -202,7 +208,7 @@ proof fn decoded_spot_is_right(
   sheet: Sheet,
   at: Int,
 ) {
-  require is_decoded(bytes, plain, branches, sheet), origin <= at < sheet.end()
+  require is_decoded(bytes, plain, branches, sheet), program_start <= at < sheet.end()
 
   claim if sheet.is_live(at) {
     sheet.opcode(at) == plain[at]
@@ -212,16 +218,17 @@ proof fn decoded_spot_is_right(
       and (not sheet.is_branch(at) or target_at(sheet.code, at) == target_at(plain, at))
   }
 
-  claim listing_of(bytes)[at - origin] == repaired(sheet.item(at), unpadded_places(sheet.end()))
+  claim listing_of(bytes)[at - program_start]
+    == repaired(sheet.item(at), unpadded_places(sheet.end()))
 
-  reads_alike(bytes, plain, origin, at - origin)
+  reads_alike(bytes, plain, program_start, at - program_start)
   if not sheet.is_live(at) { return }
   only_starts_are_labeled(bytes, plain, branches, sheet)
   steps_over(plain, at)
-  prove is_whole(bytes, at - origin) and lands_well(bytes, at - origin)
+  prove is_whole(bytes, at - program_start) and lands_well(bytes, at - program_start)
   prove sheet.opcode(at) == plain[at]
   prove sheet.is_hole(at + 1, sheet.past(at))
-  operands_read_alike(sheet.code, at, bytes, at - origin, plain[at])
+  operands_read_alike(sheet.code, at, bytes, at - program_start, plain[at])
 }
 
 proof fn all_branches_are_counted(
@@ -257,13 +264,13 @@ proof fn decoded_sheet_is_right(bytes: [u8], plain: [u8], branches: [Position], 
   require is_decoded(bytes, plain, branches, sheet)
 
   claim sheet.is_sound()
-    and sheet.is_intact_from(origin)
+    and sheet.is_intact_from(program_start)
     and act_alike(listing_of(bytes), sheet.listing())
     and is_moved(sheet.listing(), listing_of(bytes), unpadded_places(sheet.end()))
 
   (listing, end) = (sheet.listing(), sheet.end())
   only_starts_are_labeled(bytes, plain, branches, sheet)
-  prove every at in origin..end {
+  prove every at in program_start..end {
     if sheet.is_live(at) {
       sheet.opcode(at) == plain[at]
         and is_opcode(plain[at])
@@ -278,8 +285,8 @@ proof fn decoded_sheet_is_right(bytes: [u8], plain: [u8], branches: [Position], 
     all_branches_are_counted(listing, plain, branches, label, end, branches.size)
   }
 
-  prove every at in origin..end {
-    listing_of(bytes)[at - origin] == repaired(listing[at], unpadded_places(end))
+  prove every at in program_start..end {
+    listing_of(bytes)[at - program_start] == repaired(listing[at], unpadded_places(end))
   } by {
     decoded_spot_is_right(bytes, plain, branches, sheet, at)
   }

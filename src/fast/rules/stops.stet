@@ -7,7 +7,7 @@ import /src/definitions/format { target_at }
 import /src/definitions/meaning { byte_at, value_at }
 import /src/fast/blocks { Follower, block_size, is_clear_between, is_set }
 import /src/fast/opcodes
-import /src/fast/tape { origin }
+import /src/fast/tape { program_start }
 import /src/lemmas/rules/windows { pair_matches, quadruple_matches, triple_matches }
 import /src/lemmas/sheet { Sheet }
 
@@ -18,7 +18,7 @@ pub simd fn find_stops(code: [u8], starts: [u64], sheet: ProofOnly<Sheet>) -> Li
   proved require sheet.is_sound() and sheet == Sheet.of(code, starts, sheet.landings)
 
   claim result.size == starts.size
-  claim every last in origin..sheet.end() + 1 {
+  claim every last in program_start..sheet.end() + 1 {
     if needs_stop(sheet, last) { is_set(result, stop_for(sheet, last)) }
   } by {
     every_rule_has_stop(sheet, last)
@@ -28,9 +28,9 @@ pub simd fn find_stops(code: [u8], starts: [u64], sheet: ProofOnly<Sheet>) -> Li
   claim terminates
 
   var stops = List.filled(starts.size, u64(0)), followers = Followers {}
-  for block in origin / block_size..starts.size - 1 {
+  for block in program_start / block_size..starts.size - 1 {
     invariant stops.size == starts.size and followers.track(sheet, sheet.previous(64 * block))
-    invariant every at in origin..64 * block {
+    invariant every at in program_start..64 * block {
       if sheet.is_live(at) and is_stop(sheet, at) { is_set(stops, at) }
     }
 
@@ -84,7 +84,7 @@ inline fn stops_in(
     and block.at == at
     and block.live == live
   proved require live != 0
-    and origin <= at <= code.size - 128
+    and program_start <= at <= code.size - 128
     and followers.track(block.sheet, block.sheet.previous(at))
 
   claim every k in 0..64 {
@@ -125,7 +125,7 @@ inline fn Masks.of(code: [u8], at: Size, live: u64, block: ProofOnly<Block>) -> 
     and block.sheet.code == code
     and block.at == at
     and block.live == live
-  proved require origin <= at <= code.size - 128
+  proved require program_start <= at <= code.size - 128
 
   claim result.describe(block)
 

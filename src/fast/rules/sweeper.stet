@@ -12,7 +12,7 @@ import /src/definitions/meaning { gap, operands_read_alike, value_at }
 import /src/fast/blocks { Follower, Position, block_size, every_other, has_lane, is_set }
 import /src/fast/labels { Labels, Landings, written_target }
 import /src/fast/opcodes { is_push, opposite, unlabeled }
-import /src/fast/tape { Tape, are_short, is_short, origin }
+import /src/fast/tape { Tape, are_short, is_short, program_start }
 import /src/lemmas/edits { is_rule }
 import /src/lemmas/progress {
   are_joined, are_sound, changing, changing_is_sound, discarding, discarding_is_sound,
@@ -50,15 +50,15 @@ simd fn remove_hops(
   spec was = Sheet.of(old code, old starts, old labels.landings)
   proved require was.is_sound()
     and was.is_unmerged()
-    and was.is_intact_from(origin)
+    and was.is_intact_from(program_start)
     and are_short(was, short_branches)
 
   claim follows(was, Sheet.of(code, starts, labels.landings))
-  claim is_tight_from(Sheet.of(code, starts, labels.landings), origin)
+  claim is_tight_from(Sheet.of(code, starts, labels.landings), program_start)
   claim never panics
   claim terminates
 
-  spec var done = Int(origin)
+  spec var done = Int(program_start)
   for i, branch in short_branches {
     spec sheet = Sheet.of(code, starts, labels.landings)
 
@@ -114,14 +114,14 @@ const to_reversed_branch: [u8; 4] = [
 simd fn cancel_pairs(edit code: [u8], edit starts: [u64], landings: ProofOnly<Landings>) {
   spec was = Sheet.of(old code, old starts, landings)
   require code.size == starts.size * block_size
-  proved require was.is_sound() and is_tight_from(was, origin)
+  proved require was.is_sound() and is_tight_from(was, program_start)
 
   claim follows(was, Sheet.of(code, starts, landings))
   claim never panics
   claim terminates
 
   var carried: u64 = 0
-  for block in origin / block_size..starts.size - 1 {
+  for block in program_start / block_size..starts.size - 1 {
     spec sheet = carrying(code, starts, landings, block, carried)
 
     invariant follows(was, sheet) and is_tight_from(sheet, 64 * block)
@@ -248,7 +248,7 @@ simd fn fold_arithmetic(edit code: [u8], edit starts: [u64], landings: ProofOnly
 
   var constants = Follower {}
   proof follows_itself(was)
-  for block in origin / block_size..starts.size - 1 {
+  for block in program_start / block_size..starts.size - 1 {
     invariant follows(was, Sheet.of(code, starts, landings))
 
     spec frame = Frame { sheet: Sheet.of(code, starts, landings), start: 64 * block - 64 }

@@ -13,7 +13,7 @@ spec fn is_tight_at(sheet: Sheet, at: Int) -> Bool {
 }
 
 spec fn is_hopped_up_to(sheet: Sheet, at: Int) -> Bool {
-  sheet.is_unmerged() and is_tight_from(sheet, origin) and sheet.is_intact_from(at)
+  sheet.is_unmerged() and is_tight_from(sheet, program_start) and sheet.is_intact_from(at)
 }
 
 spec fn is_past_hop(before: Sheet, after: Sheet, branch: Int) -> Bool {
@@ -121,7 +121,7 @@ proof fn hop_leaves_the_rest(before: Sheet, after: Sheet, branch: Int) {
 
   claim is_past_hop(before, after, branch)
 
-  prove every at in origin..after.end() { is_tight_at(after, at) } by {
+  prove every at in program_start..after.end() { is_tight_at(after, at) } by {
     prove is_tight_at(before, at)
   }
 

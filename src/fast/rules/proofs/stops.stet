@@ -54,10 +54,10 @@ spec fn follows_other_load(sheet: Sheet, at: Int) -> Bool {
 }
 
 proof fn every_rule_has_stop(sheet: Sheet, last: Int) {
-  require sheet.is_sound(), origin <= last <= sheet.end(), needs_stop(sheet, last)
+  require sheet.is_sound(), program_start <= last <= sheet.end(), needs_stop(sheet, last)
 
   spec stop = stop_for(sheet, last)
-  claim origin <= stop <= last and sheet.is_live(stop) and is_stop(sheet, stop)
+  claim program_start <= stop <= last and sheet.is_live(stop) and is_stop(sheet, stop)
 
   before = sheet.previous(last)
   unfold needs_stop(sheet, last)
