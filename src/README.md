@@ -32,7 +32,7 @@ Start in plain/rules.stet, and go down this table.
 | File | Its part in a rule |
 |-|-|
 | plain/rules.stet | The rule itself |
-| fast/rewriter.stet | The same rule in opcodes, for a tape |
+| fast/rules/matching.stet | The same rule in opcodes, which edits the tape through fast/rewriter/editing.stet |
 | fast/rules/constants.stet | The arithmetic of a fold |
 | fast/rules/stops.stet | A shortcut that finds where a rule may end |
 | fast/rules/roles.stet | A shortcut that says which windows are worth another look after a rewrite |
