@@ -4,8 +4,11 @@ spec fn Rewriter.sheet(self) -> Sheet { Sheet.of(@code, @starts.words, @labels.l
 
 // Either a rule has been applied, or nothing has changed and the window hasn't stepped back.
 spec fn Rewriter.is_after(self, earlier: Rewriter) -> Bool {
-  (improves(earlier.sheet(), @sheet()) and @descends_from(earlier))
-    or (@sheet() == earlier.sheet() and @origins == earlier.origins and @settled == earlier.settled)
+  (improves(earlier.sheet(), @sheet()) and @descends_from(earlier)) or @is_same_as(earlier)
+}
+
+spec fn Rewriter.is_same_as(self, earlier: Rewriter) -> Bool {
+  @sheet() == earlier.sheet() and @origins == earlier.origins and @settled == earlier.settled
 }
 
 spec fn Rewriter.descends_from(self, earlier: Rewriter) -> Bool {

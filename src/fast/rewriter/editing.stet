@@ -112,10 +112,7 @@ fn Rewriter.exchange(edit self, first: Size, second: Size) {
   prove @code[first] == was.byte(first) - was.opcode(first) + was.byte(second)
   @starts.remove(second)
   @starts.add(first + second_size)
-  if not @origins.is_empty() {
-    (@origins[first], @origins[first + second_size]) = (@origins[second], @origins[first])
-  }
-
+  @exchange_origins(first, second, first + second_size)
   proof exchanging_is_sound(was, @sheet(), first, second)
 }
 

@@ -9,3 +9,12 @@ inline fn Rewriter.pass_origin(edit self, from: Size, to: Size) {
 
   if not @origins.is_empty() { @origins[to] = @origins[from] }
 }
+
+// The second instruction has taken the first one's spot, and that one has gone to `moved`.
+inline fn Rewriter.exchange_origins(edit self, first: Size, second: Size, moved: Size) {
+  claim are_exchanged(old @origins, @origins, first, second, moved)
+
+  if not @origins.is_empty() {
+    (@origins[first], @origins[moved]) = (@origins[second], @origins[first])
+  }
+}

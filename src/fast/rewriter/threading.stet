@@ -2,7 +2,29 @@
 
 part of rewriter
 
-// `next` is where the label leads on to the other.
+// Sends the branches that land on a jump straight to its target. Returns false if none does, or the
+// jump goes to itself.
+inline fn Rewriter.thread_jump(edit self, before: Size, jump: Size) -> Bool {
+  spec was = (old self).sheet()
+  proved require is_window(was, before, jump) and was.opcode(jump) == opcodes.jump
+
+  claim never panics except ["deep recursion"]
+  claim terminates
+  claim if result {
+    improves(was, @sheet()) and @descends_from(old self)
+  } else {
+    @is_same_as(old self)
+  }
+
+  claim @looks_left() <= (old self).looks_left()
+
+  label = if @opcode(before) == opcodes.nothing { before } else { jump }
+  if not is_labeled(@code[label]) or @target_of(jump) == label { return false }
+  @merge(label, @target_of(jump), proof_only(jump))
+  true
+}
+
+// Hands a label's branches to another. `next` is where it leads on to that one.
 inline fn Rewriter.merge(edit self, label: Size, other: Size, next: ProofOnly<Size>) {
   spec was = (old self).sheet()
   proved require was.is_sound() and can_merge(was, label, next, other)

@@ -299,7 +299,7 @@ inline fn Rewriter.at_label(edit self, before: Size, label: Size) {
   }
 }
 
-// Threads a jump, by merging its label into its target's, and then drops what can't be reached.
+// If a jump is threaded, what follows it is left for a later look.
 inline fn Rewriter.at_jump(edit self, before: Size, jump: Size) {
   spec was = (old self).sheet()
   proved require is_window(was, before, jump)
@@ -311,10 +311,19 @@ inline fn Rewriter.at_jump(edit self, before: Size, jump: Size) {
   claim @is_after(old self)
   claim @looks_left() <= (old self).looks_left() + Int(not was.is_label(jump))
 
-  label = if @opcode(before) == opcodes.nothing { before } else { jump }
-  if is_labeled(@code[label]) and @target_of(jump) != label {
-    return @merge(label, @target_of(jump), proof_only(jump))
-  }
+  if not @thread_jump(before, jump) { @drop_unreached(jump) }
+}
+
+// Nothing can reach what follows a jump, up to the next label.
+inline fn Rewriter.drop_unreached(edit self, jump: Size) {
+  spec was = (old self).sheet()
+  proved require was.is_sound() and was.is_live(jump) and was.opcode(jump) == opcodes.jump
+  proved require @settled == jump
+
+  claim never panics except ["deep recursion"]
+  claim terminates
+  claim @is_after(old self)
+  claim @looks_left() <= (old self).looks_left() + Int(not was.is_label(jump))
 
   var unreached = @next(jump)
   while not is_labeled(@code[unreached]) {
