@@ -176,10 +176,8 @@ inline fn Rewriter.at_drop(edit self, before: Size, last: Size) {
 
   match @opcode(before) {
     opcodes.push8..=opcodes.load | opcodes.dup | opcodes.over => @cancel(before, last)
-    opcodes.negate | opcodes.is_zero => @remove(before)
-    opcodes.add..=opcodes.multiply | opcodes.less | opcodes.equal => @change(before, opcodes.drop)
     opcodes.divide | opcodes.remainder if not is_labeled(@code[before]) =>
-      return @drop_division(@previous(before), before, last)
+      return @drop_division(before, last)
     opcodes.drop if not is_labeled(@code[before]) => {
       first = @previous(before)
       if @opcode(first) != opcodes.swap { return }
@@ -188,18 +186,42 @@ inline fn Rewriter.at_drop(edit self, before: Size, last: Size) {
       return
     }
 
-    else => return
+    else => if not @drop_operator(before) { return }
   }
 
   proof pair_improves(was, @sheet(), before, last, last + 1)
 }
 
-// A dropped division only goes if it can't be by zero.
-inline fn Rewriter.drop_division(edit self, divisor: Size, division: Size, last: Size) {
+// Takes out an operator whose answer nobody uses, and leaves a drop if it took two numbers. Returns
+// false for any other instruction, and for a division, which may stop the turtle.
+inline fn Rewriter.drop_operator(edit self, at: Size) -> Bool {
   spec was = (old self).sheet()
-  proved require is_window(was, divisor, division)
-    and not was.is_label(division)
-    and are_joined(was, division, last)
+  proved require was.is_sound() and was.is_live(at)
+
+  claim never panics except ["deep recursion"]
+  claim terminates
+  claim match was.item(at) {
+    :negate | :is_zero => result and is_replaced(was, @sheet(), at, gap)
+    :add | :subtract | :multiply | :less | :equal =>
+      result and is_replaced(was, @sheet(), at, :drop)
+    else => not result and identical(self, old self)
+  }
+
+  claim @looks_due() <= (old self).looks_due() + 6
+
+  match @opcode(at) {
+    opcodes.negate | opcodes.is_zero => @remove(at)
+    opcodes.add..=opcodes.multiply | opcodes.less | opcodes.equal => @change(at, opcodes.drop)
+    else => return false
+  }
+
+  true
+}
+
+// A dropped division only goes if it can't be by zero.
+inline fn Rewriter.drop_division(edit self, division: Size, last: Size) {
+  spec was = (old self).sheet()
+  proved require was.is_sound() and not was.is_label(division) and are_joined(was, division, last)
   proved require was.item(division) is :divide | :remainder and was.item(last) == :drop
 
   claim never panics except ["deep recursion"]
@@ -207,15 +229,16 @@ inline fn Rewriter.drop_division(edit self, divisor: Size, division: Size, last:
   claim @is_after(old self)
   claim @looks_left() <= (old self).looks_left()
 
-  if @code[divisor] == opcodes.swap { return @drop_dividend(divisor, division, last) }
-  if not is_push(@opcode(divisor)) or @pushed_at(divisor) == 0 { return }
-  @cancel(divisor, division)
+  before = @previous(division)
+  if @code[before] == opcodes.swap { return @drop_dividend(before, division, last) }
+  if not is_push(@opcode(before)) or @pushed_at(before) == 0 { return }
+  @cancel(before, division)
 
   // Dividing by 1 comes under the rule for arithmetic that changes nothing.
-  proof if was.item(divisor) == :push(1) and was.item(division) == :divide {
-    pair_improves(was, @sheet(), divisor, division, division + 1)
+  proof if was.item(before) == :push(1) and was.item(division) == :divide {
+    pair_improves(was, @sheet(), before, division, division + 1)
   } else {
-    triple_improves(was, @sheet(), divisor, division, division, last)
+    triple_improves(was, @sheet(), before, division, division, last)
   }
 }
 
@@ -232,12 +255,7 @@ inline fn Rewriter.drop_dividend(edit self, swap: Size, division: Size, last: Si
   claim @looks_left() <= (old self).looks_left()
 
   operator = @previous(swap)
-  match @opcode(operator) {
-    opcodes.negate | opcodes.is_zero => @remove(operator)
-    opcodes.add..=opcodes.multiply | opcodes.less | opcodes.equal => @change(operator, opcodes.drop)
-    else => return
-  }
-
+  if not @drop_operator(operator) { return }
   proof quadruple_improves(was, @sheet(), operator, swap, division, last)
 }
 
