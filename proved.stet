@@ -8,7 +8,7 @@ import ./src/definitions/meaning { listing_of }
 import ./src/fast/opcodes
 import ./src/fast/origins { traces_agree }
 import ./src/fast/rules/constants
-import ./src/plain/rules { Window, rewrite_for }
+import ./src/plain/rules { Window, keeps_division, rewrite_for }
 import ./tidier
 
 // However long each is run for, a program and its tidied form draw the same lines as far as both
@@ -79,7 +79,7 @@ pub fn rewrite_is_faithful(machine: Machine, window: Window) -> ProofOnly<Bool> 
   tidied_effect = perform_all(edit tidied, rewrite.replacement(), following)
   proof_only(
     (original_effect is :carry_on | :go_to(_)
-        or (original_effect == :divided_by_zero and rewrite.taken == 4))
+        or (original_effect == :divided_by_zero and keeps_division(code[..rewrite.taken])))
       and tidied_effect == original_effect
       and tidied.variables == original.variables
       and every depth: Size { tidied.peek(depth) == original.peek(depth) }

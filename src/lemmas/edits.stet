@@ -10,7 +10,7 @@ import /src/definitions/meaning {
 }
 import /src/definitions/runs { Visit }
 import /src/fast/blocks { Position }
-import /src/plain/rules { Window, rewrite_for }
+import /src/plain/rules { Rewrite, Window, keeps_division, rewrite_for }
 import ./lineage {
   are_distinct, descends, gap_has_no_visits, is_visit, one_more_step_is_spare, origin_at, visits,
   visits_now_or_later, visits_within,
@@ -97,8 +97,8 @@ pub spec fn is_rewritten(before: [Instruction], after: [Instruction], from: Int,
 }
 
 // Whether each instruction of a stretch has the origin of a different one that would have been run
-// there, and no other origin has changed. The rule that takes four may stop at its division, so it
-// leaves every origin as it was, and all but its first instruction.
+// there, and no other origin has changed. A rule that keeps a division may stop there, so it leaves
+// every origin as it was, and all but its first instruction.
 pub spec fn inherits(
   before: [Instruction],
   origins: [Position],
@@ -108,7 +108,7 @@ pub spec fn inherits(
   to: Int,
 ) -> Bool {
   differ_only_in(before, after, from, to)
-    and (instructions_in(before, from, to).size <= 3
+    and (not keeps_division(instructions_in(before, from, to))
       or (new_origins == origins
         and differ_only_in(before, after, from, from + 1)
         and before[from] != gap))

@@ -13,6 +13,7 @@ import /src/fast/opcodes {
 }
 import /src/fast/rules/constants { can_fold, fold, fold_unary, push_for }
 import /src/fast/tape { program_start }
+import /src/plain/rules { keeps_division }
 import ./edits {
   differ_only_in, instructions_in, is_redirected, is_rewritten, is_rule, is_run_in, is_unentered,
   rewriting_descends, rewriting_is_safe, threading_descends, threading_is_safe, without_gap,
@@ -408,7 +409,7 @@ pub proof fn triple_improves(
   rule_improves(before, after, first, last + 1)
 }
 
-// Only the first instruction has changed.
+// This is for the rule that keeps a division, which only changes its first instruction.
 pub proof fn quadruple_improves(
   before: Sheet,
   after: Sheet,
@@ -425,7 +426,7 @@ pub proof fn quadruple_improves(
   spec (was, now) = (before.listing(), after.listing())
   spec kept = [was[second], was[third], was[last]]
 
-  require now == was.with_item_at(first, now[first])
+  require keeps_division([was[first]] + kept), now == was.with_item_at(first, now[first])
   require is_rule([was[first]] + kept, without_gap(now[first]) + kept, u32(last + 1))
 
   claim improves(before, after)

@@ -107,6 +107,12 @@ inline fn drop_unused_dividend(window: Window) -> Rewrite? {
   }
 }
 
+// Whether a rule that takes these instructions keeps a division, which may stop the turtle. Only
+// the rule above does. The claims set it apart, since no other can stop the turtle.
+pub spec fn keeps_division(taken: [Instruction]) -> Bool {
+  taken is [_, :swap, :divide | :remainder, :drop]
+}
+
 inline fn simplify_branches(window: Triple) -> Rewrite? {
   match window {
     (:push(0), :jump_if_zero(to), _) => to_one(2, :jump(to))

@@ -157,7 +157,7 @@ proof fn stretch_keeps_pause(
   stretch_runs_once(after, new_origins, spot, to, at, origin)
   if not from <= at < to {
     stretch_runs_once(before, origins, spot, to, at, origin)
-  } else if taken.size > 3 {
+  } else if keeps_division(taken) {
     rest_goes_alike(before, after, spot, to)
     prove is_pause(before, origins, at, origin)
     other = step(after, spot).state

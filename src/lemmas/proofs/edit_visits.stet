@@ -30,7 +30,7 @@ spec fn are_silent(
 spec fn is_command(item: Instruction) -> Bool { item is :forward | :turn | :pen_up | :pen_down }
 
 proof fn window_is_silent(window: Window, state: State) {
-  claim if rewrite_for(window) is some(rewrite) and rewrite.taken <= 3 {
+  claim if rewrite_for(window) is some(rewrite) and fits_three(rewrite) {
     made = rewrite.replacement()
     second = if rewrite.taken > 1 { window.1 } else { gap }
     third = if rewrite.taken > 2 { window.2 } else { gap }
@@ -40,10 +40,11 @@ proof fn window_is_silent(window: Window, state: State) {
 }
 
 proof fn rule_is_silent(taken: [Instruction], made: [Instruction], end: Label, state: State) {
-  require is_rule(taken, made, end), taken.size <= 3
+  require is_rule(taken, made, end), not keeps_division(taken)
 
   claim is_silent(taken, state) and is_silent(made, state)
 
+  rule_fits_three(taken, made, end)
   window_is_silent(window_of(taken, end), state)
 }
 
@@ -162,7 +163,7 @@ proof fn same_stretch(before: [Instruction], after: [Instruction], from: Int, to
 proof fn rest_goes_alike(before: [Instruction], after: [Instruction], spot: Spot, to: Int) {
   spec (from, state) = (spot.at, spot.state)
 
-  require is_rewritten(before, after, from, to), instructions_in(before, from, to).size > 3
+  require is_rewritten(before, after, from, to), keeps_division(instructions_in(before, from, to))
   require differ_only_in(before, after, from, from + 1), before[from] != gap
 
   spec (first, second) = (state_after(before[from], state), state_after(after[from], state))
@@ -191,7 +192,7 @@ proof fn stretch_visit_descends(
   claim visits_before(before, origins, spot, to, visit)
 
   (taken, made) = (instructions_in(before, spot.at, to), instructions_in(after, spot.at, to))
-  if taken.size <= 3 {
+  if not keeps_division(taken) {
     rule_is_silent(taken, made, u32(to), spot.state)
     silent_stretch_visits(after, new_origins, spot, to, visit)
     silent_stretch_visits(before, origins, spot, to, visit)

@@ -27,14 +27,25 @@ proof fn runs_as_three(code: [Instruction], state: State, end: Int) {
     == run_three(code.get(0) else gap, code.get(1) else gap, code.get(2) else gap, state, end)
 }
 
+// Here the length does matter. The lemmas on the rules that keep no division go through three
+// instructions one by one, as `run_three` does, and a longer rule would need them to go further.
+spec fn fits_three(rewrite: Rewrite) -> Bool { rewrite.taken <= 3 }
+
+proof fn rule_fits_three(taken: [Instruction], made: [Instruction], end: Label) {
+  require is_rule(taken, made, end), not keeps_division(taken)
+
+  claim rewrite_for(window_of(taken, end)) is some(rewrite) and fits_three(rewrite)
+}
+
 proof fn rule_runs_alike(taken: [Instruction], made: [Instruction], end: Label, state: State) {
   require is_rule(taken, made, end)
 
   claim run_all(taken, state, end) == run_all(made, state, end)
 
-  if taken.size > 3 {
+  if keeps_division(taken) {
     dividend_is_unseen(taken, made, end, state)
   } else {
+    rule_fits_three(taken, made, end)
     runs_as_three(made, state, end)
     window_runs_alike(window_of(taken, end), end, state)
   }
@@ -48,22 +59,22 @@ spec fn go_alike(code: [Instruction], first: State, second: State) -> Bool {
     and go_alike(code[1..], state_after(code[0], first), state_after(code[0], second))
 }
 
-// What the rule that takes four leaves in place of the first.
+// What the rule that keeps a division leaves in place of the dividend's operator.
 spec fn left_of(operator: Instruction) -> Instruction {
   if operator is :negate | :is_zero { gap } else { :drop }
 }
 
 proof fn dividend_is_unseen(taken: [Instruction], made: [Instruction], end: Label, state: State) {
-  require is_rule(taken, made, end), taken.size > 3
+  require is_rule(taken, made, end), keeps_division(taken)
 
   spec (operator, left) = (taken[0], left_of(taken[0]))
   spec (first, second) = (state_after(operator, state), state_after(left, state))
-  claim taken.size == 4 and made == without_gap(left) + taken[1..]
+  claim made == without_gap(left) + taken[1..]
   claim exit_of(operator, state) == :onward and first.commands == state.commands
   claim go_alike(taken[1..], first, second)
   claim run_all(taken, state, end) == run_all(made, state, end)
 
-  prove taken[1..] == [:swap, taken[2], :drop] and taken[2] is :divide | :remainder
+  prove taken[1..] == [:swap, taken[2], :drop]
   prove operator is :add | :subtract | :multiply | :less | :equal | :negate | :is_zero
   prove differ_at_top(first, second) by { cases operator }  // Only the dividend has changed.
   quotient_is_unseen(taken[2], first, second, end)
@@ -91,7 +102,7 @@ proof fn quotient_is_unseen(division: Instruction, first: State, second: State, 
 
 proof fn window_runs_alike(window: Window, end: Label, state: State) {
   claim if rewrite_for(window) is some(rewrite)
-      and rewrite.taken <= 3
+      and fits_three(rewrite)
       and (rewrite.taken > 1 or window.1 == :label(end))
       and (rewrite.taken > 2 or window.2 == :label(end)) {
     made = rewrite.replacement()

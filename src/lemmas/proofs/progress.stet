@@ -162,7 +162,7 @@ proof fn pair_descends(
 ) {
   require is_rewritten(was, now, first, end),
     pair_inherits(was, origins, now, new_origins, first, last)
-  require instructions_in(was, first, end).size <= 3
+  require not keeps_division(instructions_in(was, first, end))
   require 0 <= first < last < end <= was.size,
     now.size == was.size,
     was[last] != gap,
@@ -188,7 +188,7 @@ proof fn triple_descends(
 ) {
   require is_rewritten(was, now, first, last + 1),
     triple_inherits(origins, now, new_origins, first, second, moved, last)
-  require instructions_in(was, first, last + 1).size <= 3
+  require not keeps_division(instructions_in(was, first, last + 1))
   require 0 <= first < second < last < was.size, first < moved < last, now.size == was.size
   require every at in first..last + 1 {
     (was[at] != gap) == (at == first or at == second or at == last)
@@ -223,13 +223,13 @@ proof fn first_descends(
 }
 
 // No rule takes a gap, and one that takes three instructions doesn't branch before the last. One
-// that takes four doesn't branch at all.
+// that keeps a division doesn't branch at all.
 proof fn rule_takes_instructions(taken: [Instruction], made: [Instruction], next: Label) {
   require is_rule(taken, made, next)
 
   claim every item in taken { item != gap }
   claim if taken.size == 3 { taken[0].target() is none and taken[1].target() is none }
-  claim if taken.size == 4 {
+  claim if keeps_division(taken) {
     every item in taken { item.target() is none }
   }
 }
