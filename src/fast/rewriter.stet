@@ -12,9 +12,9 @@ import /src/lemmas/progress {
   are_joined, are_neighbors, are_sound, can_become, can_merge, changed, changing, changing_is_sound,
   discarding, discarding_is_sound, dropping_unreached_is_rule, editing_is_sound, exchanging_is_rule,
   folding_is_rule, follows, follows_on, forgetting, forgetting_is_sound, going_nowhere_is_rule,
-  hopping_is_rule, improves, is_replaced, is_same_outside, loses_branch, merging, merging_improves,
-  pair_improves, quadruple_improves, single_improves, testing_is_rule, triple_improves,
-  unary_folding_is_rule, without_label,
+  hopping_is_rule, improves, is_replaced, is_same_outside, loses_branch, max_item_weight, merging,
+  merging_improves, pair_improves, quadruple_improves, single_improves, testing_is_rule,
+  triple_improves, unary_folding_is_rule, without_label,
 }
 import /src/lemmas/sheet { Sheet, lands_on_label }
 import ./bit_tree { BitTree }
@@ -81,7 +81,7 @@ simd fn Rewriter.slide(edit self) {
   claim follows((old self).sheet(), @sheet()) and @descends_from(old self)
 
   // Each look lowers `looks_left`, so their number is linear in the program's length.
-  claim (old self).looks_left() <= 114 * @code.size
+  claim (old self).looks_left() <= looks_per_byte * @code.size
 
   while @pending.after(@settled) is some(last) {
     // After every look, the tape still does what it did at first, and its origins are true.

@@ -3,7 +3,7 @@
 
 part proofs/progress, rules/tape_rules
 
-import /src/bytecode/instruction { Instruction, Label }
+import /src/bytecode/instruction { Instruction, Label, branch_size }
 import /src/definitions/format { is_opcode, size_for, target_at }
 import /src/definitions/meaning { act_alike, gap, instruction_for, is_gap, operands_read_alike }
 import /src/fast/blocks { Position }
@@ -40,10 +40,13 @@ pub spec fn weight(sheet: Sheet) -> Int { weight_of(sheet.listing()) + sheet.lan
 pub spec fn weight_of(listing: [Instruction]) -> Int {
   opaque
 
-  claim 0 <= result <= 6 * listing.size
+  claim 0 <= result <= max_item_weight * listing.size
 
   listing.sum(item => item_weight(item))
 }
+
+// No instruction takes more bytes than a branch.
+pub const max_item_weight = 1 + branch_size
 
 // An operator that a rule may turn into a drop has to weigh more than that drop.
 spec fn item_weight(item: Instruction) -> Int {

@@ -23,21 +23,29 @@ proof fn descends_on(first: Rewriter, second: Rewriter, third: Rewriter) {
 
 // The most windows that can still be looked at. Each rewrite lowers the tape's weight, which pays
 // for the few windows that it revisits.
-spec fn Rewriter.looks_left(self) -> Int { @looks_due() + 16 * progress.weight(@sheet()) }
+spec fn Rewriter.looks_left(self) -> Int {
+  @looks_due() + looks_per_weight * progress.weight(@sheet())
+}
 
 spec fn Rewriter.looks_due(self) -> Int { looks_for(@pending.words, @labels.landings.counts) }
 
 spec fn looks_for(pending: [u64], counts: [Int]) -> Int {
   opaque
 
-  claim 0 <= result <= 2 * 64 * pending.size
+  claim 0 <= result <= looks_per_window * 64 * pending.size
 
   range_list(0, 64 * pending.size).sum(at => looks_at(pending, counts, at))
 }
 
 // A look that changes nothing may lead to one more, at a label, unless it's at a label itself.
 spec fn looks_at(pending: [u64], counts: [Int], at: Int) -> Int {
-  if not is_set(pending, at) { 0 } else if (counts.get(at) else 0) > 0 { 1 } else { 2 }
+  if not is_set(pending, at) {
+    0
+  } else if (counts.get(at) else 0) > 0 {
+    1
+  } else {
+    looks_per_window
+  }
 }
 
 proof fn looks_change_at(

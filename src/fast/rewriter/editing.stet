@@ -10,7 +10,7 @@ inline fn Rewriter.remove(edit self, at: Size) {
   claim never panics except ["deep recursion"]
   claim terminates
   claim is_replaced(was, @sheet(), at, gap)
-  claim @looks_due() <= (old self).looks_due() + 4
+  claim @looks_due() <= (old self).looks_due() + looks_per_removal
 
   if is_labeled(@code[at]) {
     @set_opcode(at, opcodes.nothing)
@@ -30,7 +30,7 @@ inline fn Rewriter.cancel(edit self, first: Size, last: Size) {
   claim terminates
   claim are_sound(was, @sheet())
   claim @sheet().listing() == was.listing().with_item_at(last, gap).with_item_at(first, gap)
-  claim @looks_due() <= (old self).looks_due() + 4
+  claim @looks_due() <= (old self).looks_due() + looks_per_removal
 
   @discard(last)
   @remove(first)
@@ -43,7 +43,7 @@ inline fn Rewriter.change(edit self, at: Size, opcode: u8) {
   claim never panics except ["deep recursion"]
   claim terminates
   claim is_replaced(was, @sheet(), at, changed(was, at, opcode)) and @sheet().live == was.live
-  claim @looks_due() <= (old self).looks_due() + 6
+  claim @looks_due() <= (old self).looks_due() + looks_per_change
 
   @set_opcode(at, opcode)
   proof changing_is_sound(was, @sheet(), at, opcode)
@@ -61,7 +61,7 @@ inline fn Rewriter.shorten(edit self, first: Size, last: Size, opcode: u8) {
   claim are_sound(was, @sheet())
   claim @sheet().listing()
     == was.listing().with_item_at(last, changed(was, last, opcode)).with_item_at(first, gap)
-  claim @looks_due() <= (old self).looks_due() + 10
+  claim @looks_due() <= (old self).looks_due() + looks_per_shortening
 
   @change(last, opcode)
   @remove(first)
@@ -79,7 +79,7 @@ inline fn Rewriter.fold_into(edit self, push: Size, value: i32, last: Size) {
   claim are_sound(was, @sheet())
   claim @sheet().listing() == was.listing().with_item_at(last, gap).with_item_at(push, :push(value))
   claim is_passed(old @origins, @origins, last, push)
-  claim @looks_due() <= (old self).looks_due() + 4
+  claim @looks_due() <= (old self).looks_due() + looks_per_removal
 
   @discard(last)
   spec earlier = @sheet()

@@ -54,7 +54,7 @@ inline fn Rewriter.forget_branch_to(edit self, label: Size) {
   claim @sheet() == forgetting(was, label)
     and @sheet().is_sound()
     and @sheet().listing() == was.listing()
-  claim @looks_due() <= (old self).looks_due() + 5
+  claim @looks_due() <= (old self).looks_due() + looks_per_lost_branch
 
   proof forgetting_is_sound(was, forgetting(was, label), label)
   proof looks_change_at(
@@ -74,7 +74,7 @@ inline fn Rewriter.remove_label(edit self, label: Size) {
   claim never panics except ["deep recursion"]
   claim terminates
   claim @sheet() == without_label(was, label)
-  claim @looks_due() <= (old self).looks_due() + 4
+  claim @looks_due() <= (old self).looks_due() + looks_per_removal
 
   @code[label] = @opcode(label)
   if @code[label] == opcodes.nothing { @starts.remove(label) }

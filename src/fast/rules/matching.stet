@@ -207,7 +207,7 @@ inline fn Rewriter.drop_operator(edit self, at: Size) -> Bool {
     else => not result and identical(self, old self)
   }
 
-  claim @looks_due() <= (old self).looks_due() + 6
+  claim @looks_due() <= (old self).looks_due() + looks_per_change
 
   match @opcode(at) {
     opcodes.negate | opcodes.is_zero => @remove(at)
@@ -348,7 +348,8 @@ inline fn Rewriter.drop_unreached(edit self, jump: Size) {
     invariant @is_after(old self)
       and is_window(@sheet(), jump, unreached)
       and @sheet().opcode(jump) == opcodes.jump
-    invariant @looks_left() + (if @sheet() == was { 0 } else { 2 }) <= (old self).looks_left()
+    invariant @looks_left() + (if @sheet() == was { 0 } else { looks_per_window })
+      <= (old self).looks_left()
     decreases @code.size - unreached
 
     spec (previous, earlier) = (self, @sheet())
