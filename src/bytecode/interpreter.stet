@@ -198,6 +198,8 @@ pub fn Machine.perform(edit self, instruction: Instruction) -> Effect {
     :subtract => @combine((a, b) => a - b)
     :multiply => @combine((a, b) => a * b)
     :divide | :remainder if @peek(0) == 0 => {
+      // No caller sees the stack after this. But the rule that keeps a division changes its
+      // dividend, so that has to go for the rule to leave the same stack even when it stops.
       _ = (@pop(), @pop())
       return :divided_by_zero
     }

@@ -62,6 +62,9 @@ pub spec fn is_branch_at(bytes: [u8], at: Int) -> Bool {
   0 <= at <= bytes.size - 5 and 0x40 <= bytes[at] <= 0x42
 }
 
+// Whether there's an unconditional jump's opcode at a position.
+pub spec fn is_jump_at(bytes: [u8], at: Int) -> Bool { bytes.get(at) == 0x40 }
+
 // Where the branch at a position goes.
 pub spec fn target_at(bytes: [u8], at: Int) -> Int {
   opaque

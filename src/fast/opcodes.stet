@@ -30,6 +30,8 @@ pub inline fn is_conditional(opcode: u8) -> Bool { opcode -% jump_if_zero <= 1 }
 
 pub inline fn is_push(opcode: u8) -> Bool { opcode <= push32 }
 
+pub inline fn is_push_or_load(opcode: u8) -> Bool { opcode <= load }
+
 pub inline fn is_operator(opcode: u8) -> Bool { opcode -% add <= equal - add }
 
 pub inline fn is_add_or_subtract(opcode: u8) -> Bool { opcode -% add <= subtract - add }

@@ -10,7 +10,7 @@ import /src/bytecode/instruction { max_program_size }
 import /src/bytecode/interpreter {
   Trace, draws_line, first_spot, is_drawn_from, visit_draws_line, visit_stops_run,
 }
-import /src/definitions/format { is_boundary, is_program, is_start }
+import /src/definitions/format { is_boundary, is_jump_at, is_program, is_start }
 import /src/definitions/meaning { State, Steps, likeness_carries, listing_of }
 import /src/definitions/runs { Visit, makes_visit, run_as_often, visit_after }
 import /src/lemmas/lineage {
@@ -81,7 +81,7 @@ pub spec fn Tidied.is_true_to(self, original: [u8]) -> Bool {
 // once both runs have ended.
 pub spec fn Tidied.misses_no_pause(self, original: [u8]) -> Bool {
   every at in 0..@bytes.size {
-    if is_start(@bytes, at) and @bytes[at] != 0x40 {
+    if is_start(@bytes, at) and not is_jump_at(@bytes, at) {
       @origin_of(at) is some(origin) and run_as_often(@bytes, at, original, origin)
     }
   }

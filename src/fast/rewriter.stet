@@ -20,7 +20,7 @@ import /src/lemmas/sheet { Sheet, lands_on_label }
 import ./bit_tree { BitTree }
 import ./blocks { Position, is_set }
 import ./labels { Labels }
-import ./opcodes { is_conditional, is_labeled, is_push, opposite, unlabeled }
+import ./opcodes { is_conditional, is_labeled, is_push, is_push_or_load, opposite, unlabeled }
 import ./rules/constants { can_fold, fold, fold_unary, push_for, pushed_at, replace_push }
 import ./rules/roles { is_swapped_division, might_end_rule, might_fill_rule }
 import ./rules/stops { find_stops }

@@ -4,7 +4,9 @@
 part proofs/lineage
 
 import /src/bytecode/instruction { Instruction }
-import /src/definitions/format { is_boundary, is_program, is_start, size_for, steps_over }
+import /src/definitions/format {
+  is_boundary, is_jump_at, is_program, is_start, size_for, steps_over,
+}
 import /src/definitions/meaning { Spot, State, Steps, gap, is_gap, listing_of, spot_after, step }
 import /src/definitions/runs {
   Visit, has_ended, makes_visit, run_as_often, times_run, visit_after, visit_between,

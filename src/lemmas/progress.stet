@@ -8,8 +8,8 @@ import /src/definitions/format { is_opcode, size_for, target_at }
 import /src/definitions/meaning { act_alike, gap, instruction_for, is_gap, operands_read_alike }
 import /src/fast/blocks { Position }
 import /src/fast/opcodes {
-  is_conditional, is_operator, is_unary, is_zero, jump, jump_if_zero, load, nothing, opposite,
-  push16,
+  is_conditional, is_operator, is_push_or_load, is_unary, is_zero, jump, jump_if_not_zero,
+  jump_if_zero, nothing, opposite, push16,
 }
 import /src/fast/rules/constants { can_fold, fold, fold_unary, push_for }
 import /src/fast/tape { program_start }

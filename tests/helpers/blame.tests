@@ -49,6 +49,9 @@ pub fn times_run(bytes: [u8], max_steps: Size) -> List<Int> {
   times
 }
 
+// README.md tells an editor to look for this byte.
+const jump_opcode: u8 = 0x40
+
 // In a run that ends, all but an unconditional jump is run just as often as its origin.
 pub fn expect_no_missed_pause(bytes: [u8], tidied: Tidied) {
   original = run(bytes, 1000)
@@ -58,7 +61,7 @@ pub fn expect_no_missed_pause(bytes: [u8], tidied: Tidied) {
   (before, after) = (times_run(bytes, steps), times_run(tidied.bytes, steps))
   for at in starts_of(tidied.bytes) {
     origin = tidied.origin_of(at) else panic("each instruction has an origin")
-    expect after[at] == before[origin] or tidied.bytes.get(at) == 0x40
+    expect after[at] == before[origin] or tidied.bytes.get(at) == jump_opcode
   }
 }
 

@@ -46,7 +46,7 @@ proof fn no_pause_is_missed(bytes: [u8], tidied: Tidied) {
   claim tidied.misses_no_pause(bytes)
 
   prove every at in 0..tidied.bytes.size {
-    if is_start(tidied.bytes, at) and tidied.bytes[at] != 0x40 {
+    if is_start(tidied.bytes, at) and not is_jump_at(tidied.bytes, at) {
       tidied.origin_of(at) is some(origin) and run_as_often(tidied.bytes, at, bytes, origin)
     }
   } by {

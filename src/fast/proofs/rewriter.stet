@@ -90,7 +90,7 @@ spec fn is_exchanged(before: Sheet, after: Sheet, first: Int, second: Int) -> Bo
 
 proof fn exchanging_is_sound(before: Sheet, after: Sheet, first: Int, second: Int) {
   require before.is_sound(), are_joined(before, first, second)
-  require before.opcode(first) <= opcodes.load, before.opcode(second) <= opcodes.load
+  require is_push_or_load(before.opcode(first)), is_push_or_load(before.opcode(second))
 
   spec (moved, end) = (first + size_for(before.opcode(second)), before.past(second))
 

@@ -93,7 +93,7 @@ inline fn Rewriter.fold_into(edit self, push: Size, value: i32, last: Size) {
 fn Rewriter.exchange(edit self, first: Size, second: Size) {
   spec was = (old self).sheet()
   proved require was.is_sound() and are_joined(was, first, second)
-  proved require was.opcode(first) <= opcodes.load and was.opcode(second) <= opcodes.load
+  proved require is_push_or_load(was.opcode(first)) and is_push_or_load(was.opcode(second))
 
   claim never panics except ["deep recursion"]
   claim terminates

@@ -139,9 +139,9 @@ inline fn Rewriter.at_swap(edit self, before: Size, last: Size) {
   } else if @opcode(before) == opcodes.dup {
     @remove(last)
     proof pair_improves(was, @sheet(), before, last, last + 1)
-  } else if @code[before] <= opcodes.load {
+  } else if is_push_or_load(@code[before]) {
     first = @previous(before)
-    if @opcode(first) <= opcodes.load { @swap_early(first, before, last) }
+    if is_push_or_load(@opcode(first)) { @swap_early(first, before, last) }
   }
 }
 
@@ -149,7 +149,7 @@ inline fn Rewriter.at_swap(edit self, before: Size, last: Size) {
 inline fn Rewriter.swap_early(edit self, first: Size, second: Size, last: Size) {
   spec was = (old self).sheet()
   proved require was.is_sound() and are_joined(was, first, second) and are_joined(was, second, last)
-  proved require was.opcode(first) <= opcodes.load and was.opcode(second) <= opcodes.load
+  proved require is_push_or_load(was.opcode(first)) and is_push_or_load(was.opcode(second))
   proved require was.opcode(last) == opcodes.swap
 
   claim never panics except ["deep recursion"]

@@ -39,7 +39,7 @@ pub simd fn find_stops(code: [u8], starts: [u64], sheet: ProofOnly<Sheet>) -> Li
     if starts[block] != 0 {
       stops[block] =
         stops_in(code, block * block_size, starts[block], edit followers, proof_only(view))
-    } else {}
+    }
   }
 
   stops
@@ -207,7 +207,7 @@ inline fn stops_among(here: Masks, after: After, block: ProofOnly<Block>) -> u64
   (found & ~here.labeled) | at_branches
 }
 
-// The here of instruction that are followed. `is_kind` says which are in each.
+// The kinds of instruction that a stop may come after. `is_kind` says which are in each.
 type Kind = push | operands | one | testable | load | fork
 
 inline fn follow(

@@ -262,7 +262,7 @@ proof fn ended_run_tallies(bytes: [u8], origins: [Position], state: State, count
 
 // And this is what it means for a pause.
 pub proof fn pause_is_kept(bytes: [u8], tidied: [u8], origins: [Position], at: Int) {
-  require is_program(bytes), is_program(tidied), is_start(tidied, at), tidied[at] != 0x40
+  require is_program(bytes), is_program(tidied), is_start(tidied, at), not is_jump_at(tidied, at)
   require descends(listing_of(bytes), own_origins(bytes.size), listing_of(tidied), origins)
 
   spec origin = origin_at(origins, at)

@@ -23,6 +23,11 @@ pub proof fn unary_folding_is_rule(sheet: Sheet, push: Int, last: Int, value: i3
   claim push + size_for(push_for(value)) <= last + 1
 }
 
+// What `opposite` comes to. It flips bits, so the lemmas below spell that out for their callers.
+pub spec fn other_conditional(opcode: u8) -> u8 {
+  if opcode == jump_if_zero { jump_if_not_zero } else { jump_if_zero }
+}
+
 pub proof fn testing_is_rule(sheet: Sheet, first: Int, branch: Int) {
   require sheet.is_sound(), sheet.has(branch), is_conditional(sheet.opcode(branch))
 
@@ -41,7 +46,7 @@ pub proof fn testing_is_rule(sheet: Sheet, first: Int, branch: Int) {
     }
   }
 
-  claim opposite(opcode) == 0x83 - opcode
+  claim opposite(opcode) == other_conditional(opcode)
 }
 
 pub proof fn hopping_is_rule(sheet: Sheet, branch: Int, skipped: Int) {
@@ -53,7 +58,7 @@ pub proof fn hopping_is_rule(sheet: Sheet, branch: Int, skipped: Int) {
   spec reversed = changed(sheet, skipped, opposite(sheet.opcode(branch)))
   claim is_rule([sheet.item(branch), sheet.item(skipped)], [reversed], sheet.target(branch))
   claim reversed.target() == sheet.target(skipped)
-    and opposite(sheet.opcode(branch)) == 0x83 - sheet.opcode(branch)
+    and opposite(sheet.opcode(branch)) == other_conditional(sheet.opcode(branch))
 }
 
 pub proof fn going_nowhere_is_rule(sheet: Sheet, branch: Int) {
@@ -69,8 +74,8 @@ pub proof fn going_nowhere_is_rule(sheet: Sheet, branch: Int) {
 pub proof fn exchanging_is_rule(sheet: Sheet, first: Int, second: Int, next: u32) {
   require sheet.is_sound(),
     are_joined(sheet, first, second),
-    sheet.opcode(first) <= load,
-    sheet.opcode(second) <= load
+    is_push_or_load(sheet.opcode(first)),
+    is_push_or_load(sheet.opcode(second))
 
   spec (a, b) = (sheet.item(first), sheet.item(second))
   claim is_rule([a, b, :swap], [b, a], next) and a != gap and b != gap
