@@ -44,10 +44,7 @@ pub fn tidy(bytes: [u8]) -> List<u8> fails Invalid {
 fn fast_tidy(bytes: [u8]) -> List<u8> fails Invalid {
   tested claim same as plain_tidy
 
-  fast.tidy(bytes) else {
-    _ = program.decode(bytes)  // This fails, and says what's wrong.
-    panic("only broken bytes are refused")
-  }
+  fast.tidy(bytes) else refuse(bytes)
 }
 
 // This says what `tidy` has to return.
@@ -64,10 +61,17 @@ pub fn tidy_with_origins(bytes: [u8]) -> Tidied fails Invalid {
   claim never panics except ["deep recursion"]
   claim terminates
 
-  origins.tidy(bytes) else {
-    _ = program.decode(bytes)  // This fails, and says what's wrong.
-    panic("only broken bytes are refused")
-  }
+  origins.tidy(bytes) else refuse(bytes)
+}
+
+// The fast tidier only finds that bytes are broken. The decoder takes the time to say what's wrong.
+fn refuse(bytes: [u8]) -> never fails Invalid {
+  proved require not is_program(bytes)
+
+  claim fails fault and has_fault(bytes, fault)
+
+  _ = program.decode(bytes)
+  panic("only broken bytes are refused")
 }
 
 // Runs a program in the reference interpreter, for at most max_steps instructions.
