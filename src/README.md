@@ -41,3 +41,17 @@ Start in plain/rules.stet, and go down this table.
 | lemmas/rules/windows.stet | Where the plain rules match on a tape, which the stops and roles are proved against |
 
 `stet prove` refuses a rule if it's unfaithful or looks past a cut, if the stops or the roles would skip it, or if the fast tidier still applies the old one. The tests find a rule that the fast tidier lacks.
+
+## Checking a change
+Run `stet prove --thorough`, and then `stet test --thorough --scripts`. The tests of whole calls are in tests/ and tidier.tests, and what they share is in tests/helpers/. The scripts in test/ time the worst shapes, use all the cores and try the largest program.
+
+The rest are too slow or too large for that, so run them by hand.
+
+| Command | When to run it |
+|-|-|
+| `slow/release.sh` | After changing a proof, or an example in README.md. It takes about ten minutes |
+| `stet build slow/longest_branch.stet -o tmp/longest && tmp/longest` | After changing how branches are read or repaired. It needs 7 GB |
+| `stet build slow/largest_origins.stet -o tmp/largest && tmp/largest` | After changing origins or traces. It takes a minute and 15 GB |
+| `stet build bench/main.stet -o tmp/bench && tmp/bench` | To time `tidy`. The plain tidier takes about 68 ms for its million instructions |
+
+An importer's release proves this package's claims again, without the saved proofs in the top folder's proofs/found/. A lemma that `stet prove -v` only calls proved "for values that code can hold" passes here, but fails there.

@@ -140,7 +140,7 @@ fn random_calculation(edit rng: Rng, from_stack: Size, may_divide: Bool) -> List
   code
 }
 
-// The answer here comes from README.md's words, and not from the table of rules.
+// The answer here comes from NOTES.md's words, and not from the table of rules.
 test "a dropped calculation leaves just a drop for each number that was already on the stack" {
   set_time_limit(120s)
   (from_stack, ending) = (each(0..4), each(0..3))
