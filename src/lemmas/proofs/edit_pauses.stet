@@ -279,7 +279,6 @@ proof fn threaded_run_tallies(
   if not 0 <= spot.at < before.size { return }
   (slow, quick, left) = (step(before, spot), step(after, spot), tally.past(after, origins, spot.at))
   threaded_run_tallies(before, after, origins, label, next, other, quick, left, steps - 1)
-  target_is_only_a_place(before[spot.at], other, spot.state)
   if slow == quick { return }
   gap_keeps_tally(before, origins, label, next, slow.state, left)
   step_keeps_tally(before, origins, Spot { at: next, state: slow.state }, left)

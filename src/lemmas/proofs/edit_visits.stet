@@ -150,16 +150,6 @@ proof fn alike_stretches_visit(
   alike_stretches_visit(before, after, origins, next, state_after(item, other), to, visit)
 }
 
-proof fn same_stretch(before: [Instruction], after: [Instruction], from: Int, to: Int) {
-  require 0 <= from <= to <= before.size, before.size == after.size
-  require every at in from..to { before[at] == after[at] }
-  decreases to - from
-
-  claim instructions_in(after, from, to) == instructions_in(before, from, to)
-
-  if from < to { same_stretch(before, after, from + 1, to) }
-}
-
 proof fn rest_goes_alike(before: [Instruction], after: [Instruction], spot: Spot, to: Int) {
   spec (from, state) = (spot.at, spot.state)
 
@@ -172,7 +162,6 @@ proof fn rest_goes_alike(before: [Instruction], after: [Instruction], spot: Spot
     and go_alike(instructions_in(before, from + 1, to), first, second)
 
   (taken, made) = (instructions_in(before, from, to), instructions_in(after, from, to))
-  same_stretch(before, after, from + 1, to)
   dividend_is_unseen(taken, made, u32(to), state)
 }
 

@@ -45,7 +45,7 @@ proof fn rule_runs_alike(taken: [Instruction], made: [Instruction], end: Label, 
   if keeps_division(taken) {
     dividend_is_unseen(taken, made, end, state)
   } else {
-    rule_fits_three(taken, made, end)
+    rule_fits_three(taken, made, end)  // So the two lemmas below cover it.
     runs_as_three(made, state, end)
     window_runs_alike(window_of(taken, end), end, state)
   }
@@ -76,7 +76,7 @@ proof fn dividend_is_unseen(taken: [Instruction], made: [Instruction], end: Labe
 
   prove taken[1..] == [:swap, taken[2], :drop]
   prove operator is :add | :subtract | :multiply | :less | :equal | :negate | :is_zero
-  prove differ_at_top(first, second) by { cases operator }  // Only the dividend has changed.
+  prove differ_at_top(first, second)  // Only the dividend has changed.
   quotient_is_unseen(taken[2], first, second, end)
 }
 
@@ -97,7 +97,6 @@ proof fn quotient_is_unseen(division: Instruction, first: State, second: State, 
 
   // Only the quotients differ, and a division by zero leaves none.
   prove differ_at_top(c, d) and (a.stack.top() != 0 or c == d)
-  prove state_after(:drop, c) == state_after(:drop, d)
 }
 
 proof fn window_runs_alike(window: Window, end: Label, state: State) {

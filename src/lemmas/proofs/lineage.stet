@@ -282,7 +282,6 @@ pub proof fn pause_is_kept(bytes: [u8], tidied: [u8], origins: [Position], at: I
   } by {
     tally = Tally { origin, times: times_run(tidied, state, a.count, at) }
     prove keeps_tally(before, own, after, origins, state, tally)
-    prove stands_for(before, own, origin, origin)
     ended_run_tallies(tidied, origins, state, a.count, at)
     ended_run_tallies(bytes, own, state, b.count, origin)  // So the original has both tallies.
     other = Tally { origin, times: times_run(bytes, state, b.count, origin) }
