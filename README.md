@@ -105,7 +105,7 @@ The compiler proves these things, for any bytes:
 
 Some of the steps along the way are proved too:
 - Each rewrite applies one of the rules in src/plain/rules.stet, or sends a branch past a jump. No rule swallows a spot that a branch lands on, and every branch still reaches the equivalent place.
-- The number of times that the tidier steps back or on to look for a rule grows in line with the program's length. That isn't a limit on time.
+- The tidier steps back after a rewrite to look for new chances, but the number of those looks only grows in line with the program's length. That isn't a limit on time.
 - Unless it panics, `assemble` refuses exactly the lists that miss or repeat a label or would take 2 GiB, and its reason is true. Any one instruction, once written as bytes, is read back the same.
 
 The claims are in tidier.stet and proved.stet. They rest on the three definitions in src/definitions/, which say which bytes are a program, what one does, and where a run has been. Those about drawings and origins also use the spec functions in src/bytecode/interpreter.stet and src/fast/origins.stet. A reviewer has to read and trust these.
