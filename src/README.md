@@ -43,7 +43,7 @@ Start in plain/rules.stet, and go down this table.
 `stet prove` refuses a rule if it's unfaithful or looks past a cut, if the stops or the roles would skip it, or if the fast tidier still applies the old one. The tests find a rule that the fast tidier lacks.
 
 ## Checking a change
-Run `stet prove --thorough`, and then `stet test --thorough --scripts`. The tests of whole calls are in tests/ and tidier.tests, and what they share is in tests/helpers/. The scripts in test/ time the worst shapes, use all the cores and try the largest program.
+Run `stet prove --thorough`, and then `stet test --thorough --scripts`. The tests of whole calls are in tests/ and tidier.tests, and what they share is in tests/helpers/. The scripts in test/ time the worst shapes, use all the cores, try the largest program and add the package to a new project.
 
 The rest are too slow or too large for that, so run them by hand.
 

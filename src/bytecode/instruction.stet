@@ -2,8 +2,8 @@
 
 must not panic
 
-import /src/definitions/format { has_fault, is_branch_at, is_start, is_whole, size_for, target_at }
-import /src/definitions/meaning { instruction_at }
+import ../definitions/format { has_fault, is_branch_at, is_start, is_whole, size_for, target_at }
+import ../definitions/meaning { instruction_at }
 
 // Names a spot in a program. In `read` and `write` it's the spot's position in bytes.
 pub type Label = u32

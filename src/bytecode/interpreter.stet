@@ -3,12 +3,12 @@
 
 part proofs/interpreter
 
-import /src/definitions/format { has_fault, is_boundary, is_program, steps_over }
-import /src/definitions/meaning {
+import ../definitions/format { has_fault, is_boundary, is_program, steps_over }
+import ../definitions/meaning {
   Outcome, Spot, Stack, State, Steps, act_alike, exit_of, instruction_keeps_outcomes, is_led_to,
   leads_to, listing_of, outcomes_are_compatible, performed, spot_after, state_after,
 }
-import /src/definitions/runs { Visit, makes_visit, visit_after }
+import ../definitions/runs { Visit, makes_visit, visit_after }
 import ./instruction { Command, Instruction, Invalid, Label, read }
 import ./program
 

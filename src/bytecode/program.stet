@@ -2,7 +2,7 @@
 // an offset, so instructions can come and go without disturbing it.
 
 import bitset { BitSet }
-import /src/definitions/format {
+import ../definitions/format {
   has_fault, is_boundary, is_program, is_whole, lands_well, steps_over,
 }
 import ./instruction { Instruction, Invalid, Label, max_program_size, read, write }

@@ -1,7 +1,7 @@
 // Says which bytes are a program, for the claims on both decoders. It's written from README.md's
 // table, and shares no code or constant with either.
 
-import /src/bytecode/instruction { Invalid }
+import ../bytecode/instruction { Invalid }
 
 pub spec fn is_program(bytes: [u8]) -> Bool {
   bytes.size < 1 << 31 and every at in 0..bytes.size {

@@ -3,7 +3,7 @@
 
 part proofs/meaning
 
-import /src/bytecode/instruction { Command, Instruction }
+import ../bytecode/instruction { Command, Instruction }
 import ./format { is_start, size_for, target_at }
 
 // A listing has an item for each byte of a program. That's the instruction which starts there, or

@@ -1,6 +1,6 @@
 // Says which instructions a run gets to, and what it does there, for the claims about origins.
 
-import /src/bytecode/instruction { Command }
+import ../bytecode/instruction { Command }
 import ./meaning { Spot, State, Steps, spot_after }
 
 // A run takes a step at a position. The turtle had been given the commands `before`, and has been

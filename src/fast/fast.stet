@@ -1,10 +1,10 @@
 // The tidier that callers get. It returns just what slider.stet's plain one does.
 
 import parallel
-import /src/bytecode/instruction { max_program_size }
-import /src/definitions/format { is_program, programs_join }
-import /src/definitions/meaning { act_alike, acts_like_itself, likeness_carries, listing_of }
-import /src/lemmas/joins { joining_is_safe }
+import ../bytecode/instruction { max_program_size }
+import ../definitions/format { is_program, programs_join }
+import ../definitions/meaning { act_alike, acts_like_itself, likeness_carries, listing_of }
+import ../lemmas/joins { joining_is_safe }
 import ./packer { pack }
 import ./pieces { propose_bounds }
 import ./rewriter { rewrite }

@@ -1,7 +1,7 @@
 // Counts the branches that go to each label of a tape, and threads jumps by merging labels.
 
-import /src/bytecode/instruction { branch_size }
-import /src/definitions/format { target_at }
+import ../bytecode/instruction { branch_size }
+import ../definitions/format { target_at }
 
 // Returns where a branch's offset points, whether or not that label has been merged.
 pub inline fn written_target(code: [u8], branch: Size) -> Int {

@@ -6,14 +6,14 @@
 
 part proofs/origins
 
-import /src/bytecode/instruction { max_program_size }
-import /src/bytecode/interpreter {
+import ../bytecode/instruction { max_program_size }
+import ../bytecode/interpreter {
   Trace, draws_line, first_spot, is_drawn_from, visit_draws_line, visit_stops_run,
 }
-import /src/definitions/format { is_boundary, is_jump_at, is_program, is_start }
-import /src/definitions/meaning { State, Steps, likeness_carries, listing_of }
-import /src/definitions/runs { Visit, makes_visit, run_as_often, visit_after }
-import /src/lemmas/lineage {
+import ../definitions/format { is_boundary, is_jump_at, is_program, is_start }
+import ../definitions/meaning { State, Steps, likeness_carries, listing_of }
+import ../definitions/runs { Visit, makes_visit, run_as_often, visit_after }
+import ../lemmas/lineage {
   are_among, are_distinct, boundaries_are_visitable, descends, descent_carries, is_made,
   is_visitable, own_origins, pause_is_kept, visit_is_traced,
 }

@@ -4,16 +4,16 @@
 part proofs/layout, proofs/packing
 
 import masks { bitmask_x64 }
-import /src/bytecode/instruction { Instruction, branch_size }
-import /src/definitions/format {
+import ../bytecode/instruction { Instruction, branch_size }
+import ../definitions/format {
   is_boundary, is_opcode, is_program, is_whole, lands_well, size_for, steps_over, target_at,
 }
-import /src/definitions/meaning { act_alike, gap, listing_of, operands_read_alike, value_at }
-import /src/lemmas/lineage { descends, is_visitable }
-import /src/lemmas/moves {
+import ../definitions/meaning { act_alike, gap, listing_of, operands_read_alike, value_at }
+import ../lemmas/lineage { descends, is_visitable }
+import ../lemmas/moves {
   is_moved, moving_descends, moving_is_safe, place_has_a_spot, spot_for, repaired,
 }
-import /src/lemmas/sheet { Sheet, lands_on_label }
+import ../lemmas/sheet { Sheet, lands_on_label }
 import ./blocks {
   Position, Widths, block_size, has_lane, has_position, is_set, nowhere, positions_in,
 }

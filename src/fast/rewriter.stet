@@ -5,10 +5,10 @@ part rules/matching
 part rewriter/editing, rewriter/threading, rewriter/passing_origins, rewriter/revisiting
 part proofs/rewriter
 
-import /src/definitions/format { size_for }
-import /src/definitions/meaning { gap, operands_read_alike }
-import /src/lemmas/lineage { are_exchanged, descends, is_passed }
-import /src/lemmas/progress {
+import ../definitions/format { size_for }
+import ../definitions/meaning { gap, operands_read_alike }
+import ../lemmas/lineage { are_exchanged, descends, is_passed }
+import ../lemmas/progress {
   are_joined, are_neighbors, are_sound, can_become, can_merge, changed, changing, changing_is_sound,
   discarding, discarding_is_sound, dropping_unreached_is_rule, editing_is_sound, exchanging_is_rule,
   folding_is_rule, follows, follows_on, forgetting, forgetting_is_sound, going_nowhere_is_rule,
@@ -16,7 +16,7 @@ import /src/lemmas/progress {
   merging_improves, pair_improves, quadruple_improves, single_improves, testing_is_rule,
   triple_improves, unary_folding_is_rule, without_label,
 }
-import /src/lemmas/sheet { Sheet, lands_on_label }
+import ../lemmas/sheet { Sheet, lands_on_label }
 import ./bit_tree { BitTree }
 import ./blocks { Position, is_set }
 import ./labels { Labels }

@@ -3,7 +3,7 @@
 part proofs/scanner
 
 import masks { bitmask_x64 }
-import /src/definitions/format { is_opcode, is_start, operand_left, size_for }
+import ../definitions/format { is_opcode, is_start, operand_left, size_for }
 import ./blocks { Widths, block_size, is_set }
 import ./opcodes
 

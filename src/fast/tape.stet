@@ -3,15 +3,15 @@
 
 part proofs/tape
 
-import /src/bytecode/instruction { Instruction, branch_size, max_program_size }
-import /src/definitions/format {
+import ../bytecode/instruction { Instruction, branch_size, max_program_size }
+import ../definitions/format {
   is_boundary, is_branch_at, is_opcode, is_program, is_start, is_whole, lands_well, lies_at,
   reads_alike, size_for, steps_over, target_at,
 }
-import /src/definitions/meaning { act_alike, listing_of, operands_read_alike }
-import /src/lemmas/lineage { descends, own_origins }
-import /src/lemmas/moves { is_moved, moving_descends, moving_is_safe, repaired }
-import /src/lemmas/sheet { Sheet, branches_to, goes_to }
+import ../definitions/meaning { act_alike, listing_of, operands_read_alike }
+import ../lemmas/lineage { descends, own_origins }
+import ../lemmas/moves { is_moved, moving_descends, moving_is_safe, repaired }
+import ../lemmas/sheet { Sheet, branches_to, goes_to }
 import ./blocks { Position, block_size, has_position, is_set, lists_bits, positions_in }
 import ./labels { Labels, written_target }
 import ./opcodes

@@ -2,15 +2,15 @@
 
 part proofs/edits, proofs/edit_visits, proofs/edit_pauses
 
-import /src/bytecode/instruction { Instruction, Label }
-import /src/definitions/meaning {
+import ../bytecode/instruction { Instruction, Label }
+import ../definitions/meaning {
   Outcome, Spot, State, Steps, act_alike, exit_of, gap, gap_keeps_outcomes, is_followed, is_gap,
   leads_to, performed, shows_after, state_after, stays_shown, step, step_keeps_outcomes,
   target_is_only_a_place, top_goes_back,
 }
-import /src/definitions/runs { Visit }
-import /src/fast/blocks { Position }
-import /src/plain/rules { Rewrite, Window, keeps_division, rewrite_for }
+import ../definitions/runs { Visit }
+import ../fast/blocks { Position }
+import ../plain/rules { Rewrite, Window, keeps_division, rewrite_for }
 import ./lineage {
   are_distinct, descends, gap_has_no_visits, is_visit, one_more_step_is_spare, origin_at, visits,
   visits_now_or_later, visits_within,

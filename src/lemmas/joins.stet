@@ -2,11 +2,11 @@
 
 part proofs/joins
 
-import /src/bytecode/instruction { Instruction }
-import /src/definitions/format {
+import ../bytecode/instruction { Instruction }
+import ../definitions/format {
   is_boundary, is_program, is_start, is_whole, lands_well, lies_at, reads_alike,
 }
-import /src/definitions/meaning {
+import ../definitions/meaning {
   Outcome, Spot, State, Steps, act_alike, is_followed, is_led_to, leads_to, listing_of,
   operands_read_alike, shows, shows_after, step, step_keeps_outcomes,
 }

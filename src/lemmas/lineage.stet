@@ -3,15 +3,13 @@
 
 part proofs/lineage
 
-import /src/bytecode/instruction { Instruction }
-import /src/definitions/format {
-  is_boundary, is_jump_at, is_program, is_start, size_for, steps_over,
-}
-import /src/definitions/meaning { Spot, State, Steps, gap, is_gap, listing_of, spot_after, step }
-import /src/definitions/runs {
+import ../bytecode/instruction { Instruction }
+import ../definitions/format { is_boundary, is_jump_at, is_program, is_start, size_for, steps_over }
+import ../definitions/meaning { Spot, State, Steps, gap, is_gap, listing_of, spot_after, step }
+import ../definitions/runs {
   Visit, has_ended, makes_visit, run_as_often, times_run, visit_after, visit_between,
 }
-import /src/fast/blocks { Position }
+import ../fast/blocks { Position }
 import ./pauses {
   Tally, can_pause, gap_keeps_tally, is_pause, keeps_pauses, keeps_tally, stands_for,
   step_keeps_tally, tallies, tally_is_unique,

@@ -2,13 +2,13 @@
 
 part proofs/moves
 
-import /src/bytecode/instruction { Instruction }
-import /src/definitions/meaning {
+import ../bytecode/instruction { Instruction }
+import ../definitions/meaning {
   Outcome, Spot, State, Steps, act_alike, gap, is_followed, leads_to, shows_after, step,
   step_keeps_outcomes,
 }
-import /src/definitions/runs { Visit }
-import /src/fast/blocks { Position }
+import ../definitions/runs { Visit }
+import ../fast/blocks { Position }
 import ./lineage {
   are_among, are_distinct, descends, is_visitable, origin_at, visits, visits_now_or_later,
   visits_within,

@@ -2,9 +2,9 @@
 
 part proofs/pauses
 
-import /src/bytecode/instruction { Instruction }
-import /src/definitions/meaning { Spot, State, Steps, gap, is_gap, step }
-import /src/fast/blocks { Position }
+import ../bytecode/instruction { Instruction }
+import ../definitions/meaning { Spot, State, Steps, gap, is_gap, step }
+import ../fast/blocks { Position }
 import ./lineage { origin_at }
 
 // Whether all but the unconditional jumps of `after` are run just as often as their origins are in

@@ -3,17 +3,17 @@
 
 part proofs/progress, rules/tape_rules
 
-import /src/bytecode/instruction { Instruction, Label, branch_size }
-import /src/definitions/format { is_opcode, size_for, target_at }
-import /src/definitions/meaning { act_alike, gap, instruction_for, is_gap, operands_read_alike }
-import /src/fast/blocks { Position }
-import /src/fast/opcodes {
+import ../bytecode/instruction { Instruction, Label, branch_size }
+import ../definitions/format { is_opcode, size_for, target_at }
+import ../definitions/meaning { act_alike, gap, instruction_for, is_gap, operands_read_alike }
+import ../fast/blocks { Position }
+import ../fast/opcodes {
   is_conditional, is_operator, is_push_or_load, is_unary, is_zero, jump, jump_if_not_zero,
   jump_if_zero, nothing, opposite, push16,
 }
-import /src/fast/rules/constants { can_fold, fold, fold_unary, push_for }
-import /src/fast/tape { program_start }
-import /src/plain/rules { keeps_division }
+import ../fast/rules/constants { can_fold, fold, fold_unary, push_for }
+import ../fast/tape { program_start }
+import ../plain/rules { keeps_division }
 import ./edits {
   differ_only_in, instructions_in, is_redirected, is_rewritten, is_rule, is_run_in, is_unentered,
   rewriting_descends, rewriting_is_safe, threading_descends, threading_is_safe, without_gap,

@@ -2,13 +2,13 @@
 
 part proofs/sheet
 
-import /src/bytecode/instruction { Instruction }
-import /src/definitions/format { is_opcode, size_for, target_at }
-import /src/definitions/meaning { byte_at, gap, instruction_for, value_at }
-import /src/fast/blocks { is_set }
-import /src/fast/labels { Landings }
-import /src/fast/opcodes { forward, labeled, nothing }
-import /src/fast/tape { program_start }
+import ../bytecode/instruction { Instruction }
+import ../definitions/format { is_opcode, size_for, target_at }
+import ../definitions/meaning { byte_at, gap, instruction_for, value_at }
+import ../fast/blocks { is_set }
+import ../fast/labels { Landings }
+import ../fast/opcodes { forward, labeled, nothing }
+import ../fast/tape { program_start }
 
 // `live` says which positions have an instruction that hasn't been removed.
 pub spec data Sheet { code: List<u8>, live: List<Bool>, landings: Landings }

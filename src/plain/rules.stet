@@ -6,7 +6,7 @@
 
 must not panic
 
-import /src/bytecode/instruction { Instruction }
+import ../bytecode/instruction { Instruction }
 
 pub const window_size = 4
 

@@ -6,8 +6,8 @@
 // the program or turns an operator into a drop, so the number of windows that it looks at is linear
 // in the program's length.
 
-import /src/bytecode/instruction { Instruction, Label }
-import /src/bytecode/program { Program }
+import ../bytecode/instruction { Instruction, Label }
+import ../bytecode/program { Program }
 import ./rules { Rewrite, Window, rewrite_for, window_size }
 import ./worklist { Worklist }
 

@@ -1,8 +1,8 @@
 // Reads and folds the constants in a tape's code.
 
-import /src/definitions/format { size_for }
-import /src/definitions/meaning { value_at }
-import /src/fast/opcodes
+import ../../definitions/format { size_for }
+import ../../definitions/meaning { value_at }
+import ../opcodes
 
 // A push's width is hard to predict, so this doesn't branch on it.
 pub inline fn pushed_at(code: [u8], push: Size) -> i32 {

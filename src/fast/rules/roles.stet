@@ -3,9 +3,9 @@
 
 part proofs/roles
 
-import /src/fast/opcodes
-import /src/lemmas/rules/windows { pair_matches, quadruple_matches, triple_matches }
-import /src/lemmas/sheet { Sheet, lands_on_label }
+import ../../lemmas/rules/windows { pair_matches, quadruple_matches, triple_matches }
+import ../../lemmas/sheet { Sheet, lands_on_label }
+import ../opcodes
 
 // Whether a rule might end with these two opcodes.
 pub inline fn might_end_rule(before: u8, last: u8) -> Bool {

@@ -3,13 +3,13 @@
 part proofs/stops
 
 import masks { bitmask_x64 }
-import /src/definitions/format { target_at }
-import /src/definitions/meaning { byte_at, value_at }
-import /src/fast/blocks { Follower, block_size, is_clear_between, is_set }
-import /src/fast/opcodes
-import /src/fast/tape { program_start }
-import /src/lemmas/rules/windows { pair_matches, quadruple_matches, triple_matches }
-import /src/lemmas/sheet { Sheet }
+import ../../definitions/format { target_at }
+import ../../definitions/meaning { byte_at, value_at }
+import ../../lemmas/rules/windows { pair_matches, quadruple_matches, triple_matches }
+import ../../lemmas/sheet { Sheet }
+import ../blocks { Follower, block_size, is_clear_between, is_set }
+import ../opcodes
+import ../tape { program_start }
 
 // Returns a mask for each block. A needless stop only costs time, but a missing one loses a
 // rewrite.

@@ -6,21 +6,21 @@
 part proofs/hops, proofs/pairs, proofs/folds
 
 import masks { Lane64, bitmask_x64, clear_first_set_bit, first_set_bit }
-import /src/bytecode/instruction { Instruction, branch_size }
-import /src/definitions/format { size_for, target_at }
-import /src/definitions/meaning { gap, operands_read_alike, value_at }
-import /src/fast/blocks { Follower, Position, block_size, every_other, has_lane, is_set }
-import /src/fast/labels { Labels, Landings, written_target }
-import /src/fast/opcodes { is_push, opposite, unlabeled }
-import /src/fast/tape { Tape, are_short, is_short, program_start }
-import /src/lemmas/edits { is_rule }
-import /src/lemmas/progress {
+import ../../bytecode/instruction { Instruction, branch_size }
+import ../../definitions/format { size_for, target_at }
+import ../../definitions/meaning { gap, operands_read_alike, value_at }
+import ../../lemmas/edits { is_rule }
+import ../../lemmas/progress {
   are_joined, are_sound, changing, changing_is_sound, discarding, discarding_is_sound,
   editing_is_sound, folding_is_rule, follows, follows_itself, follows_on, forgetting,
   forgetting_is_sound, going_nowhere_is_rule, hopping_is_rule, improves, is_replaced, loses_branch,
   pair_improves, single_improves, testing_is_rule, triple_improves, unary_folding_is_rule,
 }
-import /src/lemmas/sheet { Sheet, bits_of, lands_on_label }
+import ../../lemmas/sheet { Sheet, bits_of, lands_on_label }
+import ../blocks { Follower, Position, block_size, every_other, has_lane, is_set }
+import ../labels { Labels, Landings, written_target }
+import ../opcodes { is_push, opposite, unlabeled }
+import ../tape { Tape, are_short, is_short, program_start }
 import ./constants { can_fold, fold, fold_unary, push_for, pushed_at, replace_push, widen_push }
 
 pub fn sweep(edit tape: Tape) {

@@ -1,12 +1,12 @@
 // Says where on a tape the rules of rules.stet match. The shortcuts in stops.stet and roles.stet
 // are proved against this, so a new rule fails to prove until they know of it.
 
-import /src/bytecode/instruction { Instruction }
-import /src/definitions/meaning { instruction_for }
-import /src/fast/opcodes
-import /src/lemmas/progress { are_neighbors }
-import /src/lemmas/sheet { Sheet }
-import /src/plain/rules { Rewrite, Window, rewrite_for }
+import ../../bytecode/instruction { Instruction }
+import ../../definitions/meaning { instruction_for }
+import ../../fast/opcodes
+import ../../plain/rules { Rewrite, Window, rewrite_for }
+import ../progress { are_neighbors }
+import ../sheet { Sheet }
 
 // Whether a rule matches an instruction and the next, which it may only see as a label.
 pub spec fn pair_matches(sheet: Sheet, before: Int, last: Int) -> Bool {
